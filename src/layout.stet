@@ -1,0 +1,16 @@
+// The shape of the restaurant. The belt is a loop of positions, numbered from 0 at the kitchen's
+// entrance. It runs through the kitchen, and then past each seat in turn.
+
+pub const kitchen_size = 10  // in positions
+pub const positions_per_seat = 2
+pub const step_seconds = 4  // The belt moves one position in this time.
+
+// A lap of the longest belt has to be shorter than the life of any dish.
+pub const max_seats = 200
+
+pub type SeatCount = Int where 1 <= it <= max_seats
+
+// The seats at each table, beginning with the one that has first pick.
+pub type TableSizes = List<SeatCount> where 1 <= it.sum() <= max_seats
+
+pub fn belt_size(seats: SeatCount) -> Int { kitchen_size + seats * positions_per_seat }

@@ -1,0 +1,50 @@
+// These tests run the real main on a simulated network, disk and clock.
+import server/scenarios { checkpoint, power_loss, send_sigterm, start, write_bytes }
+
+with scenarios
+
+fn with_server(scenario: fn()) {
+  scenarios.run(main, settings: ["--listen", "127.0.0.1:8090"], scenario)
+}
+
+// Sends a request on the named connection, which stays open. Returns the reply, which is empty if
+// there wasn't one.
+fn send(connection: Str, request: Str) -> Text {
+  write_bytes(connection, "{request}\n", 10s).bytes().utf8_lossy().trim_end()
+}
+
+test "an opening survives a power failure" {
+  with_server(() => {
+    expect send("before", "OPEN 2 4") == "OK tables 2 seats 6 positions 22 lap 88"
+    power_loss()
+    start([])
+    expect send("after", "open 1").starts_with("ERR already_open")
+  })
+}
+
+test "a bad argument or a blank line keeps the connection, and an unknown command closes it" {
+  with_server(() => {
+    reply = write_bytes("stranger", "OPEN 0\r\n\r\nHELLO\nOPEN 1\n", 1s)
+    expect reply.bytes().utf8_lossy().lines().map(line => line.cut(':').0)
+      == ["ERR usage", "ERR unknown"]
+    expect reply.is_closed()
+    expect send("chef", "OPEN 1").starts_with("OK")
+  })
+}
+
+test "a line that's too long closes the connection" {
+  with_server(() => {
+    reply = write_bytes("chef", "OPEN{" 1".repeat(600)}\n", 1s)
+    expect reply.bytes().starts_with("ERR too_long") and reply.is_closed()
+  })
+}
+
+test "a shutdown doesn't wait for an idle terminal" {
+  with_server(() => {
+    expect send("chef", "OPEN 1").starts_with("OK")
+    since = checkpoint()
+    send_sigterm()
+    expect since.exit_codes() == [0]
+    expect checkpoint().at - since.at < 1000
+  })
+}

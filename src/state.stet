@@ -1,0 +1,25 @@
+// What's saved, so that a restart in the middle of service forgets nothing.
+import server/saved_state
+import server/store
+import ./day { Day }
+import ./layout { TableSizes }
+import ./refusal { Refusal }
+
+// Every change writes the whole day. Its size depends on the seats, and doesn't grow with time.
+pub type State { day: Day? = none }
+
+pub State is store.Tables
+
+pub State is saved_state.Stored {
+  // The rules are claims on the day's own types, so nothing is left to check here.
+  fn rules(_before: State, _after: State, edit _tx: saved_state.Tx) {}
+}
+
+pub const database = saved_state.Database<State>.new()
+
+pub fn State.new() -> State { State {} }
+
+pub fn State.open(edit self, sizes: TableSizes) {
+  if @day is not none { fail Refusal.already_open }
+  @day = Day(sizes)
+}

@@ -1,0 +1,52 @@
+// Handles one connection. A report is confirmed only once it's on disk.
+import error
+import net
+import server/listener
+import server/rules
+import ./commands
+import ./protocol
+import ./refusal { Refusal }
+import ./state { database }
+
+const max_line_size = 1_024
+
+pub const options: listener.Options = listener.Options {
+  idle_timeout: 30m,
+  request_read_timeout: 1m,
+  shutdown_timeout: 4s,
+}
+
+pub fn handle_connection(edit connection: listener.Connection) {
+  loop {
+    connection.mark_idle()  // A shutdown doesn't wait for a connection that is between requests.
+    line = connection.read_line(max_line_size)
+    if line.trim().is_empty() { continue }
+    reply = respond(line) catch e {
+      match e {
+        // The client may be speaking another protocol, so its later lines mustn't run as commands.
+        Refusal(:unknown) => return connection.send("{Refusal.unknown.reply()}\n")
+        Refusal(reason) => reason.reply()
+        // Later lines may depend on this one, so they aren't run either.
+        error.Error(failure) => {
+          Log.line("can't save a report: {failure}")
+          return connection.send("ERR down: that may not have been saved\n")
+        }
+      }
+    }
+
+    connection.send("{reply}\n")
+  }
+}
+
+fn respond(line: [u8]) -> Text {
+  command = protocol.parse(line)
+  database.change(rules.no_caller(), (state, _) => commands.run(edit state, command))
+}
+
+pub fn send_goodbye(socket: net.Conn, reason: listener.EndReason) {
+  match reason {
+    :full => _ = Net.write(socket, "ERR busy: there are too many connections\n")
+    :too_long => _ = Net.write(socket, "ERR too_long: that line is too long\n")
+    :draining | :idle | :stopped(_) | :closed | :aborted => {}
+  }
+}
