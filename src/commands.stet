@@ -1,15 +1,25 @@
-// Carries out the terminal's reports, and words the replies.
-import ./layout
+// Carries out the terminal's reports. Each edits a draft of the state, which is dropped if the
+// report is refused.
 import ./protocol { Command }
 import ./refusal { Refusal }
 import ./state { State }
 
-pub fn run(edit state: State, command: Command) -> Text fails Refusal {
+// Returns the lines of the reply.
+pub fn run(edit state: State, command: Command) -> List<Text> fails Refusal {
   match command {
     :open(sizes) => {
       state.open(sizes)
-      positions = layout.belt_size(sizes.sum())
-      "OK tables {sizes.size} seats {sizes.sum()} positions {positions} lap {positions * layout.step_seconds}"
+      belt = state.today().belt
+      [
+        "OK tables {sizes.size} seats {sizes.sum()} positions {belt.positions.size} lap {belt.lap_seconds()}",
+      ]
     }
+    :make(dish, positions) => {
+      edit day = state.today_to_edit()
+      var reply = "OK plates"
+      for position in positions { reply.add(" {day.make(dish, position).id}") }
+      [reply]
+    }
+    :discard(id) => ["OK discarded {state.today_to_edit().discard(id).dish.name}"]
   }
 }

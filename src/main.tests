@@ -1,4 +1,5 @@
 // These tests run the real main on a simulated network, disk and clock.
+import tasks
 import server/scenarios { checkpoint, power_loss, send_sigterm, start, write_bytes }
 
 with scenarios
@@ -46,5 +47,33 @@ test "a shutdown doesn't wait for an idle terminal" {
     send_sigterm()
     expect since.exit_codes() == [0]
     expect checkpoint().at - since.at < 1000
+  })
+}
+
+test "a batch that's refused partway puts nothing on the belt" {
+  with_server(() => {
+    expect send("chef", "OPEN 1").starts_with("OK")
+    expect send("chef", "MAKE tuna 9 8 9").starts_with("ERR occupied")
+    expect send("chef", "BELT") == "OK plates 0"
+  })
+}
+
+test "when two chefs fill the same gap at once, only one succeeds" {
+  with_server(() => {
+    expect send("chef", "OPEN 1").starts_with("OK")
+    replies = simulate(only: [], () => tasks.map_index(2, i => send("chef-{i}", "MAKE tuna {i} 9")))
+    expect replies.map(reply => reply.cut(':').0).sorted() == ["ERR occupied", "OK plates 1 2"]
+    expect send("chef", "BELT").ends_with("OK plates 2")
+  })
+}
+
+// This runs many times, with a crash, a power loss or a failing disk at each write in turn.
+test "whatever fails, a batch is saved whole or not at all, and a confirmed one is kept" {
+  with_server(() => {
+    expect send("writer", "OPEN 1").starts_with("OK")
+    reply = simulate(() => send("writer", "MAKE tuna 9 8"))
+
+    listing = send("reader", "BELT").lines().last() else panic("no reply")
+    expect listing == "OK plates 2" or (listing == "OK plates 0" and not reply.starts_with("OK"))
   })
 }

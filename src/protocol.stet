@@ -1,26 +1,47 @@
 // Parses a line from the terminal. Commands and dishes may be in either case.
 import ./layout { SeatCount, TableSizes }
+import ./menu { Dish }
 import ./refusal { Refusal }
 
-pub type Command = open(TableSizes)
+pub type Request = query(Query) | command(Command)
 
-pub fn parse(line: [u8]) -> Command fails Refusal {
+// A query changes nothing.
+pub type Query = menu | belt
+
+// A command reports something that has happened.
+pub type Command = open(TableSizes) | make(dish: Dish, positions: List<Size>) | discard(plate: Size)
+
+pub fn parse(line: [u8]) -> Request fails Refusal {
   text = (line.utf8() else fail Refusal.unknown).lower_ascii()
   words = text.words().list()
   verb = words.first() else fail Refusal.unknown
-  arguments = words[1..]
-  command: Command? = match verb {
-    "open" => parse_open(arguments)
-    else => fail Refusal.unknown
+  if Query.from_name(verb) is some(query) {
+    if words.size > 1 { fail Refusal.usage }
+    return :query(query)
   }
 
-  command else fail Refusal.usage
+  :command(parse_command(words))
 }
 
-fn parse_open(words: [Str]) -> Command? {
-  var sizes = List<SeatCount>()
-  for word in words { sizes.push(try SeatCount.of(try number(word))) }
-  :open(try TableSizes.of(sizes))
+fn parse_command(words: [Str]) -> Command fails Refusal {
+  match words {
+    ["open", ..] => :open(parse_sizes(words[1..]))
+    ["make", dish, _, ..] => :make(parse_dish(dish), words[2..].map(word => parse_number(word)))
+    ["discard", plate] => :discard(parse_number(plate))
+    ["make" | "discard", ..] => fail Refusal.usage
+    else => fail Refusal.unknown
+  }
 }
 
-fn number(word: Str) -> Size? { Size.of(try word.parse_digits(10)) }
+fn parse_sizes(words: [Str]) -> TableSizes fails Refusal {
+  sizes = words.map(word => SeatCount.of(parse_number(word)) else fail Refusal.usage)
+  TableSizes.of(sizes) else fail Refusal.usage
+}
+
+fn parse_dish(word: Str) -> Dish fails Refusal {
+  Dish.from_name(word) else fail Refusal.no_such_dish
+}
+
+fn parse_number(word: Str) -> Size fails Refusal {
+  Size.of(word.parse_digits(10) else fail Refusal.usage) else fail Refusal.usage
+}

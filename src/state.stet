@@ -23,3 +23,10 @@ pub fn State.open(edit self, sizes: TableSizes) {
   if @day is not none { fail Refusal.already_open }
   @day = Day(sizes)
 }
+
+pub fn State.today(self) -> read Day fails Refusal { @day else fail Refusal.not_open }
+
+pub fn State.today_to_edit(edit self) -> edit Day fails Refusal {
+  edit today = @day else fail Refusal.not_open
+  today
+}

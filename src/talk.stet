@@ -5,6 +5,7 @@ import server/listener
 import server/rules
 import ./commands
 import ./protocol
+import ./queries
 import ./refusal { Refusal }
 import ./state { database }
 
@@ -39,8 +40,13 @@ pub fn handle_connection(edit connection: listener.Connection) {
 }
 
 fn respond(line: [u8]) -> Text {
-  command = protocol.parse(line)
-  database.change(rules.no_caller(), (state, _) => commands.run(edit state, command))
+  lines = match protocol.parse(line) {
+    :query(query) => queries.run(database.state(), query)
+    :command(command) =>
+      database.change(rules.no_caller(), (state, _) => commands.run(edit state, command))
+  }
+
+  lines.join("\n")
 }
 
 pub fn send_goodbye(socket: net.Conn, reason: listener.EndReason) {
