@@ -1,10 +1,15 @@
 // The loop and its plates. Other modules can read a Belt, but only these methods change one.
 import server/store
-import ./layout { kitchen_size, SeatCount }
+import ./layout { kitchen_size, SeatCount, step_seconds, Time }
 import ./menu { ByDish, Dish, dish_count }
 import ./refusal { Refusal }
 
-pub data Plate { id: Size, dish: Dish }
+// A flag tells the chef to take the plate off. It's never removed.
+pub data Plate { id: Size, dish: Dish, made_at: Time, flagged_at: Time? = none }
+
+pub fn Plate.expires_at(self) -> Int { @made_at + @dish.life_seconds() }
+
+pub fn Plate.is_flagged(self) -> Bool { @flagged_at is not none }
 
 // What has become of one dish's plates.
 pub data Tally { made: Size = 0, taken: Size = 0, discarded: Size = 0 }
@@ -13,6 +18,7 @@ pub type Belt {
   pub readonly positions: List<Plate?>,
   pub readonly tallies: ByDish<Tally> = [Tally {}; dish_count],
   pub readonly last_id: Size = 0,
+  pub readonly now: Time = 0,
 }
   claim kitchen_size
     < @positions.size
@@ -34,13 +40,32 @@ pub type Belt {
     }
   }
 
+  // A plate with no flag will be fresh until it next comes into the kitchen.
+  claim every i, place in @positions {
+    if place is some(plate) {
+      match plate.flagged_at {
+        some(time) => time <= @now
+        none => plate.expires_at() >= (@now / step_seconds + @positions.size - i) * step_seconds
+      }
+    }
+  }
+
 pub Belt is store.Row
+
+// No plate, in the kitchen or out of it, is ever past its dish's life without a flag.
+pub proof fn expired_plates_are_flagged(belt: Belt) {
+  claim every place in belt.positions {
+    if place is some(plate) and belt.now - plate.made_at >= plate.dish.life_minutes * 60 {
+      plate.flagged_at is not none
+    }
+  }
+}
 
 pub fn Belt.new(seats: SeatCount) -> Belt {
   Belt { positions: List.filled(layout.belt_size(seats), none) }
 }
 
-pub fn Belt.lap_seconds(self) -> Int { @positions.size * layout.step_seconds }
+pub fn Belt.lap_seconds(self) -> Int { @positions.size * step_seconds }
 
 pub fn Belt.position_of(self, id: Int) -> Size fails Refusal {
   @positions.find_where(place => place?.id == id) else fail Refusal.no_such_plate
@@ -51,13 +76,14 @@ pub fn Belt.make(edit self, dish: Dish, position: Size) -> Plate fails Refusal {
   // A position never gets a second plate, and no other plate is disturbed.
   claim succeeds == (position < kitchen_size and (old @positions)[position] is none)
   claim if succeeds { @positions[position] == result and result.dish == dish }
+  claim if succeeds { result.made_at == @now and result.flagged_at is none }
   claim only_differs_at(position, old @positions, @positions)
   claim if fails { identical(self, old self) }
 
   if position >= kitchen_size { fail Refusal.not_in_kitchen }
   if @positions[position] is not none { fail Refusal.occupied }
   @last_id += 1
-  plate = Plate { id: @last_id, dish }
+  plate = Plate { id: @last_id, dish, made_at: @now }
   @positions[position] = plate
   @tallies[Int(dish)].made += 1
   plate
@@ -74,6 +100,46 @@ pub fn Belt.discard(edit self, position: Size) -> Plate {
   @positions[position] = none
   @tallies[Int(plate.dish)].discarded += 1
   plate
+}
+
+// Lets one second pass. Returns true if a plate was flagged as it came into the kitchen.
+pub fn Belt.tick(edit self) -> Bool {
+  require @now < layout.max_time
+  claim @now == old @now + 1 and @tallies == old @tallies
+  claim @positions.size == (old @positions).size
+
+  // Each plate moves on by one position at each step, and only the one that comes in can change.
+  spec last = (old @positions).size - 1
+  claim if @now % step_seconds == 0 {
+    (every i in 0..last { @positions[i + 1] == (old @positions)[i] })
+      and @positions[0] == after_inspection((old @positions)[last], @now, last + 1)
+  } else {
+    @positions == old @positions
+  }
+
+  claim result == (@positions[0]?.flagged_at == @now)
+
+  @now += 1
+  if @now % step_seconds != 0 { return false }
+
+  back_at = @now + @positions.size * step_seconds
+  var arriving = @positions.pop() else panic("a belt has positions")
+  var has_flagged = false
+  if edit arriving is some(plate) and not plate.is_flagged() and plate.expires_at() < back_at {
+    plate.flagged_at = @now
+    has_flagged = true
+  }
+
+  @positions.insert(0, arriving)
+  has_flagged
+}
+
+// A plate is flagged only if it wouldn't last another lap.
+spec fn after_inspection(place: Plate?, now: Time, belt_size: Int) -> Plate? {
+  plate = try place
+  age_after_lap = now - plate.made_at + belt_size * step_seconds
+  is_due = plate.flagged_at is none and age_after_lap > plate.dish.life_minutes * 60
+  if is_due { Plate { ..plate, flagged_at: now } } else { plate }
 }
 
 spec fn only_differs_at(position: Int, before: [Plate?], after: [Plate?]) -> Bool {

@@ -1,6 +1,7 @@
 // Carries out the terminal's reports. Each edits a draft of the state, which is dropped if the
 // report is refused.
 import ./protocol { Command }
+import ./queries
 import ./refusal { Refusal }
 import ./state { State }
 
@@ -21,5 +22,11 @@ pub fn run(edit state: State, command: Command) -> List<Text> fails Refusal {
       [reply]
     }
     :discard(id) => ["OK discarded {state.today_to_edit().discard(id).dish.name}"]
+    :time(time) => {
+      edit day = state.today_to_edit()
+      day.advance(time)
+      shortfall = if day.belt.now < time { " short of {time}" } else { "" }
+      queries.flag_lines(day.belt) + ["OK time {day.belt.now}{shortfall}"]
+    }
   }
 }

@@ -2,7 +2,7 @@
 // so the caller has to drop the day, as a change to the store does.
 import server/store
 import ./belt { Belt, Plate }
-import ./layout { TableSizes }
+import ./layout { TableSizes, Time }
 import ./menu { Dish }
 import ./refusal { Refusal }
 
@@ -18,4 +18,26 @@ pub fn Day.make(edit self, dish: Dish, position: Size) -> Plate fails Refusal {
 
 pub fn Day.discard(edit self, id: Int) -> Plate fails Refusal {
   @belt.discard(@belt.position_of(id))
+}
+
+// Moves the clock on to `time`, but stops early when a plate is flagged, so that the chef hears of
+// it while it's still in the kitchen.
+pub fn Day.advance(edit self, time: Time) fails Refusal {
+  claim fails == (time < old @belt.now)
+  claim if succeeds {
+    @belt.now == time or @belt.positions[0]?.flagged_at == @belt.now
+  }
+
+  claim if succeeds { old @belt.now <= @belt.now <= time }
+
+  // A plate that this call flagged is at the kitchen's entrance.
+  claim every i, place in @belt.positions {
+    if place?.flagged_at is some(flagged_at) and flagged_at > old @belt.now { i == 0 }
+  }
+
+  if time < @belt.now { fail Refusal.past }
+  while @belt.now < time {
+    has_flagged = @belt.tick()
+    if has_flagged { return }
+  }
 }

@@ -14,3 +14,8 @@ pub type SeatCount = Int where 1 <= it <= max_seats
 pub type TableSizes = List<SeatCount> where 1 <= it.sum() <= max_seats
 
 pub fn belt_size(seats: SeatCount) -> Int { kitchen_size + seats * positions_per_seat }
+
+pub const max_time = 24 * 60 * 60
+
+// A time of day, in seconds since opening.
+pub type Time = Int where 0 <= it <= max_time

@@ -54,7 +54,7 @@ test "a batch that's refused partway puts nothing on the belt" {
   with_server(() => {
     expect send("chef", "OPEN 1").starts_with("OK")
     expect send("chef", "MAKE tuna 9 8 9").starts_with("ERR occupied")
-    expect send("chef", "BELT") == "OK plates 0"
+    expect send("chef", "BELT") == "OK time 0 plates 0"
   })
 }
 
@@ -63,7 +63,7 @@ test "when two chefs fill the same gap at once, only one succeeds" {
     expect send("chef", "OPEN 1").starts_with("OK")
     replies = simulate(only: [], () => tasks.map_index(2, i => send("chef-{i}", "MAKE tuna {i} 9")))
     expect replies.map(reply => reply.cut(':').0).sorted() == ["ERR occupied", "OK plates 1 2"]
-    expect send("chef", "BELT").ends_with("OK plates 2")
+    expect send("chef", "BELT").ends_with("OK time 0 plates 2")
   })
 }
 
@@ -74,6 +74,7 @@ test "whatever fails, a batch is saved whole or not at all, and a confirmed one 
     reply = simulate(() => send("writer", "MAKE tuna 9 8"))
 
     listing = send("reader", "BELT").lines().last() else panic("no reply")
-    expect listing == "OK plates 2" or (listing == "OK plates 0" and not reply.starts_with("OK"))
+    expect listing == "OK time 0 plates 2"
+      or (listing == "OK time 0 plates 0" and not reply.starts_with("OK"))
   })
 }

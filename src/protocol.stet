@@ -1,5 +1,5 @@
 // Parses a line from the terminal. Commands and dishes may be in either case.
-import ./layout { SeatCount, TableSizes }
+import ./layout { SeatCount, TableSizes, Time }
 import ./menu { Dish }
 import ./refusal { Refusal }
 
@@ -9,7 +9,11 @@ pub type Request = query(Query) | command(Command)
 pub type Query = menu | belt
 
 // A command reports something that has happened.
-pub type Command = open(TableSizes) | make(dish: Dish, positions: List<Size>) | discard(plate: Size)
+pub type Command =
+  | open(TableSizes)
+  | make(dish: Dish, positions: List<Size>)
+  | discard(plate: Size)
+  | time(Time)
 
 pub fn parse(line: [u8]) -> Request fails Refusal {
   text = (line.utf8() else fail Refusal.unknown).lower_ascii()
@@ -28,7 +32,8 @@ fn parse_command(words: [Str]) -> Command fails Refusal {
     ["open", ..] => :open(parse_sizes(words[1..]))
     ["make", dish, _, ..] => :make(parse_dish(dish), words[2..].map(word => parse_number(word)))
     ["discard", plate] => :discard(parse_number(plate))
-    ["make" | "discard", ..] => fail Refusal.usage
+    ["time", seconds] => :time(Time.of(parse_number(seconds)) else fail Refusal.usage)
+    ["make" | "discard" | "time", ..] => fail Refusal.usage
     else => fail Refusal.unknown
   }
 }

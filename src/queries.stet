@@ -1,4 +1,5 @@
 // Answers the terminal's questions.
+import ./belt { Belt, Plate }
 import ./day { Day }
 import ./menu { Dish }
 import ./protocol { Query }
@@ -20,10 +21,26 @@ fn menu_lines() -> List<Text> {
 fn belt_lines(day: Day) -> List<Text> {
   var lines = List<Text>()
   for position, place in day.belt.positions {
-    if place is some(plate) {
-      lines.push("PLATE {plate.id} {plate.dish.name} at {position}")
+    plate = place else continue
+    flag = if plate.is_flagged() { " flagged" } else { "" }
+    lines.push("PLATE {describe(plate, position)}{flag}")
+  }
+
+  lines + ["OK time {day.belt.now} plates {lines.size}"]
+}
+
+// Lists every flagged plate, and not just the new ones, in case a reply was lost or overlooked.
+pub fn flag_lines(belt: Belt) -> List<Text> {
+  var lines = List<Text>()
+  for position, place in belt.positions {
+    if place is some(plate) and plate.is_flagged() {
+      lines.push("FLAG {describe(plate, position)}")
     }
   }
 
-  lines + ["OK plates {lines.size}"]
+  lines
+}
+
+fn describe(plate: Plate, position: Size) -> Text {
+  "{plate.id} {plate.dish.name} at {position} expires {plate.expires_at()}"
 }

@@ -8,6 +8,7 @@ pub table Refusal | explanation: Str {
   no_such_plate   | "that plate isn't on the belt"
   not_in_kitchen  | "that position isn't in the kitchen"
   occupied        | "that position already holds a plate"
+  past            | "the clock is already later than that"
 }
 
 pub fn Refusal.reply(self) -> Text { "ERR {@name}: {@explanation}" }
