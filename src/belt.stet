@@ -9,6 +9,8 @@ pub data Plate { id: Size, dish: Dish, made_at: Time, flagged_at: Time? = none }
 
 pub fn Plate.expires_at(self) -> Int { @made_at + @dish.life_seconds() }
 
+pub fn Plate.has_expired(self, now: Time) -> Bool { now >= @expires_at() }
+
 pub fn Plate.is_flagged(self) -> Bool { @flagged_at is not none }
 
 // What has become of one dish's plates.
@@ -86,6 +88,18 @@ pub fn Belt.make(edit self, dish: Dish, position: Size) -> Plate fails Refusal {
   plate = Plate { id: @last_id, dish, made_at: @now }
   @positions[position] = plate
   @tallies[Int(dish)].made += 1
+  plate
+}
+
+pub fn Belt.hand_over(edit self, position: Size) -> Plate {
+  require position < @positions.size and @positions[position] is not none
+  claim (old @positions)[position] == result and @positions[position] is none
+  claim only_differs_at(position, old @positions, @positions)
+  claim @tallies[Int(result.dish)].taken == (old @tallies)[Int(result.dish)].taken + 1
+
+  plate = @positions[position] else panic("there's a plate here")
+  @positions[position] = none
+  @tallies[Int(plate.dish)].taken += 1
   plate
 }
 

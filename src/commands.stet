@@ -28,5 +28,22 @@ pub fn run(edit state: State, command: Command) -> List<Text> fails Refusal {
       shortfall = if day.belt.now < time { " short of {time}" } else { "" }
       queries.flag_lines(day.belt) + ["OK time {day.belt.now}{shortfall}"]
     }
+    :seat(table, diners) => {
+      edit day = state.today_to_edit()
+      day.seat(table, diners)
+      first_seat = day.room.tables[table - 1].first_seat
+      ["OK seats {first_seat} to {first_seat + diners - 1}"]
+    }
+    :leave(table) => ["OK eaten {state.today_to_edit().leave(table).eaten.sum()}"]
+    :order(table, dish, portions) => [
+      "OK requested {state.today_to_edit().order(table, dish, portions)}",
+    ]
+    :take_plate(seat, id) => {
+      edit day = state.today_to_edit()
+      plate = day.take_plate(seat, id)
+      var lines = List<Text>()
+      if plate.has_expired(day.belt.now) { lines.push("WARN plate {id} had expired") }
+      lines + ["OK taken {plate.dish.name}"]
+    }
   }
 }

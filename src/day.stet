@@ -2,15 +2,40 @@
 // so the caller has to drop the day, as a change to the store does.
 import server/store
 import ./belt { Belt, Plate }
-import ./layout { TableSizes, Time }
+import ./layout { SeatCount, TableSizes, Time }
 import ./menu { Dish }
+import ./party { Party, Portions }
 import ./refusal { Refusal }
+import ./room { Room }
 
-pub type Day { pub readonly belt: Belt }
+pub type Day { pub readonly belt: Belt, pub readonly room: Room }
 
 pub Day is store.Row
 
-pub fn Day.new(sizes: TableSizes) -> Day { Day { belt: Belt(sizes.sum()) } }
+pub fn Day.new(sizes: TableSizes) -> Day { Day { belt: Belt(sizes.sum()), room: Room(sizes) } }
+
+pub fn Day.seat(edit self, table: Size, diners: SeatCount) fails Refusal {
+  @room.seat(table, diners)
+}
+
+pub fn Day.leave(edit self, table: Size) -> Party fails Refusal { @room.leave(table) }
+
+// Returns how many plates of the dish the table is now waiting for.
+pub fn Day.order(edit self, table: Size, dish: Dish, portions: Portions) -> Size fails Refusal {
+  edit party = @room.party_to_edit(table)
+  party.order(dish, portions)
+  party.requests[Int(dish)]
+}
+
+// A flagged plate isn't refused, since the diner already has it.
+pub fn Day.take_plate(edit self, seat: Size, id: Int) -> Plate fails Refusal {
+  table = @room.table_with_diner_in(seat)
+  position = @belt.position_of(id)
+  if not table.can_reach(position) { fail Refusal.out_of_reach }
+  plate = @belt.hand_over(position)
+  @room.party_to_edit(table.number).eat(plate.dish)
+  plate
+}
 
 pub fn Day.make(edit self, dish: Dish, position: Size) -> Plate fails Refusal {
   @belt.make(dish, position)

@@ -15,6 +15,9 @@ pub type TableSizes = List<SeatCount> where 1 <= it.sum() <= max_seats
 
 pub fn belt_size(seats: SeatCount) -> Int { kitchen_size + seats * positions_per_seat }
 
+// The first of the positions that are in front of a seat.
+pub fn position_of_seat(seat: Int) -> Int { kitchen_size + (seat - 1) * positions_per_seat }
+
 pub const max_time = 24 * 60 * 60
 
 // A time of day, in seconds since opening.

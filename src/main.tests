@@ -78,3 +78,16 @@ test "whatever fails, a batch is saved whole or not at all, and a confirmed one 
       or (listing == "OK time 0 plates 0" and not reply.starts_with("OK"))
   })
 }
+
+test "when a plate is reported taken and discarded at once, only one report counts" {
+  with_server(() => {
+    for request in ["OPEN 1", "SEAT 1 1", "MAKE tuna 9", "TIME 4"] {
+      expect send("chef", request).starts_with("OK")
+    }
+
+    replies =
+      simulate(only: [], () => tasks.map(["TAKE 1 1", "DISCARD 1"], line => send(line, line)))
+    expect replies.count(reply => reply.starts_with("OK")) == 1
+    expect replies.count(reply => reply.starts_with("ERR no_such_plate")) == 1
+  })
+}

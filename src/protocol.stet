@@ -1,12 +1,13 @@
 // Parses a line from the terminal. Commands and dishes may be in either case.
 import ./layout { SeatCount, TableSizes, Time }
 import ./menu { Dish }
+import ./party { Portions }
 import ./refusal { Refusal }
 
 pub type Request = query(Query) | command(Command)
 
 // A query changes nothing.
-pub type Query = menu | belt
+pub type Query = menu | belt | tables
 
 // A command reports something that has happened.
 pub type Command =
@@ -14,6 +15,10 @@ pub type Command =
   | make(dish: Dish, positions: List<Size>)
   | discard(plate: Size)
   | time(Time)
+  | seat(table: Size, diners: SeatCount)
+  | leave(table: Size)
+  | order(table: Size, dish: Dish, portions: Portions)
+  | take_plate(seat: Size, plate: Size)
 
 pub fn parse(line: [u8]) -> Request fails Refusal {
   text = (line.utf8() else fail Refusal.unknown).lower_ascii()
@@ -33,14 +38,25 @@ fn parse_command(words: [Str]) -> Command fails Refusal {
     ["make", dish, _, ..] => :make(parse_dish(dish), words[2..].map(word => parse_number(word)))
     ["discard", plate] => :discard(parse_number(plate))
     ["time", seconds] => :time(Time.of(parse_number(seconds)) else fail Refusal.usage)
-    ["make" | "discard" | "time", ..] => fail Refusal.usage
+    ["seat", table, diners] => :seat(parse_number(table), parse_seat_count(diners))
+    ["leave", table] => :leave(parse_number(table))
+    ["order", table, dish] => :order(parse_number(table), parse_dish(dish), 1)
+    ["order", table, dish, count] => {
+      portions = Portions.of(parse_number(count)) else fail Refusal.usage
+      :order(parse_number(table), parse_dish(dish), portions)
+    }
+    ["take", seat, plate] => :take_plate(parse_number(seat), parse_number(plate))
+    ["make" | "discard" | "time" | "seat" | "leave" | "order" | "take", ..] => fail Refusal.usage
     else => fail Refusal.unknown
   }
 }
 
 fn parse_sizes(words: [Str]) -> TableSizes fails Refusal {
-  sizes = words.map(word => SeatCount.of(parse_number(word)) else fail Refusal.usage)
-  TableSizes.of(sizes) else fail Refusal.usage
+  TableSizes.of(words.map(word => parse_seat_count(word))) else fail Refusal.usage
+}
+
+fn parse_seat_count(word: Str) -> SeatCount fails Refusal {
+  SeatCount.of(parse_number(word)) else fail Refusal.usage
 }
 
 fn parse_dish(word: Str) -> Dish fails Refusal {

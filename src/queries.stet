@@ -4,6 +4,7 @@ import ./day { Day }
 import ./menu { Dish }
 import ./protocol { Query }
 import ./refusal { Refusal }
+import ./room { Table }
 import ./state { State }
 
 // Returns the lines of the reply.
@@ -11,6 +12,7 @@ pub fn run(state: State, query: Query) -> List<Text> fails Refusal {
   match query {
     :menu => menu_lines()
     :belt => belt_lines(state.today())
+    :tables => state.today().room.tables.map(table => table_line(table)) + ["OK"]
   }
 }
 
@@ -27,6 +29,19 @@ fn belt_lines(day: Day) -> List<Text> {
   }
 
   lines + ["OK time {day.belt.now} plates {lines.size}"]
+}
+
+fn table_line(table: Table) -> Text {
+  start = "TABLE {table.number} seats {table.first_seat} to {table.first_seat + table.seats - 1}"
+  party = table.party else return "{start} free"
+  var requests = ""
+  for dish in Dish.all {
+    count = party.requests[Int(dish)]
+    if count > 0 { requests.add(" {dish.name} {count}") }
+  }
+
+  waiting = if requests.is_empty() { "" } else { " requests{requests}" }
+  "{start} diners {party.diners} eaten {party.eaten.sum()}{waiting}"
 }
 
 // Lists every flagged plate, and not just the new ones, in case a reply was lost or overlooked.

@@ -9,6 +9,12 @@ pub table Refusal | explanation: Str {
   not_in_kitchen  | "that position isn't in the kitchen"
   occupied        | "that position already holds a plate"
   past            | "the clock is already later than that"
+  no_such_table   | "there's no table with that number"
+  table_in_use    | "that table already has a party"
+  too_many_diners | "that table hasn't enough seats"
+  empty_table     | "nobody is at that table"
+  empty_seat      | "nobody is in that seat"
+  out_of_reach    | "that plate isn't in front of that seat's table"
 }
 
 pub fn Refusal.reply(self) -> Text { "ERR {@name}: {@explanation}" }

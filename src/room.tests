@@ -1,0 +1,47 @@
+import ./terminal { Terminal }
+
+test "a party needs a free table that's large enough" {
+  var chef = Terminal.after(["OPEN 2 4"])
+  expect chef.send("SEAT 2 3") == "OK seats 3 to 5"
+  expect chef.send("SEAT 2 1") == "ERR table_in_use"
+  expect chef.send("SEAT 1 3") == "ERR too_many_diners"
+  expect chef.send("SEAT 1 0") == "ERR usage"
+  expect chef.send(each("SEAT 0 1", "SEAT 3 1", "LEAVE 3", "ORDER 3 eel")) == "ERR no_such_table"
+  expect chef.send(each("LEAVE 1", "ORDER 1 eel")) == "ERR empty_table"
+  expect chef.send("LEAVE 2") == "OK eaten 0"
+  expect chef.send("SEAT 2 4") == "OK seats 3 to 6"
+}
+
+test "a diner can take a plate only while it's in front of the table" {
+  var chef = Terminal.after(["OPEN 1 2 1", "SEAT 2 1", "MAKE tuna 9 8 5 4", "TIME 28"])
+  expect chef.send("TAKE 2 1") == "ERR out_of_reach"  // The table has positions 12 to 15.
+  expect chef.send("TAKE 2 4") == "ERR out_of_reach"
+  expect chef.send(each("TAKE 0 2", "TAKE 1 2", "TAKE 3 2", "TAKE 5 2")) == "ERR empty_seat"
+  expect chef.send("TAKE 2 2") == "OK taken tuna"
+  expect chef.send("TAKE 2 3") == "OK taken tuna"
+  expect chef.send(each("TAKE 2 3", "DISCARD 3")) == "ERR no_such_plate"
+  expect chef.send("LEAVE 2") == "OK eaten 2"
+}
+
+test "a request stays open until its own table takes that dish" {
+  var chef = Terminal.after(["OPEN 1 1", "SEAT 1 1", "SEAT 2 1", "MAKE eel 9 8"])
+  expect chef.send("ORDER 2 eel") == "OK requested 1"
+  expect chef.send("ORDER 2 eel 2") == "OK requested 3"
+  for request in ["TIME 4", "TAKE 1 1", "TIME 16", "TAKE 2 2"] { chef.run(request) }
+  expect chef.send("TABLES") == """
+    TABLE 1 seats 1 to 1 diners 1 eaten 1
+    TABLE 2 seats 2 to 2 diners 1 eaten 1 requests eel 2
+    OK
+    """
+
+  chef.run("LEAVE 2")
+  expect chef.send("TABLES").ends_with("TABLE 2 seats 2 to 2 free\nOK")
+}
+
+test "taking an expired plate is recorded, with a warning" {
+  var chef = Terminal.after(["OPEN 5", "SEAT 1 1", "MAKE tuna 1 0"])
+  for _ in 0..3 { chef.run("TIME 1799") }  // The clock stops for each flag.
+  expect chef.send("TAKE 1 1") == "OK taken tuna"
+  chef.run("TIME 1800")
+  expect chef.send("TAKE 1 2") == "WARN plate 2 had expired\nOK taken tuna"
+}
