@@ -116,6 +116,14 @@ pub fn Belt.discard(edit self, position: Size) -> Plate {
   plate
 }
 
+pub fn Belt.discard_all(edit self) {
+  claim every place in @positions { place is none }
+
+  for position in 0..@positions.size {
+    if @positions[position] is not none { _ = @discard(position) }
+  }
+}
+
 // Lets one second pass. Returns true if a plate was flagged as it came into the kitchen.
 pub fn Belt.tick(edit self) -> Bool {
   require @now < layout.max_time

@@ -1,8 +1,10 @@
 // Carries out the terminal's reports. Each edits a draft of the state, which is dropped if the
 // report is refused.
+import ./menu { Dish }
 import ./protocol { Command }
 import ./queries
 import ./refusal { Refusal }
+import ./report
 import ./state { State }
 
 // Returns the lines of the reply.
@@ -44,6 +46,15 @@ pub fn run(edit state: State, command: Command) -> List<Text> fails Refusal {
       var lines = List<Text>()
       if plate.has_expired(day.belt.now) { lines.push("WARN plate {id} had expired") }
       lines + ["OK taken {plate.dish.name}"]
+    }
+    :last_orders => {
+      edit day = state.today_to_edit()
+      day.call_last_orders()
+      ["OK requests {Dish.all.sum(dish => day.room.requested(dish))}"]
+    }
+    :close => {
+      state.today_to_edit().close()
+      report.lines(state.today())
     }
   }
 }

@@ -8,20 +8,38 @@ import ./party { Party, Portions }
 import ./refusal { Refusal }
 import ./room { Room }
 
-pub type Day { pub readonly belt: Belt, pub readonly room: Room }
+// Service begins when the first party is seated.
+pub type Phase = opening | service | last_orders | closed
+
+pub type Day {
+  pub readonly belt: Belt,
+  pub readonly room: Room,
+  pub readonly phase: Phase = :opening,
+  pub readonly left_at_closing: Size = 0,  // plates
+}
+  // There's no way back from last orders, and no request is added after them.
+  claim every method {
+    if old @phase is :last_orders | :closed {
+      @phase is :last_orders | :closed
+        and every dish in Dish.all { @room.requested(dish) <= (old @room).requested(dish) }
+    }
+  }
 
 pub Day is store.Row
 
 pub fn Day.new(sizes: TableSizes) -> Day { Day { belt: Belt(sizes.sum()), room: Room(sizes) } }
 
 pub fn Day.seat(edit self, table: Size, diners: SeatCount) fails Refusal {
+  @check_before_last_orders()
   @room.seat(table, diners)
+  @phase = :service
 }
 
 pub fn Day.leave(edit self, table: Size) -> Party fails Refusal { @room.leave(table) }
 
 // Returns how many plates of the dish the table is now waiting for.
 pub fn Day.order(edit self, table: Size, dish: Dish, portions: Portions) -> Size fails Refusal {
+  @check_before_last_orders()
   edit party = @room.party_to_edit(table)
   party.order(dish, portions)
   party.requests[Int(dish)]
@@ -65,4 +83,26 @@ pub fn Day.advance(edit self, time: Time) fails Refusal {
     has_flagged = @belt.tick()
     if has_flagged { return }
   }
+}
+
+pub fn Day.call_last_orders(edit self) fails Refusal {
+  @check_before_last_orders()
+  @phase = :last_orders
+}
+
+// Everyone leaves, and whatever is still on the belt is waste.
+pub fn Day.close(edit self) fails Refusal {
+  claim if succeeds {
+    every place in @belt.positions { place is none }
+  }
+
+  if @phase is not :last_orders { fail Refusal.too_early }
+  @room.clear()
+  @left_at_closing = @belt.positions.count(place => place is not none)
+  @belt.discard_all()
+  @phase = :closed
+}
+
+fn Day.check_before_last_orders(self) fails Refusal {
+  if @phase is :last_orders | :closed { fail Refusal.last_orders }
 }

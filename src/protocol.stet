@@ -7,7 +7,7 @@ import ./refusal { Refusal }
 pub type Request = query(Query) | command(Command)
 
 // A query changes nothing.
-pub type Query = menu | belt | tables
+pub type Query = menu | belt | tables | report
 
 // A command reports something that has happened.
 pub type Command =
@@ -19,6 +19,8 @@ pub type Command =
   | leave(table: Size)
   | order(table: Size, dish: Dish, portions: Portions)
   | take_plate(seat: Size, plate: Size)
+  | last_orders
+  | close
 
 pub fn parse(line: [u8]) -> Request fails Refusal {
   text = (line.utf8() else fail Refusal.unknown).lower_ascii()
@@ -46,7 +48,10 @@ fn parse_command(words: [Str]) -> Command fails Refusal {
       :order(parse_number(table), parse_dish(dish), portions)
     }
     ["take", seat, plate] => :take_plate(parse_number(seat), parse_number(plate))
-    ["make" | "discard" | "time" | "seat" | "leave" | "order" | "take", ..] => fail Refusal.usage
+    ["last"] => :last_orders
+    ["close"] => :close
+    ["make" | "discard" | "time" | "seat" | "leave" | "order" | "take" | "last" | "close", ..] =>
+      fail Refusal.usage
     else => fail Refusal.unknown
   }
 }

@@ -4,6 +4,7 @@ import ./day { Day }
 import ./menu { Dish }
 import ./protocol { Query }
 import ./refusal { Refusal }
+import ./report
 import ./room { Table }
 import ./state { State }
 
@@ -13,6 +14,7 @@ pub fn run(state: State, query: Query) -> List<Text> fails Refusal {
     :menu => menu_lines()
     :belt => belt_lines(state.today())
     :tables => state.today().room.tables.map(table => table_line(table)) + ["OK"]
+    :report => report.lines(state.today())
   }
 }
 

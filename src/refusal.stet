@@ -15,6 +15,8 @@ pub table Refusal | explanation: Str {
   empty_table     | "nobody is at that table"
   empty_seat      | "nobody is in that seat"
   out_of_reach    | "that plate isn't in front of that seat's table"
+  last_orders     | "last orders have been called"
+  too_early       | "call last orders before closing"
 }
 
 pub fn Refusal.reply(self) -> Text { "ERR {@name}: {@explanation}" }

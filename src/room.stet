@@ -1,6 +1,7 @@
 // The tables, and who is at them. Tables and seats are numbered from 1, in the belt's direction.
 import server/store
 import ./layout { SeatCount, TableSizes }
+import ./menu { Dish }
 import ./party { Party }
 import ./refusal { Refusal }
 
@@ -18,7 +19,14 @@ pub fn Table.can_reach(self, position: Int) -> Bool {
   @first_position() <= position < layout.position_of_seat(@first_seat + @seats)
 }
 
-pub type Room { pub readonly tables: List<Table> }
+pub fn Table.requested(self, dish: Dish) -> Size {
+  if @party is some(party) { party.requests[Int(dish)] } else { 0 }
+}
+
+pub type Room {
+  pub readonly tables: List<Table>,
+  pub readonly missed_requests: Size = 0,  // plates that parties ordered, and left without
+}
 
 pub Room is store.Row
 
@@ -30,6 +38,9 @@ pub fn Room.new(sizes: TableSizes) -> Room {
 
   Room { tables }
 }
+
+// The plates of a dish that have been ordered and not yet taken.
+pub fn Room.requested(self, dish: Dish) -> Int { @tables.sum(table => table.requested(dish)) }
 
 pub fn Room.table_with_diner_in(self, seat: Int) -> Table fails Refusal {
   @tables.first_where(table => table.has_diner_in(seat)) else fail Refusal.empty_seat
@@ -44,7 +55,15 @@ pub fn Room.seat(edit self, number: Size, diners: SeatCount) fails Refusal {
 
 // The party's open requests go with it.
 pub fn Room.leave(edit self, number: Size) -> Party fails Refusal {
-  @table_to_edit(number).party.take() else fail Refusal.empty_table
+  party = @table_to_edit(number).party.take() else fail Refusal.empty_table
+  @missed_requests += party.requests.sum()
+  party
+}
+
+pub fn Room.clear(edit self) {
+  for edit table in @tables {
+    if table.party.take() is some(party) { @missed_requests += party.requests.sum() }
+  }
 }
 
 pub fn Room.party_to_edit(edit self, number: Size) -> edit Party fails Refusal {

@@ -19,14 +19,17 @@ pub const database = saved_state.Database<State>.new()
 
 pub fn State.new() -> State { State {} }
 
+// This replaces the previous day, and its report.
 pub fn State.open(edit self, sizes: TableSizes) {
-  if @day is not none { fail Refusal.already_open }
+  if @day is some(today) and today.phase is not :closed { fail Refusal.already_open }
   @day = Day(sizes)
 }
 
+// A day that has closed can still be read, but not changed.
 pub fn State.today(self) -> read Day fails Refusal { @day else fail Refusal.not_open }
 
 pub fn State.today_to_edit(edit self) -> edit Day fails Refusal {
   edit today = @day else fail Refusal.not_open
+  if today.phase is :closed { fail Refusal.not_open }
   today
 }
