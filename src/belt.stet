@@ -69,6 +69,12 @@ pub fn Belt.new(seats: SeatCount) -> Belt {
 
 pub fn Belt.lap_seconds(self) -> Int { @positions.size * step_seconds }
 
+// Diners aren't expected to take a flagged plate.
+pub fn Belt.on_offer_at(self, position: Size) -> Dish? {
+  plate = try @positions[position]
+  if plate.is_flagged() { none } else { plate.dish }
+}
+
 pub fn Belt.position_of(self, id: Int) -> Size fails Refusal {
   @positions.find_where(place => place?.id == id) else fail Refusal.no_such_plate
 }

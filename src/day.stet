@@ -81,6 +81,7 @@ pub fn Day.advance(edit self, time: Time) fails Refusal {
   if time < @belt.now { fail Refusal.past }
   while @belt.now < time {
     has_flagged = @belt.tick()
+    if @belt.now % layout.step_seconds == 0 { @room.watch(@belt) }
     if has_flagged { return }
   }
 }

@@ -34,7 +34,7 @@ fn belt_lines(day: Day) -> List<Text> {
 }
 
 fn table_line(table: Table) -> Text {
-  start = "TABLE {table.number} seats {table.first_seat} to {table.first_seat + table.seats - 1}"
+  start = "TABLE {table.number} seats {table.first_seat} to {table.last_seat()}"
   party = table.party else return "{start} free"
   var requests = ""
   for dish in Dish.all {

@@ -1,9 +1,12 @@
 // The day's report, which covers the day so far if it hasn't closed yet.
 import ./day { Day }
 import ./menu { Dish }
+import ./variety
+
+const seats_listed = 5
 
 pub fn lines(day: Day) -> List<Text> {
-  dish_lines(day) + total_lines(day) + ["OK {day.phase.name}"]
+  dish_lines(day) + total_lines(day) + variety_lines(day) + ["OK {day.phase.name}"]
 }
 
 fn dish_lines(day: Day) -> List<Text> {
@@ -30,4 +33,12 @@ fn total_lines(day: Day) -> List<Text> {
     "WASTE percent {percent.to_fixed(1)} yen {yen} left_at_closing {day.left_at_closing}",
     "MISSED requests {day.room.missed_requests}",
   ]
+}
+
+fn variety_lines(day: Day) -> List<Text> {
+  variety.ranking(day.room.views).first_items(seats_listed).map(entry => {
+    table = day.room.tables.first_where(table => entry.seat <= table.last_seat())
+      else panic("every seat is at a table")
+    "LEAST_VARIETY seat {entry.seat} table {table.number} dishes {entry.dishes.to_fixed(1)}"
+  })
 }

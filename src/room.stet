@@ -1,11 +1,15 @@
 // The tables, and who is at them. Tables and seats are numbered from 1, in the belt's direction.
 import server/store
+import ./belt { Belt }
 import ./layout { SeatCount, TableSizes }
 import ./menu { Dish }
 import ./party { Party }
 import ./refusal { Refusal }
+import ./variety { View }
 
 pub data Table { number: Size, first_seat: SeatCount, seats: SeatCount, party: Party? = none }
+
+pub fn Table.last_seat(self) -> Int { @first_seat + @seats - 1 }
 
 // Diners sit from the table's first seat on.
 pub fn Table.has_diner_in(self, seat: Int) -> Bool {
@@ -25,6 +29,7 @@ pub fn Table.requested(self, dish: Dish) -> Size {
 
 pub type Room {
   pub readonly tables: List<Table>,
+  pub readonly views: List<View>,          // one for each seat
   pub readonly missed_requests: Size = 0,  // plates that parties ordered, and left without
 }
 
@@ -36,7 +41,7 @@ pub fn Room.new(sizes: TableSizes) -> Room {
     tables.push(Table { number: index + 1, first_seat: sizes[..index].sum() + 1, seats })
   }
 
-  Room { tables }
+  Room { tables, views: List.filled(sizes.sum(), View {}) }
 }
 
 // The plates of a dish that have been ordered and not yet taken.
@@ -63,6 +68,17 @@ pub fn Room.leave(edit self, number: Size) -> Party fails Refusal {
 pub fn Room.clear(edit self) {
   for edit table in @tables {
     if table.party.take() is some(party) { @missed_requests += party.requests.sum() }
+  }
+}
+
+// Notes what has just come in front of each seat. Call it after each step of the belt.
+pub fn Room.watch(edit self, belt: Belt) {
+  for table in @tables {
+    for seat in table.first_seat..=table.last_seat() {
+      edit view = @views[seat - 1]
+      if belt.on_offer_at(layout.position_of_seat(seat)) is some(dish) { view.see(dish, belt.now) }
+      if table.has_diner_in(seat) { view.sample(belt.now) }
+    }
   }
 }
 
