@@ -43,7 +43,8 @@ fn table_line(table: Table) -> Text {
   }
 
   waiting = if requests.is_empty() { "" } else { " requests{requests}" }
-  "{start} diners {party.diners} eaten {party.eaten.sum()}{waiting}"
+  appetite = party.appetite().to_fixed(1)
+  "{start} diners {party.diners} eaten {party.eaten.sum()} appetite {appetite}{waiting}"
 }
 
 // Lists every flagged plate, and not just the new ones, in case a reply was lost or overlooked.

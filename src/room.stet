@@ -71,9 +71,11 @@ pub fn Room.clear(edit self) {
   }
 }
 
-// Notes what has just come in front of each seat. Call it after each step of the belt.
+// Notes what has just come in front of each table and seat. Call it after each step of the belt.
 pub fn Room.watch(edit self, belt: Belt) {
-  for table in @tables {
+  for edit table in @tables {
+    has_new_plate = belt.on_offer_at(table.first_position()) is not none
+    if has_new_plate and edit table.party is some(party) { party.passed_up += 1 }
     for seat in table.first_seat..=table.last_seat() {
       edit view = @views[seat - 1]
       if belt.on_offer_at(layout.position_of_seat(seat)) is some(dish) { view.see(dish, belt.now) }

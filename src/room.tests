@@ -29,8 +29,8 @@ test "a request stays open until its own table takes that dish" {
   expect chef.send("ORDER 2 eel 2") == "OK requested 3"
   for request in ["TIME 4", "TAKE 1 1", "TIME 16", "TAKE 2 2"] { chef.run(request) }
   expect chef.send("TABLES") == """
-    TABLE 1 seats 1 to 1 diners 1 eaten 1
-    TABLE 2 seats 2 to 2 diners 1 eaten 1 requests eel 2
+    TABLE 1 seats 1 to 1 diners 1 eaten 1 appetite 7.0
+    TABLE 2 seats 2 to 2 diners 1 eaten 1 appetite 7.0 requests eel 2
     OK
     """
 

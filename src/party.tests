@@ -1,0 +1,34 @@
+import ./terminal { Terminal }
+
+fn appetite_in(edit chef: Terminal) -> Text {
+  chef.send("TABLES").cut_text("appetite ").1?.words().first() else panic("nobody is seated")
+}
+
+test "appetite starts at eight plates a diner, and falls to one while they go on eating" {
+  var pair = Party { diners: 2 }
+  expect pair.appetite() == 16.0
+  for _ in 0..5 { pair.eat(:tuna) }
+  expect pair.appetite() == 11.0
+  for _ in 0..20 { pair.eat(:tuna) }
+  expect pair.appetite() == 2.0
+}
+
+test "appetite fades as plates are passed up, and returns with an order" {
+  // A lap takes 48 seconds.
+  var chef = Terminal.after(["OPEN 1", "SEAT 1 1", "MAKE inari 9 8 7 6 5"])
+  chef.run("TIME {15 * 48}")
+  expect appetite_in(edit chef) == "4.0"
+  chef.run("TIME {40 * 48}")
+  expect appetite_in(edit chef) == "0.0"
+  chef.run("ORDER 1 eel")
+  expect appetite_in(edit chef) == "8.0"
+}
+
+test "a table that's been offered nothing stays hungry" {
+  var chef = Terminal.after(["OPEN 1", "SEAT 1 1", "TIME 7200"])
+  expect appetite_in(edit chef) == "8.0"
+}
+
+test "a party has room for what it has ordered" {
+  expect Party { diners: 1, requests: [2; dish_count], passed_up: 999 }.appetite() == 20.0
+}
