@@ -75,6 +75,16 @@ pub fn Belt.on_offer_at(self, position: Size) -> Dish? {
   if plate.is_flagged() { none } else { plate.dish }
 }
 
+pub fn Belt.count_on_offer(self, dish: Dish) -> Size {
+  @positions.count(place => place is some(plate) and plate.dish == dish and not plate.is_flagged())
+}
+
+// Whether the plate here will get through its next visit to the kitchen without a flag.
+pub fn Belt.has_another_lap(self, position: Size) -> Bool {
+  comes_in_at = (@now / step_seconds + @positions.size - position) * step_seconds
+  @positions[position] is some(plate) and plate.expires_at() >= comes_in_at + @lap_seconds()
+}
+
 pub fn Belt.position_of(self, id: Int) -> Size fails Refusal {
   @positions.find_where(place => place?.id == id) else fail Refusal.no_such_plate
 }

@@ -7,7 +7,7 @@ import ./refusal { Refusal }
 pub type Request = query(Query) | command(Command)
 
 // A query changes nothing.
-pub type Query = menu | belt | tables | report
+pub type Query = next | menu | belt | tables | report
 
 // A command reports something that has happened.
 pub type Command =
@@ -24,7 +24,8 @@ pub type Command =
 
 pub fn parse(line: [u8]) -> Request fails Refusal {
   text = (line.utf8() else fail Refusal.unknown).lower_ascii()
-  words = text.words().list()
+  (request, _comment) = text.cut('#')  // This lets a line of advice be sent back as it is.
+  words = request.words().list()
   verb = words.first() else fail Refusal.unknown
   if Query.from_name(verb) is some(query) {
     if words.size > 1 { fail Refusal.usage }

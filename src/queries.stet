@@ -1,4 +1,5 @@
 // Answers the terminal's questions.
+import ./advice { Reason, Suggestion }
 import ./belt { Belt, Plate }
 import ./day { Day }
 import ./menu { Dish }
@@ -11,10 +12,32 @@ import ./state { State }
 // Returns the lines of the reply.
 pub fn run(state: State, query: Query) -> List<Text> fails Refusal {
   match query {
+    :next => advice_lines(state.today())
     :menu => menu_lines()
     :belt => belt_lines(state.today())
     :tables => state.today().room.tables.map(table => table_line(table)) + ["OK"]
     :report => report.lines(state.today())
+  }
+}
+
+fn advice_lines(day: Day) -> List<Text> fails Refusal {
+  if day.phase is :closed { fail Refusal.not_open }
+  suggestions = advice.suggest(day)
+  batches = suggestions.chunks_by(each => each.pick.dish).map(batch => batch_line(batch))
+  flag_lines(day.belt) + batches + ["OK {day.phase.name} plates {suggestions.size}"]
+}
+
+fn batch_line(batch: [Suggestion]) -> Text {
+  var reasons = List<Text>()
+  for each in batch { reasons.push_unique(reason_text(each.pick.reason)) }
+  positions = batch.map(each => "{each.position}").join(" ")
+  "MAKE {batch[0].pick.dish.name} {positions} # {reasons.join(", ")}"
+}
+
+fn reason_text(reason: Reason) -> Text {
+  match reason {
+    :requested(table) => "ordered by table {table}"
+    :display => "opening display"
   }
 }
 

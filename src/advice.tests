@@ -1,0 +1,70 @@
+import ./terminal { Terminal }
+
+test "before anyone comes, a quarter of the belt is stocked with different dishes" {
+  var chef = Terminal.after(["OPEN 2 2", "MAKE tuna 8"])
+  expect chef.send("NEXT") == """
+    MAKE salmon 9 # opening display
+    MAKE yellowtail 7 # opening display
+    MAKE shrimp 6 # opening display
+    OK opening plates 3
+    """
+
+  for line in chef.send("NEXT").lines().first_items(3) { chef.run(line) }
+  expect chef.send("NEXT") == "OK opening plates 0"
+}
+
+test "after last orders only requests are made, in small batches" {
+  var chef = Terminal.after([
+    "OPEN 2 2", "SEAT 1 2", "SEAT 2 2", "ORDER 1 eel", "ORDER 1 inari", "ORDER 2 eel 4", "LAST",
+  ])
+  expect chef.send("NEXT") == """
+    MAKE eel 9 8 7 # ordered by table 1, ordered by table 2
+    MAKE inari 6 # ordered by table 1
+    OK last_orders plates 4
+    """
+
+  for request in ["MAKE eel 9 8 7", "MAKE inari 6"] { chef.run(request) }
+  expect chef.send("NEXT") == "MAKE eel 5 4 # ordered by table 2\nOK last_orders plates 2"
+  chef.run("LEAVE 2")
+  expect chef.send("NEXT") == "OK last_orders plates 0"
+  chef.run("CLOSE")
+  expect chef.send("NEXT") == "ERR not_open"
+}
+
+test "a request is made again if a nearer table takes its plate" {
+  var chef = Terminal.after([
+    "OPEN 1 1", "SEAT 1 1", "SEAT 2 1", "ORDER 2 eel", "LAST", "MAKE eel 9", "TIME 4",
+  ])
+  expect chef.send("NEXT") == "OK last_orders plates 0"
+  chef.run("TAKE 1 1")
+  expect chef.send("NEXT") == "MAKE eel 9 # ordered by table 2\nOK last_orders plates 1"
+}
+
+test "a plate that has gone past counts for a request only if it will be back soon" {
+  for (sizes, plates) in [("1 9", 0), ("1 199", 1)] {
+    var chef = Terminal.after([
+      "OPEN {sizes}",
+      "MAKE inari 9",
+      "TIME 40",
+      "SEAT 1 1",
+      "ORDER 1 inari",
+      "LAST",
+    ])
+    expect chef.send("NEXT").ends_with("plates {plates}")
+  }
+}
+
+test "a plate that's flagged, or will be before it's back, doesn't count for a request" {
+  var chef =
+    Terminal.after(["OPEN 1 4", "MAKE tuna 9", "SEAT 1 1", "ORDER 1 tuna", "LAST", "TIME 1680"])
+  expect chef.send("NEXT") == "OK last_orders plates 0"
+  chef.run("TIME 1700")
+  expect chef.send("NEXT") == "MAKE tuna 9 # ordered by table 1\nOK last_orders plates 1"
+  chef.run("TIME 1724")
+  expect chef.send("NEXT").starts_with("FLAG 1 tuna at 0 expires 1800\nMAKE tuna 9 ")
+}
+
+test "nothing is suggested when there's no gap" {
+  var chef = Terminal.after(["OPEN 1", "SEAT 1 1", "ORDER 1 eel", "MAKE tuna 0 1 2 3 4 5 6 7 8 9"])
+  expect chef.send("NEXT") == "OK service plates 0"
+}
