@@ -1,13 +1,17 @@
 // Decides what the chef should make next. Requests come first, whatever the time of day.
 import ./belt { Belt }
 import ./day { Day }
+import ./forecast { Forecast }
 import ./layout { kitchen_size }
 import ./menu { ByDish, Dish, dish_count }
 import ./route
 
 const max_batch = 3  // plates of one dish
 
-pub type Reason = requested(table: Size) | display
+// A plate that's less likely than this to be eaten on its first lap isn't worth the waste.
+const min_chance_eaten = 0.3
+
+pub type Reason = requested(table: Size) | display | appetite(table: Size)
 
 // One plate to make.
 pub data Pick { dish: Dish, reason: Reason }
@@ -55,7 +59,8 @@ fn choose(day: Day, gaps: Size) -> List<Pick> {
   var picks = for_requests(day, gaps)
   match day.phase {
     :opening => add_display(edit picks, day.belt, gaps)
-    :service | :last_orders | :closed => {}
+    :service => add_for_appetites(edit picks, day, gaps)
+    :last_orders | :closed => {}
   }
 
   picks
@@ -100,5 +105,21 @@ fn add_display(edit picks: List<Pick>, belt: Belt, gaps: Size) {
         )
       else return
     picks.push(Pick { dish, reason: :display })
+  }
+}
+
+// Adds the plate that's worth most, again and again, until no other is likely to be eaten.
+fn add_for_appetites(edit picks: List<Pick>, day: Day, gaps: Size) {
+  var forecast = Forecast(day)
+  for pick in picks { forecast.add(pick.dish) }
+  while picks.size < gaps {
+    best = Dish.all
+        .filter(dish => plates_of(picks, dish) < max_batch)
+        .map(dish => forecast.prospect(dish))
+        .filter(prospect => prospect.chance_eaten >= min_chance_eaten)
+        .max_by(prospect => prospect.worth)
+      else return
+    forecast.add(best.dish)
+    picks.push(Pick { dish: best.dish, reason: :appetite(best.table) })
   }
 }

@@ -68,3 +68,24 @@ test "nothing is suggested when there's no gap" {
   var chef = Terminal.after(["OPEN 1", "SEAT 1 1", "ORDER 1 eel", "MAKE tuna 0 1 2 3 4 5 6 7 8 9"])
   expect chef.send("NEXT") == "OK service plates 0"
 }
+
+test "in service the belt is stocked for those who are seated, and no further" {
+  var chef = Terminal.after(["OPEN 10 10", "SEAT 2 1"])
+  lines = chef.send("NEXT").lines().map(line => Text(line))
+  expect lines[0].starts_with("MAKE salmon 9 ") and lines[0].ends_with("# for table 2")
+  for line in lines[..lines.size - 1] { chef.run(line) }
+  chef.run("TIME 40")
+  expect chef.send("NEXT") == "OK service plates 0"
+
+  chef.run("SEAT 1 4")
+  expect chef.send("NEXT").ends_with("# for table 1\nOK service plates 10")
+  for request in ["LEAVE 1", "LEAVE 2", "TIME 400"] { chef.run(request) }
+  expect chef.send("NEXT") == "OK service plates 0"
+}
+
+test "a request gets the first gap, however popular the other dishes are" {
+  var chef = Terminal.after(["OPEN 4 4 1", "SEAT 1 4", "SEAT 2 4", "SEAT 3 1", "ORDER 3 cucumber"])
+
+  // Only one plate in four is expected to get past two hungry tables, so it gets a full batch.
+  expect chef.send("NEXT").starts_with("MAKE cucumber 9 8 7 # ordered by table 3, for table 3\n")
+}

@@ -38,6 +38,7 @@ fn reason_text(reason: Reason) -> Text {
   match reason {
     :requested(table) => "ordered by table {table}"
     :display => "opening display"
+    :appetite(table) => "for table {table}"
   }
 }
 
