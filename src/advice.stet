@@ -9,7 +9,7 @@ import ./route
 const max_batch = 3  // plates of one dish
 
 // A plate that's less likely than this to be eaten on its first lap isn't worth the waste.
-const min_chance_eaten = 0.3
+const min_chance_eaten = 0.12
 
 pub type Reason = requested(table: Size) | display | appetite(table: Size)
 

@@ -86,6 +86,6 @@ test "in service the belt is stocked for those who are seated, and no further" {
 test "a request gets the first gap, however popular the other dishes are" {
   var chef = Terminal.after(["OPEN 4 4 1", "SEAT 1 4", "SEAT 2 4", "SEAT 3 1", "ORDER 3 cucumber"])
 
-  // Only one plate in four is expected to get past two hungry tables, so it gets a full batch.
-  expect chef.send("NEXT").starts_with("MAKE cucumber 9 8 7 # ordered by table 3, for table 3\n")
+  // A plate is more likely than not to be taken by one of two hungry tables, so it gets a spare.
+  expect chef.send("NEXT").starts_with("MAKE cucumber 9 8 # ordered by table 3, for table 3\n")
 }

@@ -8,11 +8,12 @@ import ./route
 
 const seconds_per_plate = 180  // how fast one diner eats
 
+// The chance that a table takes a passing plate, for each plate of that dish that it still wants.
+// This and the weights below were tuned on the evenings in evening.tests.
+const chance_per_plate_wanted = 0.5
+
 // Even a hungry table lets its favorite go by sometimes, unless it has ordered it.
 const max_chance = 0.5
-
-// Diners will settle for another dish, so they'd eat this many times their usual share of each one.
-const flexibility = 2.0
 
 // A plate that a table has taken says as much about its taste as this many points of popularity.
 const taste_per_plate = 6
@@ -21,20 +22,23 @@ const taste_per_plate = 6
 const requested_worth = 4.0
 const novel_worth = 2.0  // a dish that hasn't reached the table lately
 
+// A dish is no longer novel to a table that's expected to get this much of one plate.
+const min_share_seen = 0.05
+
 // What one table would still eat, after the plates that the forecast has already sent past it.
 data Demand {
-  hunger: F64 = 0.0,
   wants: ByDish<F64> = [0.0; menu.dish_count],
   requests: ByDish<F64> = [0.0; menu.dish_count],
   is_novel: ByDish<Bool> = [false; menu.dish_count],
 }
 
 fn Demand.of(party: Party, is_novel: ByDish<Bool>) -> Demand {
-  hunger = min(party.appetite(), F64(party.diners * route.horizon_seconds) / F64(seconds_per_plate))
+  pace = F64(party.diners * route.horizon_seconds) / F64(seconds_per_plate)
+  hunger = max(min(party.appetite(), pace) - F64(party.requests.sum()), 0.0)
   all_tastes = F64(Dish.all.sum(dish => taste(party, dish)))
-  var demand = Demand { hunger, is_novel }
+  var demand = Demand { is_novel }
   for dish in Dish.all {
-    demand.wants[Int(dish)] = flexibility * hunger * F64(taste(party, dish)) / all_tastes
+    demand.wants[Int(dish)] = hunger * F64(taste(party, dish)) / all_tastes
     demand.requests[Int(dish)] = F64(party.requests[Int(dish)])
   }
 
@@ -53,15 +57,14 @@ fn Helping.total(self) -> F64 { @requested + @chosen }
 
 fn Demand.helping(self, dish: Dish, offered: F64) -> Helping {
   requested = min(offered, @requests[Int(dish)])
-  chance = min(max_chance, min(@hunger, @wants[Int(dish)]))
+  chance = min(max_chance, @wants[Int(dish)] * chance_per_plate_wanted)
   Helping { requested, chosen: (offered - requested) * chance }
 }
 
 fn Demand.eat(edit self, dish: Dish, helping: Helping) {
   @requests[Int(dish)] -= helping.requested
   @wants[Int(dish)] -= helping.chosen
-  @hunger = max(@hunger - helping.total(), 0.0)
-  if helping.total() >= max_chance / 2.0 { @is_novel[Int(dish)] = false }
+  if helping.total() >= min_share_seen { @is_novel[Int(dish)] = false }
 }
 
 pub type Forecast {

@@ -12,8 +12,9 @@ test "a nearer table gets first pick" {
 
 test "a circling plate only feeds the tables that it will reach" {
   forecast = forecast_after(["OPEN 1 198 1", "MAKE eel 9", "TIME 40", "SEAT 1 1", "SEAT 3 1"])
-  expect forecast.demands[2].hunger < forecast.demands[0].hunger
-  expect forecast.demands[0].hunger == 600.0 / 180.0
+  untouched = Demand.of(Party { diners: 1 }, [false; menu.dish_count]).wants
+  expect forecast.demands[0].wants == untouched
+  expect forecast.demands[2].wants[Int(Dish.eel)] < untouched[Int(Dish.eel)]
 }
 
 test "a request needs more than one plate if hungry tables come first" {
