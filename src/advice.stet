@@ -1,7 +1,7 @@
 // Decides what the chef should make next. Requests come first, whatever the time of day.
 import ./belt { Belt }
 import ./day { Day }
-import ./forecast { Forecast }
+import ./forecast { Forecast, Prospect }
 import ./layout { kitchen_size }
 import ./menu { ByDish, Dish, dish_count }
 import ./route
@@ -32,7 +32,7 @@ pub fn suggest(day: Day) -> List<Suggestion> {
   // After last orders, no more plates of a dish are suggested than diners are waiting for.
   claim if day.phase is :last_orders {
     every dish in Dish.all {
-      result.count(each => each.pick.dish == dish) <= day.room.requested(dish)
+      result.count(each => each.pick.dish == dish) <= day.room.open_requests(dish)
     }
   }
 
@@ -40,7 +40,14 @@ pub fn suggest(day: Day) -> List<Suggestion> {
   picks = choose(day, gaps.size)
   in_batches = picks.sorted_by(pick => picks.find_where(first => first.dish == pick.dish) else 0)
   var suggestions = List<Suggestion>()
-  for i, pick in in_batches { suggestions.push(Suggestion { position: gaps[i], pick }) }
+  for i, pick in in_batches {
+    invariant every dish in Dish.all {
+      suggestions.count(each => each.pick.dish == dish) == plates_of(in_batches[..i], dish)
+    }
+
+    suggestions.push(Suggestion { position: gaps[i], pick })
+  }
+
   suggestions
 }
 
@@ -56,6 +63,9 @@ fn approaching_gaps(belt: Belt) -> List<Size> {
 
 // Returns at most `gaps` plates, with the most urgent first.
 fn choose(day: Day, gaps: Size) -> List<Pick> {
+  claim are_small_batches(result)
+  claim if day.phase is :last_orders { are_requested(result, day) }
+
   var picks = for_requests(day, gaps)
   match day.phase {
     :opening => add_display(edit picks, day.belt, gaps)
@@ -69,20 +79,55 @@ fn choose(day: Day, gaps: Size) -> List<Pick> {
 fn plates_of(picks: [Pick], dish: Dish) -> Size { picks.count(pick => pick.dish == dish) }
 
 fn for_requests(day: Day, gaps: Size) -> List<Pick> {
+  claim are_small_batches(result)
+  claim are_requested(result, day)
+
   var picks = List<Pick>()
   for index, waiting in unmet_requests(day) {
-    for dish in Dish.all {
-      room = min(gaps - picks.size, max_batch - plates_of(picks, dish))
-      picks.grow_by(min(waiting[Int(dish)], room), Pick { dish, reason: :requested(index + 1) })
+    invariant are_small_batches(picks)
+    invariant every dish in Dish.all {
+      plates_of(picks, dish) <= day.room.tables[..index].sum(table => table.requested(dish))
     }
+
+    add_requests(edit picks, index + 1, waiting, gaps)
   }
 
   picks
 }
 
+fn add_requests(edit picks: List<Pick>, table: Size, waiting: ByDish<Size>, gaps: Size) {
+  claim every dish in Dish.all {
+    plates_of(picks, dish) <= min(
+      plates_of(old picks, dish) + waiting[Int(dish)],
+      max(plates_of(old picks, dish), max_batch),
+    )
+  }
+
+  for done, dish in Dish.all {
+    invariant every other in Dish.all {
+      if Int(other) < done {
+        plates_of(picks, other) <= min(
+          plates_of(old picks, other) + waiting[Int(other)],
+          max(plates_of(old picks, other), max_batch),
+        )
+      } else {
+        plates_of(picks, other) == plates_of(old picks, other)
+      }
+    }
+
+    room = min(gaps - picks.size, max_batch - plates_of(picks, dish))
+    picks.grow_by(min(waiting[Int(dish)], room), Pick { dish, reason: :requested(table) })
+  }
+}
+
 // Each table's requests, less those that a circling plate will fill. If another diner takes that
 // plate first, the request is unmet again.
 fn unmet_requests(day: Day) -> List<ByDish<Size>> {
+  claim result.size == day.room.tables.size
+  claim every index, table in day.room.tables {
+    every dish in Dish.all { result[index][Int(dish)] <= table.requested(dish) }
+  }
+
   var unmet: List<ByDish<Size>> =
     day.room.tables.map(table => table.party?.requests else [0; dish_count])
   for plate in route.circling(day) {
@@ -96,6 +141,8 @@ fn unmet_requests(day: Day) -> List<ByDish<Size>> {
 // Before anyone comes, a quarter of the belt is stocked: one of each dish, and then more of the
 // popular ones.
 fn add_display(edit picks: List<Pick>, belt: Belt, gaps: Size) {
+  claim if are_small_batches(old picks) { are_small_batches(picks) }
+
   stock = Dish.all.sum(dish => belt.count_on_offer(dish))
   while picks.size < gaps and stock + picks.size < belt.positions.size / 4 {
     dish = Dish.all
@@ -110,16 +157,36 @@ fn add_display(edit picks: List<Pick>, belt: Belt, gaps: Size) {
 
 // Adds the plate that's worth most, again and again, until no other is likely to be eaten.
 fn add_for_appetites(edit picks: List<Pick>, day: Day, gaps: Size) {
+  claim if are_small_batches(old picks) { are_small_batches(picks) }
+
   var forecast = Forecast(day)
   for pick in picks { forecast.add(pick.dish) }
   while picks.size < gaps {
-    best = Dish.all
-        .filter(dish => plates_of(picks, dish) < max_batch)
-        .map(dish => forecast.prospect(dish))
-        .filter(prospect => prospect.chance_eaten >= min_chance_eaten)
-        .max_by(prospect => prospect.worth)
-      else return
+    invariant if are_small_batches(old picks) { are_small_batches(picks) }
+
+    best = best_prospect(forecast, picks) else return
     forecast.add(best.dish)
     picks.push(Pick { dish: best.dish, reason: :appetite(best.table) })
+  }
+}
+
+fn best_prospect(forecast: Forecast, picks: [Pick]) -> Prospect? {
+  claim if result is some(best) { plates_of(picks, best.dish) < max_batch }
+
+  Dish.all
+    .map(dish => forecast.prospect(dish))
+    .filter(
+      each => each.chance_eaten >= min_chance_eaten and plates_of(picks, each.dish) < max_batch
+    )
+    .max_by(each => each.worth)
+}
+
+spec fn are_small_batches(picks: [Pick]) -> Bool {
+  every dish in Dish.all { picks.count(pick => pick.dish == dish) <= max_batch }
+}
+
+spec fn are_requested(picks: [Pick], day: Day) -> Bool {
+  every dish in Dish.all {
+    picks.count(pick => pick.dish == dish) <= day.room.open_requests(dish)
   }
 }

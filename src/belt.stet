@@ -96,6 +96,11 @@ pub fn Belt.make(edit self, dish: Dish, position: Size) -> Plate fails Refusal {
   claim if succeeds { @positions[position] == result and result.dish == dish }
   claim if succeeds { result.made_at == @now and result.flagged_at is none }
   claim only_differs_at(position, old @positions, @positions)
+  claim every i in 0..dish_count {
+    @tallies[i].taken == (old @tallies)[i].taken
+      and @tallies[i].discarded == (old @tallies)[i].discarded
+  }
+
   claim if fails { identical(self, old self) }
 
   if position >= kitchen_size { fail Refusal.not_in_kitchen }
@@ -112,6 +117,7 @@ pub fn Belt.hand_over(edit self, position: Size) -> Plate {
   claim (old @positions)[position] == result and @positions[position] is none
   claim only_differs_at(position, old @positions, @positions)
   claim @tallies[Int(result.dish)].taken == (old @tallies)[Int(result.dish)].taken + 1
+  claim every i in 0..dish_count { @tallies[i].made == (old @tallies)[i].made }
 
   plate = @positions[position] else panic("there's a plate here")
   @positions[position] = none
@@ -125,6 +131,7 @@ pub fn Belt.discard(edit self, position: Size) -> Plate {
   claim (old @positions)[position] == result and @positions[position] is none
   claim only_differs_at(position, old @positions, @positions)
   claim @tallies[Int(result.dish)].discarded == (old @tallies)[Int(result.dish)].discarded + 1
+  claim every i in 0..dish_count { @tallies[i].made == (old @tallies)[i].made }
 
   plate = @positions[position] else panic("there's a plate here")
   @positions[position] = none

@@ -21,7 +21,7 @@ pub type Day {
   claim every method {
     if old @phase is :last_orders | :closed {
       @phase is :last_orders | :closed
-        and every dish in Dish.all { @room.requested(dish) <= (old @room).requested(dish) }
+        and every dish in Dish.all { @room.open_requests(dish) <= (old @room).open_requests(dish) }
     }
   }
 
@@ -80,6 +80,10 @@ pub fn Day.advance(edit self, time: Time) fails Refusal {
 
   if time < @belt.now { fail Refusal.past }
   while @belt.now < time {
+    invariant every dish in Dish.all {
+      @room.open_requests(dish) == (old @room).open_requests(dish)
+    }
+
     has_flagged = @belt.tick()
     if @belt.now % layout.step_seconds == 0 { @room.watch(@belt) }
     if has_flagged { return }

@@ -47,6 +47,11 @@ pub fn Room.new(sizes: TableSizes) -> Room {
 // The plates of a dish that have been ordered and not yet taken.
 pub fn Room.requested(self, dish: Dish) -> Int { @tables.sum(table => table.requested(dish)) }
 
+// The same for claims, where a sum can't overflow.
+pub spec fn Room.open_requests(self, dish: Dish) -> Int {
+  @tables.sum(table => table.requested(dish))
+}
+
 pub fn Room.table_with_diner_in(self, seat: Int) -> Table fails Refusal {
   @tables.first_where(table => table.has_diner_in(seat)) else fail Refusal.empty_seat
 }
@@ -73,6 +78,8 @@ pub fn Room.clear(edit self) {
 
 // Notes what has just come in front of each table and seat. Call it after each step of the belt.
 pub fn Room.watch(edit self, belt: Belt) {
+  claim every dish in Dish.all { @open_requests(dish) == (old self).open_requests(dish) }
+
   for edit table in @tables {
     has_new_plate = belt.on_offer_at(table.first_position()) is not none
     if has_new_plate and edit table.party is some(party) { party.passed_up += 1 }
