@@ -7,7 +7,7 @@ import ./refusal { Refusal }
 pub type Request = query(Query) | command(Command)
 
 // A query changes nothing.
-pub type Query = next | menu | belt | tables | report
+pub type Query = next | menu | belt | tables | report | help
 
 // A command reports something that has happened.
 pub type Command =
@@ -21,6 +21,23 @@ pub type Command =
   | take_plate(seat: Size, plate: Size)
   | last_orders
   | close
+
+pub const usages: List<Text> = [
+  "OPEN seats-at-table-1 seats-at-table-2 ...",
+  "TIME seconds-since-opening",
+  "SEAT table diners",
+  "ORDER table dish [plates]",
+  "TAKE seat plate",
+  "LEAVE table",
+  "MAKE dish position ...",
+  "DISCARD plate",
+  "LAST",
+  "CLOSE",
+]
+
+fn is_command(verb: Str) -> Bool {
+  usages.any(usage => usage.cut(' ').0.equals_no_case_ascii(verb))
+}
 
 pub fn parse(line: [u8]) -> Request fails Refusal {
   text = (line.utf8() else fail Refusal.unknown).lower_ascii()
@@ -51,8 +68,7 @@ fn parse_command(words: [Str]) -> Command fails Refusal {
     ["take", seat, plate] => :take_plate(parse_number(seat), parse_number(plate))
     ["last"] => :last_orders
     ["close"] => :close
-    ["make" | "discard" | "time" | "seat" | "leave" | "order" | "take" | "last" | "close", ..] =>
-      fail Refusal.usage
+    [verb, ..] if is_command(verb) => fail Refusal.usage
     else => fail Refusal.unknown
   }
 }

@@ -1,3 +1,5 @@
+import ./terminal { Terminal }
+
 test "a restaurant has from 1 to 200 seats" {
   expect parse("OPEN 1") == :command(:open([1]))
   expect parse("  open 150   50 ") == :command(:open([150, 50]))
@@ -13,4 +15,13 @@ test "a known command with the wrong arguments isn't taken for an unknown one" {
   expect parse(
     each("BELT 1", "MAKE", "MAKE tuna", "MAKE tuna x", "DISCARD", "DISCARD 1 2")
   ) fails :usage
+}
+
+test "HELP lists all sixteen requests, and each is known" {
+  var chef = Terminal {}
+  usages = chef.send("HELP").lines().filter_map(line => Text(try line.strip_prefix("USAGE ")))
+  expect usages.size == 16
+  for usage in usages {
+    expect parse("{usage.cut(' ').0} tuna tuna tuna tuna tuna") fails :usage
+  }
 }

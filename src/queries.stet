@@ -13,6 +13,7 @@ import ./state { State }
 pub fn run(state: State, query: Query) -> List<Text> fails Refusal {
   match query {
     :next => advice_lines(state.today())
+    :help => help_lines()
     :menu => menu_lines()
     :belt => belt_lines(state.today())
     :tables => state.today().room.tables.map(table => table_line(table)) + ["OK"]
@@ -40,6 +41,11 @@ fn reason_text(reason: Reason) -> Text {
     :display => "opening display"
     :appetite(table) => "for table {table}"
   }
+}
+
+fn help_lines() -> List<Text> {
+  usages = protocol.usages + Query.all.map(query => query.name.upper_ascii())
+  usages.map(usage => "USAGE {usage}") + ["OK"]
 }
 
 fn menu_lines() -> List<Text> {

@@ -1,7 +1,7 @@
 // Why a request was refused. The terminal gets "ERR", the case's name and its explanation.
 pub table Refusal | explanation: Str {
   unknown         | "there's no such command"
-  usage           | "an argument is missing, extra or out of range"
+  usage           | "an argument is missing, extra or out of range (try HELP)"
   already_open    | "the restaurant is already open"
   not_open        | "the restaurant isn't open"
   no_such_dish    | "that dish isn't on the menu"
