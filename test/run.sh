@@ -1,0 +1,76 @@
+#!/bin/bash
+# Runs the built server at its largest: 200 tables, a full belt and a whole day in one report. It's
+# killed partway, and has to remember everything. The test runner sets PROGRAM and PORT.
+set -e
+trap 'kill "$pid" 2> /dev/null || true' EXIT
+
+# Opens a connection as file descriptor 3.
+connect() { exec 3<> "/dev/tcp/127.0.0.1/$PORT"; }
+
+start_server() {
+  "$PROGRAM" --listen "127.0.0.1:$PORT" --data data > /dev/null &
+  pid=$!
+  for _ in $(seq 100); do
+    (connect) 2> /dev/null && break
+    sleep 0.1
+  done
+  connect
+}
+
+die() { echo "$1"; exit 1; }
+
+# Sends the request $1, which has to be accepted. Sets `lines` to the reply, and `last` to its end.
+ask() {
+  printf '%s\n' "$1" >&3
+  lines=()
+  while read -r -t 20 last <&3; do
+    lines+=("$last")
+    [[ $last != ERR* ]] || die "$1 gave $last"
+    [[ $last != OK* ]] || return 0
+  done
+  die "$1 got no reply"
+}
+
+expect_last() {
+  ask "$1"
+  [ "$last" = "$2" ] || die "$1 gave $last, and not $2"
+}
+
+mkdir -pm 700 data
+start_server
+expect_last "OPEN$(printf ' 1%.0s' $(seq 200))" 'OK tables 200 seats 200 positions 410 lap 1640'
+dishes=(salmon tuna eel inari)
+for table in $(seq 200); do
+  ask "SEAT $table 1"
+  ask "ORDER $table ${dishes[table % 4]} 1000"
+done
+
+# Following the advice for a lap fills the belt.
+for time in $(seq 0 40 1600); do
+  ask "TIME $time"
+  ask NEXT
+  for line in "${lines[@]}"; do [[ $line != MAKE* ]] || ask "$line"; done
+done
+expect_last BELT 'OK time 1600 plates 410'
+before=${lines[*]}
+
+kill -9 "$pid"
+wait "$pid" 2> /dev/null || true
+start_server
+ask BELT
+[ "${lines[*]}" = "$before" ] || die "the belt changed in a restart"
+
+# The clock stops once for each plate.
+for _ in $(seq 410); do
+  ask 'TIME 86400'
+  [[ $last = *short* ]] || die "a plate wasn't flagged: $last"
+done
+expect_last 'TIME 86400' 'OK time 86400'
+[ ${#lines[@]} = 411 ] || die "the reply didn't list every flagged plate"
+ask TABLES
+expect_last LAST 'OK requests 200000'
+expect_last CLOSE 'OK closed'
+[[ ${lines[*]} = *'TOTAL made 410 taken 0 discarded 410 on_belt 0'* ]] || die "${lines[*]}"
+
+kill "$pid"
+wait "$pid"
