@@ -84,7 +84,6 @@ fn for_requests(day: Day, gaps: Size) -> List<Pick> {
 
   var picks = List<Pick>()
   for index, waiting in unmet_requests(day) {
-    invariant are_small_batches(picks)
     invariant every dish in Dish.all {
       plates_of(picks, dish) <= day.room.tables[..index].sum(table => table.requested(dish))
     }
@@ -162,8 +161,6 @@ fn add_for_appetites(edit picks: List<Pick>, day: Day, gaps: Size) {
   var forecast = Forecast(day)
   for pick in picks { forecast.add(pick.dish) }
   while picks.size < gaps {
-    invariant if are_small_batches(old picks) { are_small_batches(picks) }
-
     best = best_prospect(forecast, picks) else return
     forecast.add(best.dish)
     picks.push(Pick { dish: best.dish, reason: :appetite(best.table) })

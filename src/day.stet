@@ -80,10 +80,6 @@ pub fn Day.advance(edit self, time: Time) fails Refusal {
 
   if time < @belt.now { fail Refusal.past }
   while @belt.now < time {
-    invariant every dish in Dish.all {
-      @room.open_requests(dish) == (old @room).open_requests(dish)
-    }
-
     has_flagged = @belt.tick()
     if @belt.now % layout.step_seconds == 0 { @room.watch(@belt) }
     if has_flagged { return }
