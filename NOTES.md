@@ -17,3 +17,27 @@
 3. An expired plate never leaves the kitchen unflagged, and I hear of it while it's still there.
 4. After last orders, I'm only told to make dishes that were already requested.
 5. A report that's refused changes nothing, and one that's confirmed survives a crash.
+
+## Other rules
+- The menu, each dish's life and cost, and the belt's speed are fixed in the program.
+- Time passes only by `TIME`. An earlier time is refused, and a mistaken later one can't be undone.
+- Diners sit from a table's first seat on. A table has one party at a time.
+- Ordered plates aren't reserved. Any plate of the dish that the table takes fills its request.
+- An order is for 1 to 1,000 plates, and adds to the table's earlier ones. Requests that are open when
+  a party leaves, or at closing, are reported as missed.
+- Requests are advised first, nearest table first. A circling plate counts for one if it has yet to
+  pass that table, or will be back there unflagged within ten minutes.
+- Before the first party, the advice stocks a quarter of the belt. In service with nobody seated, it
+  makes nothing.
+- A diner is expected to eat eight plates, and then one more while they keep taking them. A party's
+  appetite fades to nothing as 150 plates go by untaken, but is never less than its open requests.
+- After last orders, `SEAT` and `ORDER` are refused. `MAKE` takes any dish, as it reports a fact.
+- Taking a flagged plate is recorded, with a `WARN` line if it had expired. Flagged plates don't count
+  toward variety or supply.
+- Any plate can be discarded, wherever it is, and all are waste. `CLOSE` discards those that are left.
+- The report lists five seats at most, farthest first in a tie, and leaves out unused seats. It can be
+  read until the next `OPEN`, which erases it.
+- A blank line is ignored. The server closes a connection after an unknown command, a line of over
+  1,024 bytes, 30 silent minutes, or `ERR down`.
+- After `ERR down` or a lost reply, the report may have been saved. `ORDER` would count twice if it
+  were repeated, so check `TABLES` first.

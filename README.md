@@ -1,3 +1,121 @@
 # Sushi Belt Chef's Console
 
-A TCP console that tells a sushi chef what to put on the belt next. SPEC.md has the brief.
+A TCP console that tells a sushi chef what to put on the belt next. The chef's terminal reports
+seatings, plates and time. The server tracks the loop, estimates each table's appetite, and
+recommends small batches for the gaps coming through the kitchen, allowing for the plates already
+circling and the tables that get first pick. At closing it reports the waste, and the seats that saw
+the least variety.
+
+    stet build
+    tmp/main --listen 127.0.0.1:7311 --data data
+
+Connect with any line client, such as `nc 127.0.0.1 7311`. There's no sign-in, so listen only where
+the restaurant's own terminals can reach. They all share one restaurant, which is saved in the data
+folder.
+
+## A short day
+The lines after `>` are the terminal's.
+
+    > OPEN 2 2
+    OK tables 2 seats 4 positions 18 lap 72
+    > NEXT
+    MAKE salmon 9 # opening display
+    MAKE tuna 8 # opening display
+    MAKE yellowtail 7 # opening display
+    MAKE shrimp 6 # opening display
+    OK opening plates 4
+    > MAKE salmon 9
+    OK plates 1
+    > MAKE tuna 8
+    OK plates 2
+    > SEAT 1 2
+    OK seats 1 to 2
+    > SEAT 2 1
+    OK seats 3 to 3
+    > TIME 8
+    OK time 8
+    > TAKE 1 1
+    OK taken salmon
+    > ORDER 2 eel
+    OK requested 1
+    > NEXT
+    MAKE eel 9 8 # ordered by table 2, for table 2
+    MAKE yellowtail 7 # for table 1
+    MAKE shrimp 6 # for table 1
+    MAKE salmon 5 4 # for table 1
+    MAKE squid 3 # for table 1
+    MAKE battera 2 # for table 1
+    MAKE tamago 1 # for table 1
+    MAKE inari 0 # for table 1
+    OK service plates 10
+    > LAST
+    OK requests 1
+    > NEXT
+    MAKE eel 9 # ordered by table 2
+    OK last_orders plates 1
+    > MAKE eel 9
+    OK plates 3
+    > TIME 28
+    OK time 28
+    > TAKE 3 3
+    OK taken eel
+    > TIME 1800
+    FLAG 2 tuna at 0 expires 1800
+    OK time 1768 short of 1800
+    > DISCARD 2
+    OK discarded tuna
+    > CLOSE
+    DISH salmon made 1 taken 1 discarded 0
+    DISH tuna made 1 taken 0 discarded 1
+    DISH eel made 1 taken 1 discarded 0
+    TOTAL made 3 taken 2 discarded 1 on_belt 0
+    WASTE percent 33.3 yen 80 left_at_closing 0
+    MISSED requests 0
+    LEAST_VARIETY seat 3 table 2 dishes 1.2
+    LEAST_VARIETY seat 2 table 1 dishes 1.2
+    LEAST_VARIETY seat 1 table 1 dishes 1.3
+    OK closed
+
+Table 2 ordered one eel and was advised two in service, since table 1 may well take the first.
+
+## The protocol
+The belt moves one position every 4 seconds. Positions 0 to 9 are in the kitchen, and then each seat
+faces two. Tables and seats are numbered from 1 in the belt's direction, so table 1 has first pick.
+
+A request is one line, in either case, and anything after `#` is ignored, so a line of advice can be
+sent back as it is. A reply's last line begins with `OK`, or is `ERR word: explanation`.
+
+| Request | Meaning |
+|-|-|
+| `OPEN 2 4 4` | Start a day, with these seats at each table (200 in all at most) |
+| `TIME seconds` | It's this long since opening (86,400 at most). If the reply says `short of`, a plate has just been flagged: deal with it, and send the same line again |
+| `SEAT table diners`, `LEAVE table` | A party sits down or goes. The first party starts the service |
+| `ORDER table dish [plates]` | A table asks for a dish |
+| `TAKE seat plate` | A diner took a plate that's in front of their table. Report the time first |
+| `NEXT` | What to make, and for which gaps. It changes nothing |
+| `MAKE dish position ...` | The chef filled these gaps in the kitchen. The reply has the plates' numbers |
+| `DISCARD plate` | A plate was thrown away. `TIME` and `NEXT` list the ones to throw away as `FLAG` |
+| `LAST`, `CLOSE` | Call last orders, and then close and get the report |
+| `BELT`, `TABLES`, `REPORT`, `MENU`, `HELP` | Look at the plates, the appetites and requests, the day so far, the dishes or this list |
+
+A seat's variety is the number of different dishes that passed it in five minutes, averaged over the
+time that someone sat there.
+
+## What's proved
+- For each dish, the plates made are exactly those on the belt, taken or discarded. No plate is in two
+  places, and moving the belt loses none.
+- A plate can be put in any gap in the kitchen, and never where there's one already.
+- No plate is past its life without a flag. Passing time flags a plate only if it wouldn't last
+  another lap, and the clock stops while that plate is at the kitchen's entrance.
+- Advice gives each plate a gap of its own in the kitchen, and has at most three plates of a dish.
+- After last orders, the open requests for a dish never grow, and advice has no more plates of it than
+  those requests.
+
+## What's only tested
+- That the advice is useful, or that there is any: appetites, the forecast, and that a request gets
+  made. On simulated evenings with 40 seats, it wastes under two thirds as much as keeping the belt
+  full when trade is slow, for a somewhat longer wait, and keeps up when it's busy.
+- Parsing, that each request calls the right code, and the replies, including the `FLAG` lines, the
+  waste and the variety. Plates and requests are compared with a plain model.
+- That a refused report changes nothing, that a confirmed one survives a crash, and that terminals can
+  report at the same time.
