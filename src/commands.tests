@@ -1,5 +1,7 @@
 // Compares every reply with that of the plain model in model.tests.
-import ./model { Item, Model, Report }
+import random
+import ./model { Item, Model, Report, spaced }
+import ./staff
 import ./terminal { Terminal }
 
 fn check_plates(model: Model, edit chef: Terminal) {
@@ -29,10 +31,13 @@ fn check_advice(model: Model, edit chef: Terminal) {
   if has_gap and is_missing { expect reply.contains("ordered by table") }
 }
 
-fn compare(edit model: Model, edit chef: Terminal, report: Report) {
-  expect chef.send(report.line()) == model.apply(report)
+// Returns the reply.
+fn compare(edit model: Model, edit chef: Terminal, report: Report) -> Text {
+  reply = chef.send(report.line())
+  expect reply == model.apply(report)
   check_plates(model, edit chef)
   check_advice(model, edit chef)
+  reply
 }
 
 // Steps in a restaurant so small that generated ones often meet. It has three tables of one seat,
@@ -73,7 +78,7 @@ fn Step.report(self, model: Model) -> Report {
 
 fn compare_steps(steps: [Step]) {
   var chef = Terminal.after(["OPEN 1 1 1"]), model = Model { sizes: [1, 1, 1] }
-  for step in steps { compare(edit model, edit chef, step.report(model)) }
+  for step in steps { _ = compare(edit model, edit chef, step.report(model)) }
 }
 
 test "the server agrees with a plain model from the opening" (steps: Steps) { compare_steps(steps) }
@@ -83,4 +88,46 @@ test "the server agrees with a plain model from the middle of service" (steps: S
   var start: List<Step> = [:arrive(1), :arrive(2), :arrive(3), :order(2, 1), :order(3, 0)]
   for position in 0..10 { start.push(:make(position % 3, position)) }
   compare_steps(start + [Step.pause(24)] + steps)
+}
+
+// Returns the replies.
+fn compare_day(sizes: [Int], seed: u64, length: Int) -> List<Text> {
+  var chef = Terminal.after(["OPEN {spaced(sizes)}"]), model = Model { sizes: copy sizes }
+  var rng = random.new(seed)
+  List.filled_by(length, i => {
+    report = if i == length * 3 / 4 {
+      Report.last_orders
+    } else {
+      staff.next_report(model, edit rng)
+    }
+
+    compare(edit model, edit chef, report)
+  })
+}
+
+// The last line shows that the made-up days go everywhere that they're meant to.
+test "the server agrees with a plain model through a long day in each room" {
+  replies = compare_day(each(staff.rooms), 1, 400).join("\n")
+  missing = [
+    "OK taken",
+    "OK discarded",
+    "OK eaten",
+    "FLAG",
+    "short of",
+    "WARN",
+    "ERR out_of_reach",
+    "ERR empty_seat",
+    "ERR too_many_diners",
+    "ERR table_in_use",
+    "ERR last_orders",
+    "ERR past",
+  ].filter(words => not replies.contains(words))
+  expect missing == []
+}
+
+type TableSize = Int where 1 <= it <= 40
+type Sizes = List<TableSize> where 1 <= it.size <= 5
+
+test "the server agrees with a plain model in any room" (sizes: Sizes, seed: u64) {
+  _ = compare_day(sizes.map(size => Int(size)), seed, 60)
 }

@@ -1,0 +1,55 @@
+// Makes up a day's reports. They're chosen by looking at the model, so that most make sense and a
+// run gets deep into a day, but some name the wrong seat, table, plate, gap or time.
+import random { Rng }
+import ./model { Item, Model, Report }
+
+// A lap takes 120 seconds in the first room, and just ten minutes in the second. In the last it
+// takes 1,640, and a plate of tuna is flagged after one.
+pub const rooms: List<List<Int>> = [[2, 4, 1, 3], [3, 62, 1, 4], [4, 2, 90, 3], [2, 1, 193, 4]]
+
+pub fn next_report(model: Model, edit rng: Rng) -> Report {
+  match rng.below(100) {
+    0..=21 => :make(some_item(edit rng), List.filled_by(1 + rng.below(3), _ => rng.below(11)))
+    22..=43 => pick_up(model, edit rng)
+    44..=47 => :discard(some_plate(model, edit rng))
+    48..=57 => :arrive(rng.below(model.sizes.size + 2), 1 + rng.below(4))
+    58..=60 => :leave(rng.below(model.sizes.size + 2))
+    61..=72 => :order(rng.below(model.sizes.size + 2), some_item(edit rng), 1 + rng.below(3))
+    else => :time(max(some_time(model, edit rng), 0))
+  }
+}
+
+// Two dishes come up often, so that requests and plates meet.
+fn some_item(edit rng: Rng) -> Item {
+  if rng.below(3) == 0 { return Item.all[rng.below(Item.all.size)] }
+  if rng.below(2) == 0 { :tuna } else { :eel }
+}
+
+fn some_plate(model: Model, edit rng: Rng) -> Int { rng.below(model.plates.size + 2) }
+
+// A diner, or the seat beside one, reaches for a plate that's at their table or just outside it.
+fn pick_up(model: Model, edit rng: Rng) -> Report {
+  party = rng.choice(model.parties) else return :pick_up(1, some_plate(model, edit rng))
+  seat = model.first_seat(party.table) + rng.below(party.diners + 1)
+  start = 8 + 2 * model.first_seat(party.table)
+  end = start + 2 * model.sizes[party.table - 1]
+  near = model.belt().filter(plate => start - 1 <= model.position(plate) <= end)
+  :pick_up(seat, rng.choice(near)?.id else some_plate(model, edit rng))
+}
+
+fn some_time(model: Model, edit rng: Rng) -> Int {
+  match rng.below(20) {
+    0 => model.now - 1
+    1..=2 => model.now + rng.below(900)
+    3..=7 => time_of_an_arrival(model, edit rng)
+    else => model.now + rng.below(24)
+  }
+}
+
+// When some plate will be at some table. On a long belt that would seldom happen by chance.
+fn time_of_an_arrival(model: Model, edit rng: Rng) -> Int {
+  party = rng.choice(model.parties) else return model.now
+  start = 8 + 2 * model.first_seat(party.table)
+  steps = model.belt().map(plate => (start - model.position(plate)).floor_mod(model.belt_size()))
+  model.now + 4 * (steps.min() else 0)
+}
