@@ -1,25 +1,27 @@
 // Compares every reply with that of the plain model in model.tests.
 import random
-import ./model { Item, Model, Report, spaced }
+import ./model { Item, Model, Report }
 import ./staff
 import ./terminal { Terminal }
 
 fn check_plates(model: Model, edit chef: Terminal) {
   for plate in model.belt() { expect plate.is_flagged or model.now < plate.expires_at() }
   expect chef.send("BELT") == model.belt_reply()
+  expect chef.send("REPORT") == model.report_reply()
+  if model.phase is :closed { return }
   expect chef.send("TIME {model.now}") == "{model.flag_lines()}OK time {model.now}"
-  expect chef.send("REPORT").contains(model.total_line())
 }
 
 fn check_advice(model: Model, edit chef: Terminal) {
   reply = chef.send("NEXT")
+  expect (reply == "ERR not_open") == (model.phase is :closed)
   requests = model.parties.flat_map(party => party.requests)
   var obedient = copy chef, dishes = Set<Text>()
   for line in reply.lines().filter(line => line.starts_with("MAKE")) {
     obedient.run(line)
     words = line.cut('#').0.words().list()
     expect dishes.add(words[1]) and 1 <= words.size - 2 <= 3
-    if model.has_last_orders {
+    if model.phase is :last_orders {
       expect words.size - 2 <= requests.count(item => item.name == words[1])
     }
   }
@@ -77,7 +79,7 @@ fn Step.report(self, model: Model) -> Report {
 }
 
 fn compare_steps(steps: [Step]) {
-  var chef = Terminal.after(["OPEN 1 1 1"]), model = Model { sizes: [1, 1, 1] }
+  var chef = Terminal.after(["OPEN 1 1 1"]), model = Model { sizes: [1, 1, 1], phase: :opening }
   for step in steps { _ = compare(edit model, edit chef, step.report(model)) }
 }
 
@@ -90,24 +92,22 @@ test "the server agrees with a plain model from the middle of service" (steps: S
   compare_steps(start + [Step.pause(24)] + steps)
 }
 
-// Returns the replies.
-fn compare_day(sizes: [Int], seed: u64, length: Int) -> List<Text> {
-  var chef = Terminal.after(["OPEN {spaced(sizes)}"]), model = Model { sizes: copy sizes }
-  var rng = random.new(seed)
-  List.filled_by(length, i => {
-    report = if i == length * 3 / 4 {
-      Report.last_orders
-    } else {
-      staff.next_report(model, edit rng)
+// Plays a day of `length` reports in each room, one after another. Returns the replies.
+fn compare_days(rooms: [List<Int>], length: Int, seed: u64) -> List<Text> {
+  var chef = Terminal {}, model = Model {}, rng = random.new(seed), replies = List<Text>()
+  for sizes in rooms {
+    for index in 0..length {
+      report = staff.report_at(index, length, sizes, model, edit rng)
+      replies.push(compare(edit model, edit chef, report))
     }
+  }
 
-    compare(edit model, edit chef, report)
-  })
+  replies
 }
 
 // The last line shows that the made-up days go everywhere that they're meant to.
 test "the server agrees with a plain model through a long day in each room" {
-  replies = compare_day(each(staff.rooms), 1, 400).join("\n")
+  replies = compare_days(staff.rooms, 400, each(u64(1), u64(2), u64(3))).join("\n")
   missing = [
     "OK taken",
     "OK discarded",
@@ -121,6 +121,10 @@ test "the server agrees with a plain model through a long day in each room" {
     "ERR table_in_use",
     "ERR last_orders",
     "ERR past",
+    "ERR already_open",
+    "ERR too_early",
+    "ERR not_open",
+    "LEAST_VARIETY",
   ].filter(words => not replies.contains(words))
   expect missing == []
 }
@@ -128,6 +132,10 @@ test "the server agrees with a plain model through a long day in each room" {
 type TableSize = Int where 1 <= it <= 40
 type Sizes = List<TableSize> where 1 <= it.size <= 5
 
-test "the server agrees with a plain model in any room" (sizes: Sizes, seed: u64) {
-  _ = compare_day(sizes.map(size => Int(size)), seed, 60)
+test "the server agrees with a plain model for two days in any rooms" (
+  first: Sizes,
+  second: Sizes,
+  seed: u64,
+) {
+  _ = compare_days([first, second].map(sizes => sizes.map(size => Int(size))), 40, seed)
 }

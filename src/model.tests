@@ -1,21 +1,22 @@
 // A plain model of the restaurant, written from README.md and NOTES.md. It keeps every plate ever
 // made and works out where each one is from the time. It shares no code with the server.
 
-pub table Item | life: Int {
-  salmon       | 1_800
-  tuna         | 1_800
-  yellowtail   | 1_800
-  shrimp       | 2_400
-  squid        | 1_800
-  eel          | 2_700
-  battera      | 3_000
-  tamago       | 3_600
-  inari        | 3_600
-  cucumber     | 2_700
+pub table Item | life: Int | cost: Int {
+  salmon       | 1_800     | 60
+  tuna         | 1_800     | 80
+  yellowtail   | 1_800     | 70
+  shrimp       | 2_400     | 45
+  squid        | 1_800     | 40
+  eel          | 2_700     | 90
+  battera      | 3_000     | 50
+  tamago       | 3_600     | 20
+  inari        | 3_600     | 20
+  cucumber     | 2_700     | 15
 }
 
 // What a terminal can report, rightly or not.
 pub type Report =
+  | open(sizes: List<Int>)
   | make(item: Item, positions: List<Int>)
   | discard(id: Int)
   | pick_up(seat: Int, id: Int)
@@ -24,9 +25,11 @@ pub type Report =
   | order(table: Int, item: Item, plates: Int)
   | time(Int)
   | last_orders
+  | close
 
 pub fn Report.line(self) -> Text {
   match self {
+    :open(sizes) => "OPEN {spaced(sizes)}"
     :make(item, positions) => "MAKE {item.name} {spaced(positions)}"
     :discard(id) => "DISCARD {id}"
     :pick_up(seat, id) => "TAKE {seat} {id}"
@@ -35,10 +38,11 @@ pub fn Report.line(self) -> Text {
     :order(table, item, plates) => "ORDER {table} {item.name} {plates}"
     :time(time) => "TIME {time}"
     :last_orders => "LAST"
+    :close => "CLOSE"
   }
 }
 
-pub fn spaced(numbers: [Int]) -> Text { numbers.map(number => "{number}").join(" ") }
+fn spaced(numbers: [Int]) -> Text { numbers.map(number => "{number}").join(" ") }
 
 pub type Fate = circling | taken | discarded
 
@@ -55,12 +59,19 @@ pub fn Plate.expires_at(self) -> Int { @made_at + @item.life }
 
 pub data Party { table: Int, diners: Int, eaten: Int = 0, requests: List<Item> = [] }
 
+pub type Phase = opening | service | last_orders | closed
+
+// Before the first day, it's closed and has no tables.
 pub data Model {
-  sizes: List<Int>,
+  sizes: List<Int> = [],
+  phase: Phase = :closed,
   now: Int = 0,
   plates: List<Plate> = [],
   parties: List<Party> = [],
-  has_last_orders: Bool = false,
+  sightings: Map<(Int, Item), Int> = Map(),  // when each dish last came to each position
+  samples: Map<Int, List<Int>> = Map(),      // each seat's variety, at each step that it was in use
+  missed: Int = 0,
+  left_at_closing: Int = 0,
 }
 
 pub fn Model.belt_size(self) -> Int { 10 + 2 * @sizes.sum() }
@@ -111,7 +122,13 @@ pub fn Model.apply(edit self, report: Report) -> Text {
 }
 
 fn Model.carry_out(edit self, report: Report) -> Text {
+  refuse_if(@phase is :closed and report is not :open(_), "not_open")
   match report {
+    :open(sizes) => {
+      refuse_if(@phase is not :closed, "already_open")
+      self = Model { sizes, phase: :opening }
+      "OK tables {sizes.size} seats {sizes.sum()} positions {@belt_size()} lap {4 * @belt_size()}"
+    }
     :make(item, positions) => "OK plates {spaced(positions.map(position => @make(item, position)))}"
     :discard(id) => {
       plate = @circling(id)
@@ -120,16 +137,21 @@ fn Model.carry_out(edit self, report: Report) -> Text {
     }
     :pick_up(seat, id) => @pick_up(seat, id)
     :arrive(table, diners) => {
-      refuse_if(@has_last_orders, "last_orders")
+      refuse_if(@phase is :last_orders, "last_orders")
       refuse_if(table < 1 or table > @sizes.size, "no_such_table")
       refuse_if(@parties.any(party => party.table == table), "table_in_use")
       refuse_if(diners > @sizes[table - 1], "too_many_diners")
       @parties.push(Party { table, diners })
+      @phase = :service
       "OK seats {@first_seat(table)} to {@first_seat(table) + diners - 1}"
     }
-    :leave(table) => "OK eaten {@parties.remove(@find_party(table)).eaten}"
+    :leave(table) => {
+      party = @parties.remove(@find_party(table))
+      @missed += party.requests.size
+      "OK eaten {party.eaten}"
+    }
     :order(table, item, plates) => {
-      refuse_if(@has_last_orders, "last_orders")
+      refuse_if(@phase is :last_orders, "last_orders")
       edit party = @parties[@find_party(table)]
       party.requests.grow_by(plates, item)
       "OK requested {party.requests.count(each => each == item)}"
@@ -140,11 +162,22 @@ fn Model.carry_out(edit self, report: Report) -> Text {
       "{@flag_lines()}OK time {@now}{if @now < time { " short of {time}" } else { "" }}"
     }
     :last_orders => {
-      refuse_if(@has_last_orders, "last_orders")
-      @has_last_orders = true
+      refuse_if(@phase is :last_orders, "last_orders")
+      @phase = :last_orders
       "OK requests {@parties.sum(party => party.requests.size)}"
     }
+    :close => @close()
   }
+}
+
+fn Model.close(edit self) -> Text {
+  refuse_if(@phase is not :last_orders, "too_early")
+  @missed += @parties.sum(party => party.requests.size)
+  @parties = []
+  @left_at_closing = @belt().size
+  for plate in @belt() { @plates[plate.id - 1].fate = :discarded }
+  @phase = :closed
+  @report_reply()
 }
 
 fn Model.circling(self, id: Int) -> Plate {
@@ -179,7 +212,22 @@ fn Model.pick_up(edit self, seat: Int, id: Int) -> Text {
 fn Model.wait_until(edit self, time: Int) {
   while @now < time {
     @now += 1
-    if @now % 4 == 0 and @flag_arriving_plate() { return }
+    if @now % 4 != 0 { continue }
+    has_flagged = @flag_arriving_plate()
+    @look_at_plates()
+    if has_flagged { return }
+  }
+}
+
+fn Model.look_at_plates(edit self) {
+  for plate in @belt() {
+    if not plate.is_flagged { @sightings[(@position(plate), plate.item)] = @now }
+  }
+
+  for seat in @parties.flat_map(party => @seats_of(party)) {
+    dishes =
+      Item.all.count(item => @sightings.get((8 + 2 * seat, item)) is some(at) and @now < at + 300)
+    @samples.get_or_insert(seat, []).push(dishes)
   }
 }
 
@@ -206,9 +254,37 @@ pub fn Model.belt_reply(self) -> Text {
   "{lines.join("")}OK time {@now} plates {lines.size}"
 }
 
-pub fn Model.total_line(self) -> Text {
-  on_belt = @plates.count(plate => plate.fate is :circling)
-  "TOTAL {fates(@plates)} on_belt {on_belt}\n"
+pub fn Model.report_reply(self) -> Text {
+  var reply = ""
+  for item in Item.all {
+    plates = @plates.filter(plate => plate.item == item)
+    if not plates.is_empty() { reply.add("DISH {item.name} {fates(plates)}\n") }
+  }
+
+  waste = @plates.filter(plate => plate.fate is :discarded)
+  percent = (F64(100 * waste.size) / F64(max(@plates.size, 1))).to_fixed(1)
+  yen = waste.sum(plate => plate.item.cost)
+  reply.add("TOTAL {fates(@plates)} on_belt {@belt().size}\n")
+  reply.add("WASTE percent {percent} yen {yen} left_at_closing {@left_at_closing}\n")
+  reply.add("MISSED requests {@missed}\n")
+  reply + @variety_lines() + "OK {@phase.name}"
+}
+
+// Ranks the seats that were used, by taking out the worst one five times.
+fn Model.variety_lines(self) -> Text {
+  var lines = "", seats = @samples.keys().sorted().reversed()
+  for _ in 0..5 {
+    seat = seats.remove(seats.find_min_by(seat => @variety(seat)) else break)
+    table = @table_facing(8 + 2 * seat)
+    lines.add("LEAST_VARIETY seat {seat} table {table} dishes {@variety(seat).to_fixed(1)}\n")
+  }
+
+  lines
+}
+
+fn Model.variety(self, seat: Int) -> F64 {
+  samples = @samples.get(seat) else panic("the seat was used")
+  F64(samples.sum()) / F64(samples.size)
 }
 
 fn fates(plates: [Plate]) -> Text {

@@ -7,7 +7,23 @@ import ./model { Item, Model, Report }
 // takes 1,640, and a plate of tuna is flagged after one.
 pub const rooms: List<List<Int>> = [[2, 4, 1, 3], [3, 62, 1, 4], [4, 2, 90, 3], [2, 1, 193, 4]]
 
-pub fn next_report(model: Model, edit rng: Rng) -> Report {
+// Last orders are called after three quarters of a day's `length` reports, and the last few come
+// after closing.
+pub fn report_at(index: Int, length: Int, sizes: [Int], model: Model, edit rng: Rng) -> Report {
+  if index == 0 { return :open(copy sizes) }
+  if index == length * 3 / 4 { return :last_orders }
+  if index == length - 4 { return :close }
+  if rng.below(40) > 0 { return some_report(model, edit rng) }
+
+  // The day is begun or ended at the wrong time.
+  match model.phase {
+    :opening | :service => if rng.below(2) == 0 { :close } else { :open([1]) }
+    :last_orders => if rng.below(2) == 0 { :last_orders } else { :open([1]) }
+    :closed => if rng.below(2) == 0 { :last_orders } else { :close }
+  }
+}
+
+fn some_report(model: Model, edit rng: Rng) -> Report {
   match rng.below(100) {
     0..=21 => :make(some_item(edit rng), List.filled_by(1 + rng.below(3), _ => rng.below(11)))
     22..=43 => pick_up(model, edit rng)
