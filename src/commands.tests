@@ -1,12 +1,13 @@
 // Compares every reply with that of the plain model in model.tests.
 import random
-import ./model { Item, Model, Report }
+import ./model { Item, Model, Report, Request }
 import ./staff
 import ./terminal { Terminal }
 
-fn check_plates(model: Model, edit chef: Terminal) {
+fn check_listings(model: Model, edit chef: Terminal) {
   for plate in model.belt() { expect plate.is_flagged or model.now < plate.expires_at() }
   expect chef.send("BELT") == model.belt_reply()
+  expect chef.send("TABLES") == model.tables_reply()
   expect chef.send("REPORT") == model.report_reply()
   if model.phase is :closed { return }
   expect chef.send("TIME {model.now}") == "{model.flag_lines()}OK time {model.now}"
@@ -33,12 +34,60 @@ fn check_advice(model: Model, edit chef: Terminal) {
   if has_gap and is_missing { expect reply.contains("ordered by table") }
 }
 
+// A line of advice. `requests` has one for each table that the line says has ordered the dish.
+data Batch { item: Item, positions: List<Int>, requests: List<Request> }
+
+fn Batch.of(line: Str) -> Batch {
+  (request, comment) = line.cut('#')
+  words = request.words().list()
+  item = Item.from_name(words[1]) else panic("{line} names no dish")
+  reasons = (comment else panic("{line} has no reason")).split(',')
+  tables = reasons.filter_map(reason => reason.strip_prefix(" ordered by table ")?.to_int())
+  Batch {
+    item,
+    positions: words[2..].map(word => word.to_int() else panic("{line} has a bad position")),
+    requests: tables.map(table => Request { table, item }),
+  }
+}
+
+// The model says exactly what's made for requests, and how much for the opening display. It has no
+// forecast, so it leaves open what else is made in service.
+fn check_batches(model: Model, edit chef: Terminal) {
+  if model.phase is :closed { return }
+  reply = chef.send("NEXT")
+  batches = reply.lines().filter(line => line.starts_with("MAKE")).map(line => Batch.of(line))
+  positions = batches.flat_map(batch => batch.positions)
+  expect reply.starts_with(model.flag_lines())
+  expect reply.count("FLAG") == model.belt().count(plate => plate.is_flagged)
+  expect reply.ends_with("OK {model.phase.name} plates {positions.size}")
+  expect positions == model.gaps().first_items(positions.size)
+
+  requests = model.requests_to_make()
+  var items = List<Item>()
+  for request in requests { items.push_unique(request.item) }
+  expect batches.first_items(items.size).map(batch => batch.item) == items
+  for batch in batches {
+    var own = requests.filter(request => request.item == batch.item)
+    expect batch.positions.size >= own.size
+    own.dedup()
+    expect batch.requests == own
+  }
+
+  if model.phase is :opening {
+    shortfall = model.belt_size() / 4 - model.belt().count(plate => not plate.is_flagged)
+    expect positions.size == shortfall.clamp(0, model.gaps().size)
+  } else if model.phase is :last_orders or model.parties.is_empty() {
+    expect positions.size == requests.size
+  }
+}
+
 // Returns the reply.
 fn compare(edit model: Model, edit chef: Terminal, report: Report) -> Text {
   reply = chef.send(report.line())
   expect reply == model.apply(report)
-  check_plates(model, edit chef)
+  check_listings(model, edit chef)
   check_advice(model, edit chef)
+  check_batches(model, edit chef)
   reply
 }
 

@@ -57,7 +57,18 @@ pub data Plate {
 
 pub fn Plate.expires_at(self) -> Int { @made_at + @item.life }
 
-pub data Party { table: Int, diners: Int, eaten: Int = 0, requests: List<Item> = [] }
+pub data Party {
+  table: Int,
+  diners: Int,
+  eaten: Int = 0,
+  requests: List<Item> = [],
+  plates_ignored: Int = 0,
+}
+
+fn Party.appetite(self) -> F64 {
+  hunger = max(8 * @diners - @eaten, @diners)
+  max(F64(hunger * (150 - @plates_ignored)) / 150.0, F64(@requests.size))
+}
 
 pub type Phase = opening | service | last_orders | closed
 
@@ -154,6 +165,7 @@ fn Model.carry_out(edit self, report: Report) -> Text {
       refuse_if(@phase is :last_orders, "last_orders")
       edit party = @parties[@find_party(table)]
       party.requests.grow_by(plates, item)
+      party.plates_ignored = 0
       "OK requested {party.requests.count(each => each == item)}"
     }
     :time(time) => {
@@ -204,6 +216,7 @@ fn Model.pick_up(edit self, seat: Int, id: Int) -> Text {
   @plates[id - 1].fate = :taken
   edit party = @parties[index]
   party.eaten += 1
+  party.plates_ignored = 0
   if party.requests.find(plate.item) is some(at) { party.requests.remove(at) }
   warning = if @now >= plate.expires_at() { "WARN plate {id} had expired\n" } else { "" }
   "{warning}OK taken {plate.item.name}"
@@ -221,7 +234,14 @@ fn Model.wait_until(edit self, time: Int) {
 
 fn Model.look_at_plates(edit self) {
   for plate in @belt() {
-    if not plate.is_flagged { @sightings[(@position(plate), plate.item)] = @now }
+    if plate.is_flagged { continue }
+    position = @position(plate)
+    @sightings[(position, plate.item)] = @now
+    table = @table_facing(position)
+    if table == @table_facing(position - 1) { continue }
+    if edit @parties.first_where(party => party.table == table) is some(party) {
+      party.plates_ignored += 1
+    }
   }
 
   for seat in @parties.flat_map(party => @seats_of(party)) {
@@ -252,6 +272,29 @@ pub fn Model.belt_reply(self) -> Text {
   })
 
   "{lines.join("")}OK time {@now} plates {lines.size}"
+}
+
+pub fn Model.tables_reply(self) -> Text {
+  var reply = ""
+  for table in 1..=@sizes.size {
+    party = @parties.first_where(party => party.table == table)
+    reply.add("TABLE {table} seats {@first_seat(table)} to {@sizes[..table].sum()} ")
+    reply.add("{party.map(each => each.describe()) else "free"}\n")
+  }
+
+  reply + "OK"
+}
+
+fn Party.describe(self) -> Text {
+  var text = "diners {@diners} eaten {@eaten} appetite {@appetite().to_fixed(1)}"
+  if not @requests.is_empty() { text.add(" requests") }
+  for item in Item.all {
+    if @requests.has(item) {
+      text.add(" {item.name} {@requests.count(each => each == item)}")
+    }
+  }
+
+  text
 }
 
 pub fn Model.report_reply(self) -> Text {
@@ -291,4 +334,44 @@ fn fates(plates: [Plate]) -> Text {
   taken = plates.count(plate => plate.fate is :taken)
   discarded = plates.count(plate => plate.fate is :discarded)
   "made {plates.size} taken {taken} discarded {discarded}"
+}
+
+// Follows a plate round the belt. Returns the tables that it can be counted on for, in order.
+fn Model.tables_served_by(self, plate: Plate) -> List<Int> {
+  var tables = List<Int>()
+  steps_to_kitchen = @belt_size() - @position(plate)
+  will_be_flagged = 4 * (@now / 4 + steps_to_kitchen + @belt_size()) > plate.expires_at()
+  for steps in 0..@belt_size() {
+    if steps >= steps_to_kitchen and (will_be_flagged or 4 * steps > 600) { break }
+    tables.push_unique(@table_facing((@position(plate) + steps) % @belt_size()))
+  }
+
+  tables
+}
+
+pub fn Model.gaps(self) -> List<Int> {
+  [9, 8, 7, 6, 5, 4, 3, 2, 1, 0].filter(position => @id_at(position) == 0)
+}
+
+pub data Request { table: Int, item: Item }
+
+// The requests that should get a gap now, with the nearest table's first.
+pub fn Model.requests_to_make(self) -> List<Request> {
+  var waiting = @parties
+    .flat_map(party => party.requests.map(item => Request { table: party.table, item }))
+    .sorted_by(request => (request.table, Int(request.item)))
+  for plate in @belt().reversed().filter(plate => not plate.is_flagged) {
+    served = @tables_served_by(plate).map(table => Request { table, item: plate.item })
+    if served.filter_map(request => waiting.find(request)).first() is some(at) {
+      waiting.remove(at)
+    }
+  }
+
+  var chosen = List<Request>()
+  for request in waiting {
+    if chosen.count(each => each.item == request.item) < 3 { chosen.push(request) }
+  }
+
+  chosen.truncate(@gaps().size)
+  chosen
 }
