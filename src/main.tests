@@ -1,6 +1,7 @@
 // These tests run the real main on a simulated network, disk and clock.
 import tasks
-import server/scenarios { checkpoint, power_loss, send_sigterm, start, write_bytes }
+import server/scenarios { checkpoint, power_loss, send_sigterm, set_disk_fault, start, write_bytes }
+import ./model { Model, Report }
 
 with scenarios
 
@@ -89,5 +90,84 @@ test "when a plate is reported taken and discarded at once, only one report coun
       simulate(only: [], () => tasks.map(["TAKE 1 1", "DISCARD 1"], line => send(line, line)))
     expect replies.count(reply => reply.starts_with("OK")) == 1
     expect replies.count(reply => reply.starts_with("ERR no_such_plate")) == 1
+  })
+}
+
+// The model's refusals have no explanation.
+fn ask(connection: Str, request: Str) -> Text {
+  reply = send(connection, request)
+  if reply.starts_with("ERR") { reply.cut(':').0 } else { reply }
+}
+
+// All that the terminals can see of the day.
+fn listings(connection: Str) -> List<Text> {
+  ["BELT", "TABLES", "REPORT"].map(request => ask(connection, request))
+}
+
+fn Model.listings(self) -> List<Text> {
+  if @sizes.is_empty() { return List.filled(3, Text("ERR not_open")) }
+  [@belt_reply(), @tables_reply(), @report_reply()]
+}
+
+// Returns the model of a server that has been sent these reports.
+fn set_up(reports: [Report]) -> Model {
+  var model = Model {}
+  for report in reports {
+    reply = ask("chef", report.line())
+    expect reply == model.apply(report) and not reply.starts_with("ERR")
+  }
+
+  model
+}
+
+// Two days with every kind of report, each of which changes what the terminals can see.
+const every_report: List<Report> = [
+  :open([2, 1]),
+  :arrive(1, 2),
+  :arrive(2, 1),
+  :order(1, :tuna, 2),
+  :make(:tuna, [9, 8, 7]),
+  :time(8),
+  :pick_up(2, 1),
+  :discard(2),
+  :leave(2),
+  :time(1_800),
+  :last_orders,
+  :close,
+  :open([3]),
+]
+
+// Each report is tried with a crash, a power loss or a failing disk at each of its writes in turn.
+test "whatever fails, any report is saved whole or not at all, and a confirmed one is kept" {
+  set_time_limit(120s)
+  index = each(0..every_report.size)
+  with_server(() => {
+    before = set_up(every_report[..index])
+    var after = copy before
+    confirmation = after.apply(every_report[index])
+    expect after.listings() != before.listings()
+
+    reply = simulate(() => ask("writer", every_report[index].line()))
+    seen = listings("reader")
+    expect seen == after.listings() or (seen == before.listings() and reply != confirmation)
+    expect reply == confirmation or reply == "ERR down" or reply == ""
+
+    // The day goes on from what was seen, even after another failure.
+    var model = if seen == after.listings() { after } else { before }
+    next: Report = if model.phase is :closed { :open([5]) } else { :make(:eel, [3]) }
+    expect ask("reader", next.line()) == model.apply(next)
+    power_loss()
+    start([])
+    expect listings("restarted") == model.listings()
+  })
+}
+
+test "a report that can't be saved isn't confirmed, and the lines after it aren't run" {
+  with_server(() => {
+    model = set_up([:open([2])])
+    set_disk_fault(:full)
+    reply = write_bytes("chef", "SEAT 1 2\nBELT\n", 10s)
+    expect reply.bytes() == "ERR down: that may not have been saved\n" and reply.is_closed()
+    expect listings("reader") == model.listings()
   })
 }
