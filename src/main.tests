@@ -1,7 +1,9 @@
 // These tests run the real main on a simulated network, disk and clock.
+import random
 import tasks
 import server/scenarios { checkpoint, power_loss, send_sigterm, set_disk_fault, start, write_bytes }
 import ./model { Model, Report }
+import ./staff
 
 with scenarios
 
@@ -169,5 +171,52 @@ test "a report that can't be saved isn't confirmed, and the lines after it aren'
     reply = write_bytes("chef", "SEAT 1 2\nBELT\n", 10s)
     expect reply.bytes() == "ERR down: that may not have been saved\n" and reply.is_closed()
     expect listings("reader") == model.listings()
+  })
+}
+
+// The other comparisons use terminal.tests, which undoes a refused report by itself.
+test "the real server agrees with the plain model, through refusals and power failures" (
+  seed: u64,
+) {
+  set_time_limit(120s)
+  with_server(() => {
+    var model = Model {}, rng = random.new(seed), restarts = 0
+    for sizes in staff.rooms.first_items(2) {
+      for index in 0..40 {
+        report = staff.report_at(index, 40, sizes, model, edit rng)
+        expect ask("chef-{restarts}", report.line()) == model.apply(report)
+        if rng.below(10) == 0 {
+          power_loss()
+          start([])
+          restarts += 1
+        }
+
+        expect listings("reader-{restarts}") == model.listings()
+      }
+    }
+  })
+}
+
+// Groups of reports whose order matters, once a plate is in front of table 1.
+const races: List<List<Report>> = [
+  [:last_orders, :order(1, :eel, 1), :arrive(2, 1)],
+  [:last_orders, :close, :open([4])],
+  [:pick_up(1, 1), :pick_up(2, 1), :leave(1)],
+  [:pick_up(1, 1), :time(24), :make(:eel, [9])],
+  [:time(1_800), :time(1_800), :discard(2)],
+]
+
+test "reports from three terminals at once act as if they came one at a time" {
+  reports = each(races)
+  with_server(() => {
+    before = set_up([:open([2, 1]), :arrive(1, 2), :make(:tuna, [9, 8]), :time(8)])
+    replies =
+      simulate(only: [], () => tasks.map_index(3, i => ask("terminal-{i}", reports[i].line())))
+    seen = listings("reader")
+    orders = [[0, 1, 2], [0, 2, 1], [1, 0, 2], [1, 2, 0], [2, 0, 1], [2, 1, 0]]
+    expect orders.any(order => {
+      var model = copy before
+      order.all(i => model.apply(reports[i]) == replies[i]) and model.listings() == seen
+    })
   })
 }
