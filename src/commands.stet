@@ -9,6 +9,11 @@ import ./state { State }
 
 // Returns the lines of the reply.
 pub fn run(edit state: State, command: Command) -> List<Text> fails Refusal {
+  // The reply to TIME lists every flagged plate.
+  claim if succeeds and command is :time(_) {
+    state.day is some(after) and queries.lists_every_flag(result, after.belt)
+  }
+
   match command {
     :open(sizes) => {
       state.open(sizes)

@@ -11,6 +11,11 @@ import ./state { State }
 
 // Returns the lines of the reply.
 pub fn run(state: State, query: Query) -> List<Text> fails Refusal {
+  // While the restaurant is open, NEXT is answered, and lists every flagged plate.
+  claim if query is :next and state.day is some(day) and day.phase is not :closed {
+    succeeds and lists_every_flag(result, day.belt)
+  }
+
   match query {
     :next => advice_lines(state.today())
     :help => help_lines()
@@ -79,6 +84,8 @@ fn table_line(table: Table) -> Text {
 
 // Lists every flagged plate, and not just the new ones, in case a reply was lost or overlooked.
 pub fn flag_lines(belt: Belt) -> List<Text> {
+  claim lists_every_flag(result, belt)
+
   var lines = List<Text>()
   for position, place in belt.positions {
     if place is some(plate) and plate.is_flagged() {
@@ -91,4 +98,14 @@ pub fn flag_lines(belt: Belt) -> List<Text> {
 
 fn describe(plate: Plate, position: Size) -> Text {
   "{plate.id} {plate.dish.name} at {position} expires {plate.expires_at()}"
+}
+
+// Each flagged plate has a line that says which it is and where to find it.
+pub spec fn lists_every_flag(lines: [Text], belt: Belt) -> Bool {
+  every position, place in belt.positions {
+    if place is some(plate) and plate.flagged_at is not none {
+      expiry = plate.made_at + plate.dish.life_minutes * 60
+      lines.has("FLAG {plate.id} {plate.dish.name} at {position} expires {expiry}")
+    }
+  }
 }

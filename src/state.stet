@@ -6,7 +6,7 @@ import ./layout { TableSizes }
 import ./refusal { Refusal }
 
 // Every change writes the whole day. Its size depends on the seats, and doesn't grow with time.
-pub type State { day: Day? = none }
+pub type State { pub readonly day: Day? = none }
 
 pub State is store.Tables
 

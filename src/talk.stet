@@ -18,6 +18,12 @@ pub const options: listener.Options = listener.Options {
 }
 
 pub fn handle_connection(edit connection: listener.Connection) {
+  // Each reply is sent, whole and as it is.
+  claim after respond(_) returned _ { listener.Connection.send called }
+  claim before listener.Connection.send(_, bytes) {
+    if last respond(_) returned reply { bytes == "{reply}\n" }
+  }
+
   loop {
     connection.mark_idle()  // A shutdown doesn't wait for a connection that is between requests.
     line = connection.read_line(max_line_size)
@@ -40,6 +46,12 @@ pub fn handle_connection(edit connection: listener.Connection) {
 }
 
 fn respond(line: [u8]) -> Text {
+  // No line of a reply is left out.
+  claim if succeeds {
+    (any queries.run(_, _) returned lines { result == lines.join("\n") })
+      or (any commands.run(_, _) returned lines { result == lines.join("\n") })
+  }
+
   lines = match protocol.parse(line) {
     :query(query) => queries.run(database.state(), query)
     :command(command) =>
