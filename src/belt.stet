@@ -190,3 +190,17 @@ spec fn after_inspection(place: Plate?, now: Time, belt_size: Int) -> Plate? {
 spec fn only_differs_at(position: Int, before: [Plate?], after: [Plate?]) -> Bool {
   after.size == before.size and every i in 0..before.size { i == position or after[i] == before[i] }
 }
+
+// No time has passed. A plate may have been taken off, or a fresh one put in a gap in the kitchen.
+pub spec fn stands_still(before: Belt, after: Belt) -> Bool {
+  after.now == before.now
+    and after.positions.size == before.positions.size
+    and every i, place in after.positions {
+      if place is some(plate) and place != before.positions[i] {
+        i < kitchen_size
+          and before.positions[i] is none
+          and plate.made_at == after.now
+          and plate.flagged_at is none
+      }
+    }
+}

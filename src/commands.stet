@@ -1,5 +1,7 @@
 // Carries out the terminal's reports. Each edits a draft of the state, which is dropped if the
 // report is refused.
+import ./belt { stands_still }
+import ./day { only_flags_at_entrance }
 import ./menu { Dish }
 import ./protocol { Command }
 import ./queries
@@ -14,6 +16,35 @@ pub fn run(edit state: State, command: Command) -> List<Text> fails Refusal {
     state.day is some(after) and queries.lists_every_flag(result, after.belt)
   }
 
+  // TIME reaches the time that it gives, unless a plate has just come in and been flagged.
+  claim if command is :time(time) and (old state).day is some(before) {
+    succeeds == (before.phase is not :closed and time >= before.belt.now)
+      and if succeeds {
+        state.day is some(after)
+          and before.belt.now <= after.belt.now <= time
+          and (after.belt.now == time or after.belt.positions[0]?.flagged_at == after.belt.now)
+          and only_flags_at_entrance(before.belt, after.belt)
+      }
+  }
+
+  // No other report moves the clock or a plate, or flags one.
+  claim if succeeds and command is not :time(_) | :open(_) {
+    (old state).day is some(before)
+      and state.day is some(after)
+      and stands_still(before.belt, after.belt)
+  }
+
+  // OPEN can't wipe out a day that's under way, and starts with an empty belt.
+  claim if command is :open(_) {
+    succeeds == ((old state).day is none or (old state).day?.phase == :closed)
+      and if succeeds {
+        state.day is some(after)
+          and after.phase is :opening
+          and after.belt.now == 0
+          and after.belt.positions.all(place => place is none)
+      }
+  }
+
   match command {
     :open(sizes) => {
       state.open(sizes)
@@ -25,7 +56,16 @@ pub fn run(edit state: State, command: Command) -> List<Text> fails Refusal {
     :make(dish, positions) => {
       edit day = state.today_to_edit()
       var reply = "OK plates"
-      for position in positions { reply.add(" {day.make(dish, position).id}") }
+      spec before = day
+      for position in positions {
+        invariant stands_still(before.belt, day.belt)
+        invariant every i, place in before.belt.positions {
+          place is none or day.belt.positions[i] == place
+        }
+
+        reply.add(" {day.make(dish, position).id}")
+      }
+
       [reply]
     }
     :discard(id) => ["OK discarded {state.today_to_edit().discard(id).dish.name}"]

@@ -7,8 +7,18 @@ import system
 import tasks
 import server/listener
 import server/saved_state
+import ./belt { Belt }
+import ./commands
+import ./day { Day }
 import ./state { database }
 import ./talk
+
+// The day is changed in one place, which hands it to commands.run and so to that function's claims.
+claim never uses saved_state.Database.change except [talk.respond]
+
+// The clock only moves by the path that stops for a flag, and then lists the flags.
+claim never uses Belt.tick except [Day.advance]
+claim never uses Day.advance except [commands.run]
 
 data Options is cli.Cli {
   listen: net.Address,  // where terminals connect
