@@ -2,6 +2,7 @@
 // report is refused.
 import ./belt { stands_still }
 import ./day { only_flags_at_entrance }
+import ./effects
 import ./menu { Dish }
 import ./protocol { Command }
 import ./queries
@@ -43,6 +44,19 @@ pub fn run(edit state: State, command: Command) -> List<Text> fails Refusal {
           and after.belt.now == 0
           and after.belt.positions.all(place => place is none)
       }
+  }
+
+  // LAST is accepted once a day, and from then on nobody is seated and nothing is ordered.
+  claim if command is :last_orders {
+    succeeds == ((old state).day?.phase is some(:opening | :service))
+  }
+
+  claim if command is :seat(_, _) | :order(_, _, _) and (old state).day?.phase == :last_orders {
+    fails
+  }
+
+  claim if succeeds and (old state).day is some(before) {
+    state.day?.phase == effects.phase_after(before.phase, command)
   }
 
   match command {
