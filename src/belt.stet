@@ -141,6 +141,9 @@ pub fn Belt.discard(edit self, position: Size) -> Plate {
 
 pub fn Belt.discard_all(edit self) {
   claim every place in @positions { place is none }
+  claim every i in 0..dish_count {
+    @tallies[i].made == (old @tallies)[i].made and @tallies[i].taken == (old @tallies)[i].taken
+  }
 
   for position in 0..@positions.size {
     if @positions[position] is not none { _ = @discard(position) }

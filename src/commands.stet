@@ -59,6 +59,17 @@ pub fn run(edit state: State, command: Command) -> List<Text> fails Refusal {
     state.day?.phase == effects.phase_after(before.phase, command)
   }
 
+  // Each plate is counted as the report says, and the plate that it names is the one that goes.
+  claim if succeeds and command is not :open(_) and (old state).day is some(before) {
+    state.day is some(after) and effects.counts_plates(before.belt, command, after.belt)
+  }
+
+  claim if succeeds
+      and command is :take_plate(_, id) | :discard(id)
+      and (old state).day is some(before) {
+    state.day is some(after) and effects.removes_only(id, before.belt, after.belt)
+  }
+
   match command {
     :open(sizes) => {
       state.open(sizes)
@@ -71,7 +82,15 @@ pub fn run(edit state: State, command: Command) -> List<Text> fails Refusal {
       edit day = state.today_to_edit()
       var reply = "OK plates"
       spec before = day
-      for position in positions {
+      for done, position in positions {
+        invariant every each in Dish.all {
+          was = before.belt.tallies[Int(each)]
+          now = day.belt.tallies[Int(each)]
+          now.made == was.made + (if each == dish { done } else { 0 })
+            and now.taken == was.taken
+            and now.discarded == was.discarded
+        }
+
         invariant stands_still(before.belt, day.belt)
         invariant every i, place in before.belt.positions {
           place is none or day.belt.positions[i] == place

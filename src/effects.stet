@@ -1,6 +1,8 @@
 // What each accepted report does to a day that's under way, for the claims on commands.run. None of
 // this is built, and it calls none of the code that it describes.
+import ./belt { Belt }
 import ./day { Phase }
+import ./menu { Dish }
 import ./protocol { Command }
 
 pub spec fn phase_after(phase: Phase, command: Command) -> Phase {
@@ -11,4 +13,38 @@ pub spec fn phase_after(phase: Phase, command: Command) -> Phase {
     :close => :closed
     :make(_, _) | :discard(_) | :time(_) | :leave(_) | :order(_, _, _) | :take_plate(_, _) => phase
   }
+}
+
+// The dish of the plate with this number, if it's on the belt.
+pub spec fn dish_of(belt: Belt, id: Int) -> Dish? {
+  belt.positions[try belt.positions.find_where(place => place?.id == id)]?.dish
+}
+
+// MAKE counts its plates as made, TAKE its plate as taken, and DISCARD and CLOSE theirs as waste.
+// Nothing else is counted.
+pub spec fn counts_plates(before: Belt, command: Command, after: Belt) -> Bool {
+  every dish in Dish.all {
+    was = before.tallies[Int(dish)]
+    now = after.tallies[Int(dish)]
+    made = if command is :make(each, positions) and each == dish { positions.size } else { 0 }
+    taken = if command is :take_plate(_, id) and dish_of(before, id) == dish { 1 } else { 0 }
+    discarded = match command {
+      :discard(id) if dish_of(before, id) == dish => 1
+      :close => before.positions.count(place => place?.dish == dish)
+      else => 0
+    }
+
+    now.made == was.made + made
+      and now.taken == was.taken + taken
+      and now.discarded == was.discarded + discarded
+  }
+}
+
+// The plate that a TAKE or a DISCARD names is the one that leaves the belt.
+pub spec fn removes_only(id: Int, before: Belt, after: Belt) -> Bool {
+  dish_of(before, id) is not none
+    and after.positions.size == before.positions.size
+    and every i, place in before.positions {
+      after.positions[i] == if place?.id == id { none } else { place }
+    }
 }
