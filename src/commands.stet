@@ -70,6 +70,15 @@ pub fn run(edit state: State, command: Command) -> List<Text> fails Refusal {
     state.day is some(after) and effects.removes_only(id, before.belt, after.belt)
   }
 
+  // A plate can be taken just when it's in reach, and then fills only that table's request.
+  claim if command is :take_plate(seat, id) and (old state).day is some(before) {
+    succeeds == (before.phase is not :closed and effects.can_take(before, seat, id))
+  }
+
+  claim if succeeds and command is not :open(_) and (old state).day is some(before) {
+    state.day is some(after) and effects.tracks_requests(before, command, after)
+  }
+
   match command {
     :open(sizes) => {
       state.open(sizes)

@@ -6,7 +6,7 @@ import ./layout { SeatCount, TableSizes, Time }
 import ./menu { Dish }
 import ./party { Party, Portions }
 import ./refusal { Refusal }
-import ./room { Room }
+import ./room { has_same_requests, Room }
 
 // Service begins when the first party is seated.
 pub type Phase = opening | service | last_orders | closed
@@ -80,6 +80,7 @@ pub fn Day.advance(edit self, time: Time) fails Refusal {
 
   claim only_flags_at_entrance(old @belt, @belt)
   claim @belt.tallies == (old @belt).tallies and @phase == old @phase
+  claim has_same_requests(old @room, @room)
 
   if time < @belt.now { fail Refusal.past }
   while @belt.now < time {

@@ -1,9 +1,10 @@
 // What each accepted report does to a day that's under way, for the claims on commands.run. None of
 // this is built, and it calls none of the code that it describes.
 import ./belt { Belt }
-import ./day { Phase }
+import ./day { Day, Phase }
 import ./menu { Dish }
 import ./protocol { Command }
+import ./room { Table }
 
 pub spec fn phase_after(phase: Phase, command: Command) -> Phase {
   match command {
@@ -47,4 +48,37 @@ pub spec fn removes_only(id: Int, before: Belt, after: Belt) -> Bool {
     and every i, place in before.positions {
       after.positions[i] == if place?.id == id { none } else { place }
     }
+}
+
+// ORDER adds to its table's requests. TAKE fills one of its table's, if there's one for that dish.
+// The only other way for a request to end is for its party to go.
+pub spec fn tracks_requests(before: Day, command: Command, after: Day) -> Bool {
+  after.room.tables.size == before.room.tables.size and every index, table in before.room.tables {
+    every dish in Dish.all {
+      was = waiting_for(table, dish)
+      waiting_for(after.room.tables[index], dish) == match command {
+        :order(number, each, portions) if number == index + 1 and each == dish => was + portions
+        :take_plate(seat, id) if has_seat(table, seat) and dish_of(before.belt, id) == dish =>
+          max(was - 1, 0)
+        :leave(number) if number == index + 1 => 0
+        :close => 0
+        else => was
+      }
+    }
+  }
+}
+
+spec fn waiting_for(table: Table, dish: Dish) -> Int { table.party?.requests[Int(dish)] else 0 }
+
+spec fn has_seat(table: Table, seat: Int) -> Bool { 0 <= seat - table.first_seat < table.seats }
+
+// Someone is in the seat, and the plate is in front of their table.
+pub spec fn can_take(day: Day, seat: Int, id: Int) -> Bool {
+  position = day.belt.positions.find_where(place => place?.id == id) else return false
+  any table in day.room.tables {
+    table.party is some(party)
+      and 0 <= seat - table.first_seat < party.diners
+      and position >= 10
+      and has_seat(table, (position - 10) / 2 + 1)
+  }
 }

@@ -32,6 +32,16 @@ pub type Room {
   pub readonly views: List<View>,          // one for each seat
   pub readonly missed_requests: Size = 0,  // plates that parties ordered, and left without
 }
+  // The tables are in order, and no seat is at two of them.
+  // allow(slow-guard): a room has 200 tables at most.
+  claim every i, table in @tables {
+    table.number == i + 1
+      and every j in 0..i { @tables[j].first_seat + @tables[j].seats <= table.first_seat }
+  }
+
+  claim every table in @tables {
+    if table.party is some(party) { party.diners <= table.seats }
+  }
 
 pub Room is store.Row
 
@@ -71,6 +81,8 @@ pub fn Room.leave(edit self, number: Size) -> Party fails Refusal {
 }
 
 pub fn Room.clear(edit self) {
+  claim @tables.size == (old @tables).size and every table in @tables { table.party is none }
+
   for edit table in @tables {
     if table.party.take() is some(party) { @missed_requests += party.requests.sum() }
   }
@@ -79,6 +91,7 @@ pub fn Room.clear(edit self) {
 // Notes what has just come in front of each table and seat. Call it after each step of the belt.
 pub fn Room.watch(edit self, belt: Belt) {
   claim every dish in Dish.all { @open_requests(dish) == (old self).open_requests(dish) }
+  claim has_same_requests(old self, self)
 
   for edit table in @tables {
     has_new_plate = belt.on_offer_at(table.first_position()) is not none
@@ -99,4 +112,9 @@ pub fn Room.party_to_edit(edit self, number: Size) -> edit Party fails Refusal {
 fn Room.table_to_edit(edit self, number: Size) -> edit Table fails Refusal {
   if not (1 <= number <= @tables.size) { fail Refusal.no_such_table }
   @tables[number - 1]
+}
+
+pub spec fn has_same_requests(before: Room, after: Room) -> Bool {
+  after.tables.size == before.tables.size
+    and every i, table in before.tables { after.tables[i].party?.requests == table.party?.requests }
 }
