@@ -36,11 +36,20 @@ pub fn suggest(day: Day) -> List<Suggestion> {
     }
   }
 
+  // In any phase, a request with no plate coming gets a gap, unless other requests fill them all.
+  claim serves_requests(
+    result.map(each => each.pick),
+    day,
+    day.belt.positions[..kitchen_size].count(place => place is none),
+  )
+
   gaps = approaching_gaps(day.belt)
   picks = choose(day, gaps.size)
   in_batches = picks.sorted_by(pick => picks.find_where(first => first.dish == pick.dish) else 0)
+  prove serves_requests(in_batches, day, gaps.size)
   var suggestions = List<Suggestion>()
   for i, pick in in_batches {
+    invariant suggestions.map(each => each.pick) == in_batches[..i]
     invariant every dish in Dish.all {
       suggestions.count(each => each.pick.dish == dish) == plates_of(in_batches[..i], dish)
     }
@@ -53,8 +62,15 @@ pub fn suggest(day: Day) -> List<Suggestion> {
 
 // The gap that will leave the kitchen soonest is first.
 fn approaching_gaps(belt: Belt) -> List<Size> {
+  claim result.size == belt.positions[..kitchen_size].count(place => place is none)
+  claim every i, gap in result {
+    gap < kitchen_size and belt.positions[gap] is none and every j in 0..i { result[j] > gap }
+  }
+
   var gaps = List<Size>()
   for position in reverse 0..kitchen_size {
+    invariant gaps.size == belt.positions[position..kitchen_size].count(place => place is none)
+
     if belt.positions[position] is none { gaps.push(position) }
   }
 
@@ -65,6 +81,7 @@ fn approaching_gaps(belt: Belt) -> List<Size> {
 fn choose(day: Day, gaps: Size) -> List<Pick> {
   claim are_small_batches(result)
   claim if day.phase is :last_orders { are_requested(result, day) }
+  claim serves_requests(result, day, gaps)
 
   var picks = for_requests(day, gaps)
   match day.phase {
@@ -81,9 +98,16 @@ fn plates_of(picks: [Pick], dish: Dish) -> Size { picks.count(pick => pick.dish 
 fn for_requests(day: Day, gaps: Size) -> List<Pick> {
   claim are_small_batches(result)
   claim are_requested(result, day)
+  claim serves_requests(result, day, gaps)
 
   var picks = List<Pick>()
-  for index, waiting in unmet_requests(day) {
+  unmet = unmet_requests(day)
+  for index, waiting in unmet {
+    invariant every pick in picks { pick.reason is :requested(_) }
+    invariant picks.size >= gaps or every dish in Dish.all {
+      plates_of(picks, dish) >= min(unmet[..index].sum(each => each[Int(dish)]), max_batch)
+    }
+
     invariant every dish in Dish.all {
       plates_of(picks, dish) <= day.room.tables[..index].sum(table => table.requested(dish))
     }
@@ -102,7 +126,22 @@ fn add_requests(edit picks: List<Pick>, table: Size, waiting: ByDish<Size>, gaps
     )
   }
 
+  claim picks.size >= (old picks).size
+  claim if (every pick in old picks { pick.reason is :requested(_) }) {
+    every pick in picks { pick.reason is :requested(_) }
+  }
+
+  claim picks.size >= gaps or every dish in Dish.all {
+    plates_of(picks, dish) >= min(plates_of(old picks, dish) + waiting[Int(dish)], max_batch)
+  }
+
   for done, dish in Dish.all {
+    invariant picks.size >= gaps or every other in Dish.all {
+      if Int(other) < done {
+        plates_of(picks, other) >= min(plates_of(old picks, other) + waiting[Int(other)], max_batch)
+      }
+    }
+
     invariant every other in Dish.all {
       if Int(other) < done {
         plates_of(picks, other) <= min(
@@ -127,9 +166,34 @@ fn unmet_requests(day: Day) -> List<ByDish<Size>> {
     every dish in Dish.all { result[index][Int(dish)] <= table.requested(dish) }
   }
 
+  claim every index, table in day.room.tables {
+    every dish in Dish.all {
+      result[index][Int(dish)] >= table.requested(dish) - route.plates_coming(day.belt, table, dish)
+    }
+  }
+
+  claim every dish in Dish.all {
+    result.sum(each => each[Int(dish)])
+      >= day.room.open_requests(dish) - route.plates_on_offer(day.belt, dish)
+  }
+
   var unmet: List<ByDish<Size>> =
     day.room.tables.map(table => table.party?.requests else [0; dish_count])
-  for plate in route.circling(day) {
+  routes = route.circling(day)
+  for done, plate in routes {
+    invariant every at, table in day.room.tables {
+      every dish in Dish.all {
+        unmet[at][Int(dish)]
+          >= table.requested(dish)
+            - routes[..done].count(each => each.dish == dish and each.tables.has(at))
+      }
+    }
+
+    invariant every dish in Dish.all {
+      unmet.sum(each => each[Int(dish)])
+        >= day.room.open_requests(dish) - routes[..done].count(each => each.dish == dish)
+    }
+
     index = plate.tables.first_where(index => unmet[index][Int(plate.dish)] > 0) else continue
     unmet[index][Int(plate.dish)] -= 1
   }
@@ -141,6 +205,7 @@ fn unmet_requests(day: Day) -> List<ByDish<Size>> {
 // popular ones.
 fn add_display(edit picks: List<Pick>, belt: Belt, gaps: Size) {
   claim if are_small_batches(old picks) { are_small_batches(picks) }
+  claim (old picks).is_prefix_of(picks)
 
   stock = Dish.all.sum(dish => belt.count_on_offer(dish))
   while picks.size < gaps and stock + picks.size < belt.positions.size / 4 {
@@ -157,6 +222,7 @@ fn add_display(edit picks: List<Pick>, belt: Belt, gaps: Size) {
 // Adds the plate that's worth most, again and again, until no other is likely to be eaten.
 fn add_for_appetites(edit picks: List<Pick>, day: Day, gaps: Size) {
   claim if are_small_batches(old picks) { are_small_batches(picks) }
+  claim (old picks).is_prefix_of(picks)
 
   var forecast = Forecast(day)
   for pick in picks { forecast.add(pick.dish) }
@@ -185,5 +251,17 @@ spec fn are_small_batches(picks: [Pick]) -> Bool {
 spec fn are_requested(picks: [Pick], day: Day) -> Bool {
   every dish in Dish.all {
     picks.count(pick => pick.dish == dish) <= day.room.open_requests(dish)
+  }
+}
+
+// Requests fill every gap, or else each dish gets what's lacking, up to a batch of three. That's
+// at least what any one table lacks, and what the whole room does.
+spec fn serves_requests(picks: [Pick], day: Day, gaps: Int) -> Bool {
+  picks.count(pick => pick.reason is :requested(_)) >= gaps or every dish in Dish.all {
+    plates = picks.count(pick => pick.dish == dish and pick.reason is :requested(_))
+    plates >= min(day.room.open_requests(dish) - route.plates_on_offer(day.belt, dish), 3)
+      and every table in day.room.tables {
+        plates >= min(table.requested(dish) - route.plates_coming(day.belt, table, dish), 3)
+      }
   }
 }
