@@ -1,7 +1,9 @@
 // These tests run the real main on a simulated network, disk and clock.
 import random
 import tasks
-import server/scenarios { checkpoint, power_loss, send_sigterm, set_disk_fault, start, write_bytes }
+import server/scenarios {
+  checkpoint, power_loss, send_sigterm, set_disk_fault, start, wait, write_bytes,
+}
 import ./model { Model, Report }
 import ./staff
 
@@ -40,6 +42,32 @@ test "a line that's too long closes the connection" {
   with_server(() => {
     reply = write_bytes("chef", "OPEN{" 1".repeat(600)}\n", 1s)
     expect reply.bytes().starts_with("ERR too_long") and reply.is_closed()
+  })
+}
+
+test "a line may have 1,024 bytes, and no more" {
+  with_server(() => {
+    expect send("chef", "OPEN 1 #".pad_end(1_024)).starts_with("OK")
+    expect send("chef", "BELT #".pad_end(1_025)).starts_with("ERR too_long")
+  })
+}
+
+test "a terminal is cut off after 30 silent minutes" {
+  with_server(() => {
+    expect send("chef", "OPEN 1").starts_with("OK")
+    wait(29m)
+    expect send("chef", "BELT").starts_with("OK")
+    wait(31m)
+    expect write_bytes("chef", "", 1s).is_closed()
+  })
+}
+
+test "if the reply with a new flag is lost, NEXT still finds the plate in the kitchen" {
+  with_server(() => {
+    for request in ["OPEN 5", "MAKE tuna 9", "TIME 1900"] { _ = send("chef", request) }
+    power_loss()
+    start([])
+    expect send("after", "NEXT").starts_with("FLAG 1 tuna at 0 expires 1800\n")
   })
 }
 

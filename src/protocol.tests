@@ -25,3 +25,27 @@ test "HELP lists all sixteen requests, and each is known" {
     expect parse("{usage.cut(' ').0} tuna tuna tuna tuna tuna") fails :usage
   }
 }
+
+test "an order is for 1 to 1,000 plates" {
+  expect parse("ORDER 1 eel 1000") == :command(:order(1, :eel, 1_000))
+  expect parse(each("ORDER 1 eel 0", "ORDER 1 eel 1001", "ORDER 1 eel -1")) fails :usage
+}
+
+test "a number that's too large to be a plate is refused" {
+  expect parse("DISCARD 9000000000000000000") fails :usage
+}
+
+const readme: [u8] = embed "../README.md"
+
+test "the short day in README.md goes as it's shown" {
+  lines = readme.utf8_lossy().lines().map(line => Text(line))
+  start = lines.find("    > OPEN 2 2") else panic("the day begins with OPEN")
+  end = lines.find("    OK closed") else panic("the day ends with CLOSE")
+  shown = lines[start..=end].map(line => Text(line.trim()))
+  var chef = Terminal {}, played = List<Text>()
+  for line in shown {
+    if line.strip_prefix("> ") is some(request) { played.push("{line}\n{chef.send(request)}") }
+  }
+
+  expect played.join("\n") == shown.join("\n")
+}
