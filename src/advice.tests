@@ -64,6 +64,24 @@ test "a plate that's flagged, or will be before it's back, doesn't count for a r
   expect chef.send("NEXT").starts_with("FLAG 1 tuna at 0 expires 1800\nMAKE tuna 9 ")
 }
 
+test "a plate counts for a request if it's back in just ten minutes, or lasts just one more lap" {
+  (sizes, dish, time, plates) = each(
+    ("1 199", "inari 9", 1_043, 1),
+    ("1 199", "inari 9", 1_044, 0),  // It's back at table 1 at 1,644.
+    ("1 9", "tuna 0", 1_660, 0),     // Its last lap is from 1,680 to 1,800.
+    ("1 9", "tuna 0", 1_780, 1),
+  )
+  var chef = Terminal.after([
+    "OPEN {sizes}",
+    "MAKE {dish}",
+    "TIME {time}",
+    "SEAT 1 1",
+    "ORDER 1 {dish.cut(' ').0}",
+    "LAST",
+  ])
+  expect chef.send("NEXT").ends_with("plates {plates}")
+}
+
 test "nothing is suggested when there's no gap" {
   var chef = Terminal.after(["OPEN 1", "SEAT 1 1", "ORDER 1 eel", "MAKE tuna 0 1 2 3 4 5 6 7 8 9"])
   expect chef.send("NEXT") == "OK service plates 0"
