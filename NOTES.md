@@ -6,6 +6,10 @@
   of a diner. That costs each plate up to a lap of its life.
 - **What if one report of time would carry a plate right through the kitchen?** The flag would come
   too late. So the clock stops as a newly flagged plate comes in, and the terminal repeats its report.
+- **What if the reply with a new flag is lost, or goes to another terminal?** Flags aren't
+  acknowledged, so the next `TIME` can carry the plate out of the kitchen. It's flagged and listed in
+  that reply, but the chef hears late. So after a lost reply to `TIME`, ask `NEXT` before repeating it,
+  and report the time only from the chef's terminal.
 - **Is a flagged plate discarded?** Not until the chef says so. It keeps its place and its flag.
 - **What does "already requested" cover?** Requests that are still open, from parties still seated.
 - **Which gaps are "approaching"?** Those moving through the kitchen toward its exit, since they're
@@ -17,6 +21,8 @@
 3. An expired plate never leaves the kitchen unflagged, and I hear of it while it's still there.
 4. After last orders, I'm only told to make dishes that were already requested.
 5. A report that's refused changes nothing, and one that's confirmed survives a crash.
+6. A request stays open until its table takes that dish or leaves. If no plate is coming for it, I'm
+   told to make that dish, unless other requests fill every gap.
 
 ## Other rules
 - The menu, each dish's life and cost, and the belt's speed are fixed in the program.

@@ -102,20 +102,54 @@ A seat's variety is the number of different dishes that passed it in five minute
 time that someone sat there.
 
 ## What's proved
+The proofs start from a request that has been parsed, and from a day as the store hands it over.
+
+**Plates**
 - For each dish, the plates made are exactly those on the belt, taken or discarded. No plate is in two
   places, and moving the belt loses none.
 - A plate can be put in any gap in the kitchen, and never where there's one already.
+- `MAKE` counts its plates as made. `TAKE` and `DISCARD` remove just the plate that they name, and count
+  it as taken or discarded. `CLOSE` counts what's left as discarded, and no other report in a day
+  changes a count.
+- While the restaurant is open, `TAKE` is accepted just when someone is in that seat and the plate is
+  in front of their table.
+
+**Flags**
 - No plate is past its life without a flag. Passing time flags a plate only if it wouldn't last
   another lap, and the clock stops while that plate is at the kitchen's entrance.
+- In a day, only `TIME` moves the clock or the belt, or flags a plate. It's accepted unless it's for an
+  earlier time, and stops short only if a plate has just come in and been flagged.
+- The replies to `TIME` and `NEXT` list every flagged plate, with its number, dish, position and expiry.
+  `NEXT` is never refused while the restaurant is open.
+- Each reply is handed to the connection whole. That supposes that the store gives back a change's
+  result as it is, and doesn't show that the terminal receives it.
+
+**Requests and last orders**
+- `ORDER` adds to its table's requests. `TAKE` fills one request of that table for that dish, if it has
+  one, and nobody else's. Otherwise a request ends only when its party leaves, or at closing.
+- `LAST` is accepted at any time in the opening or service, and begins last orders. Then `SEAT` and
+  `ORDER` are refused, and the only way on is `CLOSE`. `OPEN` can't replace a day that hasn't closed.
+
+**Advice**
 - Advice gives each plate a gap of its own in the kitchen, and has at most three plates of a dish.
+- In service and after last orders, a request with no plate coming gets a gap, unless other requests
+  fill them all. Up to three plates, a dish gets at least what any one table lacks, and at least what
+  all the requests for it exceed the unflagged plates on the belt by.
 - After last orders, the open requests for a dish never grow, and advice has no more plates of it than
   those requests.
 
+These are about the advice as it's worked out. Writing it as `MAKE` lines is only tested.
+
 ## What's only tested
-- That the advice is useful, or that there is any: appetites, the forecast, and that a request gets
-  made. On simulated evenings with 40 seats, it wastes under two thirds as much as keeping the belt
-  full when trade is slow, for a somewhat longer wait, and keeps up when it's busy.
-- Parsing, that each request calls the right code, and the replies, including the `FLAG` lines, the
-  waste and the variety. Plates and requests are compared with a plain model.
-- That a refused report changes nothing, that a confirmed one survives a crash, and that terminals can
-  report at the same time.
+- Parsing, which other reports are accepted, that `MAKE` fills the gaps that it names, and the rest of
+  each reply. They're compared with a plain model (src/model.tests) over several days, with wide and
+  part-filled tables and laps of up to 27 minutes. That covers the appetites, the waste, the variety,
+  the size of the opening display, and exactly which requests get a gap and in what order.
+- That the forecast is useful. The model doesn't have one. On simulated evenings with 40 seats, the
+  advice wastes under two thirds as much as keeping the belt full when trade is slow, for a somewhat
+  longer wait, and keeps up when it's busy.
+- That a refused report changes nothing, and that a confirmed one survives a crash. Every kind of report
+  is tried with a crash, a power loss or a failing disk at each write.
+- That reports from several terminals at once act as if they came one at a time.
+- That no request panics. Indexes and sums that the compiler couldn't prove are checked at run time,
+  and so is a saved day, against the rules on plates and tables, when it's read back.
