@@ -119,6 +119,7 @@ The proofs start from a request that has been parsed, and from a day as the stor
   another lap, and the clock stops while that plate is at the kitchen's entrance.
 - In a day, only `TIME` moves the clock or the belt, or flags a plate. It's accepted unless it's for an
   earlier time, and stops short only if a plate has just come in and been flagged.
+  Repeating it then always moves the clock on.
 - The replies to `TIME` and `NEXT` list every flagged plate, with its number, dish, position and expiry.
   `NEXT` is never refused while the restaurant is open.
 - Each reply is handed to the connection whole. That supposes that the store gives back a change's

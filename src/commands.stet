@@ -28,6 +28,11 @@ pub fn run(edit state: State, command: Command) -> List<Text> fails Refusal {
       }
   }
 
+  // Repeating a TIME that fell short always moves the clock on, so an old flag can't hold it.
+  claim if succeeds and command is :time(time) and (old state).day is some(before) {
+    state.day is some(after) and after.belt.now >= min(time, before.belt.now + 1)
+  }
+
   // No other report moves the clock or a plate, or flags one.
   claim if succeeds and command is not :time(_) | :open(_) {
     (old state).day is some(before)

@@ -71,7 +71,7 @@ pub fn Day.advance(edit self, time: Time) fails Refusal {
     @belt.now == time or @belt.positions[0]?.flagged_at == @belt.now
   }
 
-  claim if succeeds { old @belt.now <= @belt.now <= time }
+  claim if succeeds { min(old @belt.now + 1, time) <= @belt.now <= time }
 
   // A plate that this call flagged is at the kitchen's entrance.
   claim every i, place in @belt.positions {
