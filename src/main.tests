@@ -38,6 +38,21 @@ test "a bad argument or a blank line keeps the connection, and an unknown comman
   })
 }
 
+test "a line with only a comment is ignored" {
+  with_server(() => {
+    expect send("chef", "# lunch\nOPEN 1") == "OK tables 1 seats 1 positions 12 lap 48"
+  })
+}
+
+test "a comment needn't be UTF-8" {
+  with_server(() => {
+    for request in ["OPEN 1", "SEAT 1 1"] { expect send("chef", request).starts_with("OK") }
+    unagi_in_shift_jis: List<u8> = [0x82, 0xa4, 0x82, 0xc8, 0x82, 0xac]
+    reply = write_bytes("chef", concat(["ORDER 1 eel # ", unagi_in_shift_jis, "\n"]), 10s)
+    expect reply.bytes() == "OK requested 1\n" and not reply.is_closed()
+  })
+}
+
 test "a line that's too long closes the connection" {
   with_server(() => {
     reply = write_bytes("chef", "OPEN{" 1".repeat(600)}\n", 1s)
