@@ -53,6 +53,24 @@ test "a comment needn't be UTF-8" {
   })
 }
 
+type Comment = List<u8> where it.size <= 900
+
+// Each report has the comment after it, and before it on a line of its own.
+test "no comment changes a reply or the day, wherever it is" (comment: Comment) {
+  set_time_limit(120s)
+  ending = concat(["#", comment.replace("\n", " "), "\n"])
+  space = each("", " \t")
+  with_server(() => {
+    var model = Model {}
+    for report in every_report {
+      reply = write_bytes("chef", concat([space, ending, report.line(), space, ending]), 10s)
+      expect reply.bytes() == "{model.apply(report)}\n" and not reply.is_closed()
+    }
+
+    expect listings("chef") == model.listings()
+  })
+}
+
 test "a line that's too long closes the connection" {
   with_server(() => {
     reply = write_bytes("chef", "OPEN{" 1".repeat(600)}\n", 1s)

@@ -17,6 +17,13 @@ test "a known command with the wrong arguments isn't taken for an unknown one" {
   ) fails :usage
 }
 
+test "no bytes in an argument make a known command unknown" (argument: List<u8>) {
+  _ = parse(concat(["ORDER 1 ", argument])) catch reason {
+    expect reason is :usage | :no_such_dish
+    return
+  }
+}
+
 test "HELP lists all sixteen requests, and each is known" {
   var chef = Terminal {}
   usages = chef.send("HELP").lines().filter_map(line => Text(try line.strip_prefix("USAGE ")))
