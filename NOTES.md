@@ -43,7 +43,8 @@
 - Any plate can be discarded, wherever it is, and all are waste. `CLOSE` discards those that are left.
 - The report lists five seats at most, farthest first in a tie, and leaves out unused seats. It can be
   read until the next `OPEN`, which erases it.
-- A blank line is ignored. The server closes a connection after an unknown command, a line of over
-  1,024 bytes, 30 silent minutes, or `ERR down`.
+- A line that's blank, or has only a comment, gets no reply. A comment may be in any encoding.
+- The server closes a connection after an unknown command, a line of over 1,024 bytes, 30 silent
+  minutes, or `ERR down`.
 - After `ERR down` or a lost reply, the report may have been saved. `ORDER` would count twice if it
   were repeated, so check `TABLES` first.

@@ -39,9 +39,14 @@ fn is_command(verb: Str) -> Bool {
   usages.any(usage => usage.cut(' ').0.equals_no_case_ascii(verb))
 }
 
+// Comments let a line of advice be sent back as it is.
+fn without_comment(line: [u8]) -> [u8] { line.cut('#').0 }
+
+pub fn is_blank(line: [u8]) -> Bool { without_comment(line).trim().is_empty() }
+
 pub fn parse(line: [u8]) -> Request fails Refusal {
-  text = (line.utf8() else fail Refusal.unknown).lower_ascii()
-  (request, _comment) = text.cut('#')  // This lets a line of advice be sent back as it is.
+  // A word that isn't UTF-8 matches nothing, and is refused like any other wrong word.
+  request = without_comment(line).utf8_lossy().lower_ascii()
   words = request.words().list()
   verb = words.first() else fail Refusal.unknown
   if Query.from_name(verb) is some(query) {
