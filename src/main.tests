@@ -2,7 +2,7 @@
 import random
 import tasks
 import server/scenarios {
-  checkpoint, power_loss, send_sigterm, set_disk_fault, start, wait, write_bytes,
+  checkpoint, close, power_loss, send_sigterm, set_disk_fault, start, wait, write_bytes,
 }
 import ./model { Model, Report }
 import ./staff
@@ -100,6 +100,29 @@ test "if the reply with a new flag is lost, NEXT still finds the plate in the ki
     for request in ["OPEN 5", "MAKE tuna 9", "TIME 1900"] { _ = send("chef", request) }
     power_loss()
     start([])
+    expect send("after", "NEXT").starts_with("FLAG 1 tuna at 0 expires 1800\n")
+  })
+}
+
+// The terminal hangs up while the disk is still saving its report.
+fn send_and_give_up(request: Str) {
+  set_disk_fault(:slow(2s))
+  expect write_bytes("impatient", "{request}\n", 200ms).bytes().is_empty()
+  close("impatient")
+}
+
+test "if the reply to an order is lost on a slow disk, TABLES shows that it counted" {
+  with_server(() => {
+    for request in ["OPEN 1", "SEAT 1 1"] { expect send("chef", request).starts_with("OK") }
+    send_and_give_up("ORDER 1 eel")
+    expect send("after", "TABLES").ends_with("requests eel 1\nOK")
+  })
+}
+
+test "if the reply with a new flag is lost on a slow disk, NEXT shows the flag" {
+  with_server(() => {
+    for request in ["OPEN 5", "MAKE tuna 9"] { expect send("chef", request).starts_with("OK") }
+    send_and_give_up("TIME 1900")
     expect send("after", "NEXT").starts_with("FLAG 1 tuna at 0 expires 1800\n")
   })
 }
