@@ -2,7 +2,8 @@
 import random
 import tasks
 import server/scenarios {
-  checkpoint, close, power_loss, send_sigterm, set_disk_fault, start, wait, write_bytes,
+  checkpoint, close, DiskFault, kill, power_loss, send_sigterm, set_disk_fault, start, wait,
+  write_bytes,
 }
 import ./model { Model, Report }
 import ./staff
@@ -245,6 +246,29 @@ test "whatever fails, any report is saved whole or not at all, and a confirmed o
     power_loss()
     start([])
     expect listings("restarted") == model.listings()
+  })
+}
+
+// The terminal decides from this answer whether to repeat its report.
+test "after a report that isn't confirmed, any query tells for good whether it counted" {
+  set_time_limit(120s)
+  index = each(0..every_report.size)
+  query = each("BELT", "TABLES", "REPORT", "NEXT")
+  fault = each<DiskFault>(:slow(2s), :error, :full)
+  with_server(() => {
+    _ = set_up(every_report[..index])
+    set_disk_fault(fault)
+    reply = write_bytes("impatient", "{every_report[index].line()}\n", 200ms)
+    expect reply.bytes().is_empty() or reply.bytes().starts_with("ERR down")
+    close("impatient")
+
+    answer = ask("at-once", query)
+    set_disk_fault(:ok)
+    wait(5s)
+    expect ask("later", query) == answer
+    kill()
+    start([])
+    expect ask("restarted", query) == answer
   })
 }
 
