@@ -48,3 +48,5 @@
   minutes, or `ERR down`.
 - After `ERR down` or a lost reply, the report may have been saved. `ORDER` would count twice if it
   were repeated, so check `TABLES` first.
+- A query waits for any report that's being saved. While the disk is failing, it shows the day as it
+  was last saved.

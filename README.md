@@ -151,6 +151,7 @@ These are about the advice as it's worked out. Writing it as `MAKE` lines is onl
   longer wait, and keeps up when it's busy.
 - That a refused report changes nothing, and that a confirmed one survives a crash. Every kind of report
   is tried with a crash, a power loss or a failing disk at each write.
+- That after `ERR down` or a lost reply, a query shows whether that report counted, even on a slow disk.
 - That reports from several terminals at once act as if they came one at a time.
 - That no request panics. Indexes and sums that the compiler couldn't prove are checked at run time,
   and so is a saved day, against the rules on plates and tables, when it's read back.

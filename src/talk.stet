@@ -53,12 +53,22 @@ fn respond(line: [u8]) -> Text {
   }
 
   lines = match protocol.parse(line) {
-    :query(query) => queries.run(database.state(), query)
+    :query(query) => {
+      wait_for_earlier_reports()
+      queries.run(database.state(), query)
+    }
     :command(command) =>
       database.change(rules.no_caller(), (state, _) => commands.run(edit state, command))
   }
 
   lines.join("\n")
+}
+
+// A terminal that lost a reply asks whether its report counted, and that may still be being saved.
+// A change that edits nothing returns once those before it are on disk. It fails if they couldn't
+// be saved, and then the day is as it was last saved, which can still be read.
+fn wait_for_earlier_reports() {
+  database.change(rules.no_caller(), (_, _) => {}) catch _ {}
 }
 
 pub fn send_goodbye(socket: net.Conn, reason: listener.EndReason) {
