@@ -107,7 +107,7 @@ The proofs start from a request that has been parsed, and from a day as the stor
 **Plates**
 - For each dish, the plates made are exactly those on the belt, taken or discarded. No plate is in two
   places, and moving the belt loses none.
-- A plate can be put in any gap in the kitchen, and never where there's one already.
+- A new plate only ever goes in a gap in the kitchen, and never where there's one already.
 - `MAKE` counts its plates as made. `TAKE` and `DISCARD` remove just the plate that they name, and count
   it as taken or discarded. `CLOSE` counts what's left as discarded, and no other report in a day
   changes a count.
@@ -133,22 +133,25 @@ The proofs start from a request that has been parsed, and from a day as the stor
 
 **Advice**
 - Advice gives each plate a gap of its own in the kitchen, and has at most three plates of a dish.
-- In service and after last orders, a request with no plate coming gets a gap, unless other requests
-  fill them all. Up to three plates, a dish gets at least what any one table lacks, and at least what
-  all the requests for it exceed the unflagged plates on the belt by.
+- If a table has ordered a dish and too few plates are coming, that dish is advised, unless the kitchen
+  has no gap or other requests fill them all. Up to three plates, it gets at least what any one table
+  lacks, and at least enough for the belt to hold a plate for every request.
 - After last orders, the open requests for a dish never grow, and advice has no more plates of it than
   those requests.
 
-These are about the advice as it's worked out. Writing it as `MAKE` lines is only tested.
+These are about the advice as it's worked out. It's only tested that it adds up what several tables
+lack, that it doesn't repeat a plate that's already coming, and that it's written rightly as `MAKE`
+lines.
 
 ## What's only tested
-- Parsing, which other reports are accepted, that `MAKE` fills the gaps that it names, and the rest of
-  each reply. They're compared with a plain model (src/model.tests) over several days, with wide and
-  part-filled tables and laps of up to 27 minutes. That covers the appetites, the waste, the variety,
-  the size of the opening display, and exactly which requests get a gap and in what order.
+- Parsing, which other reports are accepted, that `MAKE` takes any gaps in the kitchen and fills those
+  that it names, and the rest of each reply. They're compared with a plain model (src/model.tests) over
+  several days, with wide and part-filled tables and laps of up to 27 minutes. That covers the
+  appetites, the waste, the variety, the size of the opening display, and exactly which requests get a
+  gap and in what order.
 - That the forecast is useful. The model doesn't have one. On simulated evenings with 40 seats, the
-  advice wastes under two thirds as much as keeping the belt full when trade is slow, for a somewhat
-  longer wait, and keeps up when it's busy.
+  advice wastes under two thirds as much as keeping the belt full when trade is slow, with a mean wait
+  of under 45 seconds, and keeps up when it's busy.
 - That a refused report changes nothing, and that a confirmed one survives a crash. Every kind of report
   is tried with a crash, a power loss or a failing disk at each write.
 - That after `ERR down` or a lost reply, a query shows whether that report counted, even on a slow disk.

@@ -36,7 +36,7 @@ pub fn suggest(day: Day) -> List<Suggestion> {
     }
   }
 
-  // In any phase, a request with no plate coming gets a gap, unless other requests fill them all.
+  // In any phase, a dish that a table lacks is advised, unless requests fill every gap there is.
   claim serves_requests(
     result.map(each => each.pick),
     day,
