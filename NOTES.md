@@ -10,6 +10,23 @@
   acknowledged, so the next `TIME` can carry the plate out of the kitchen. It's flagged and listed in
   that reply, but the chef hears late. So after a lost reply to `TIME`, ask `NEXT` before repeating it,
   and report the time only from the chef's terminal.
+- **What if the time is reported only once a minute?** A plate crosses the kitchen in 40 seconds, so
+  it may really have left when the chef is told that it's at position 0. The server could instead warn
+  of plates that are about to come in.
+- **Should a report have an id, so that it's safe to repeat?** It has none. A query tells whether a
+  report counted, but not one that's still on the network, or queued behind another on a lost
+  connection.
+- **Should a late `TAKE` or a mistaken `TIME` be correctable?** Neither is. A `TAKE` is refused once
+  the plate has passed the table, which takes 8 seconds a seat. The eaten plate then stays on the belt
+  and ends as waste, and its request stays open. A time that's too late holds for the rest of the day.
+- **Should gaps be kept for requests?** They aren't. Past a batch of three, the other gaps go to plates
+  that nobody ordered, and in a small room the advice fills the whole belt. With no gap, `NEXT` doesn't
+  mention a waiting request, even after last orders. `TABLES` does.
+- **Should a far table's request ever go first?** The nearest table's does, however long the other has
+  waited.
+- **Should a diner who wants one more plate always be offered one?** A plate that nobody ordered is
+  advised only if it has a 12% chance of being eaten on its first lap. So a lone diner who has had
+  seven different dishes may face an empty belt, and have to order.
 - **Is a flagged plate discarded?** Not until the chef says so. It keeps its place and its flag.
 - **What does "already requested" cover?** Requests that are still open, from parties still seated.
 - **Which gaps are "approaching"?** Those moving through the kitchen toward its exit, since they're
@@ -22,11 +39,11 @@
 4. After last orders, I'm only told to make dishes that were already requested.
 5. A report that's refused changes nothing, and one that's confirmed survives a crash.
 6. A request stays open until its table takes that dish or leaves. If no plate is coming for it, I'm
-   told to make that dish, unless other requests fill every gap.
+   told to make that dish, unless the kitchen has no gap or other requests fill them all.
 
 ## Other rules
 - The menu, each dish's life and cost, and the belt's speed are fixed in the program.
-- Time passes only by `TIME`. An earlier time is refused, and a mistaken later one can't be undone.
+- Time passes only by `TIME`. An earlier time is refused.
 - Diners sit from a table's first seat on. A table has one party at a time.
 - Ordered plates aren't reserved. Any plate of the dish that the table takes fills its request.
 - An order is for 1 to 1,000 plates, and adds to the table's earlier ones. Requests that are open when

@@ -98,6 +98,10 @@ sent back as it is. A reply's last line begins with `OK`, or is `ERR word: expla
 | `LAST`, `CLOSE` | Call last orders, and then close and get the report |
 | `BELT`, `TABLES`, `REPORT`, `MENU`, `HELP` | Look at the plates, the appetites and requests, the day so far, the dishes or this list |
 
+A plate is in the kitchen for 40 seconds, and the real belt doesn't stop when the server's clock does.
+So send `TIME` every few seconds, and from the chef's terminal alone. Wait for each reply before you
+send the next request. If a reply is lost, ask `NEXT` and `TABLES` before you repeat anything.
+
 A seat's variety is the number of different dishes that passed it in five minutes, averaged over the
 time that someone sat there.
 
