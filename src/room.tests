@@ -45,3 +45,59 @@ test "taking an expired plate is recorded, with a warning" {
   chef.run("TIME 1800")
   expect chef.send("TAKE 1 2") == "WARN plate 2 had expired\nOK taken tuna"
 }
+
+// Seat 1 has ordered an eel, which is in front of it from 4 seconds until 12.
+fn counter_at(time: Int) -> Terminal {
+  Terminal.after(["OPEN 1 1 4", "SEAT 1 1", "ORDER 1 eel", "MAKE eel 9", "TIME {time}"])
+}
+
+test "a plate that's reported just after it has moved on is counted as taken, once" {
+  var chef = counter_at(12)
+  expect chef.send("TAKE 1 1") == "OK taken eel"
+  expect chef.send("TAKE 1 1") == "ERR no_such_plate"
+  expect chef.send("LAST") == "OK requests 0"
+
+  report = chef.send("CLOSE")
+  expect report.contains("TOTAL made 1 taken 1 discarded 0 on_belt 0\n")
+  expect report.contains("MISSED requests 0\n")
+}
+
+test "a plate can be reported 59 seconds late, even from the kitchen, but not 60" {
+  var in_time = counter_at(71), too_late = counter_at(72)
+  expect in_time.send("BELT").starts_with("PLATE 1 eel at 4 ")
+  expect in_time.send("TAKE 1 1") == "OK taken eel"
+  expect too_late.send("TAKE 1 1") == "ERR out_of_reach"
+}
+
+test "a plate that was made in a gap that had passed the table has to come round first" {
+  var chef = Terminal.after(["OPEN 2 2", "SEAT 2 2", "TIME 100", "MAKE tuna 0"])
+  expect chef.send("TAKE 3 1") == "ERR out_of_reach"
+  chef.run("TIME 140")
+  expect chef.send("TAKE 3 1") == "ERR out_of_reach"
+  chef.run("TIME 156")
+  expect chef.send("TAKE 3 1") == "OK taken tuna"
+}
+
+test "a late report gets a warning if the plate has expired by the time of the report" {
+  var chef = Terminal.after(["OPEN 2 2", "SEAT 2 2", "MAKE tuna 9"])
+  expect chef.send("TIME 1800") == "FLAG 1 tuna at 0 expires 1800\nOK time 1764 short of 1800"
+  var later = copy chef
+  expect chef.send("TAKE 3 1") == "OK taken tuna"
+  later.run("TIME 1800")
+  expect later.send("TAKE 3 1") == "WARN plate 1 had expired\nOK taken tuna"
+}
+
+test "a late report needs someone in the seat now, whenever they sat down" {
+  var chef = counter_at(12)
+  chef.run("LEAVE 1")
+  expect chef.send("TAKE 1 1") == "ERR empty_seat"
+  chef.run("SEAT 1 1")
+  expect chef.send("TAKE 1 1") == "OK taken eel"
+  expect chef.send("LEAVE 1") == "OK eaten 1"
+}
+
+test "a late report leaves the variety that has been counted" {
+  var chef = counter_at(12)
+  for request in ["SEAT 2 1", "TIME 20", "TAKE 1 1"] { chef.run(request) }
+  expect chef.send("REPORT").contains("LEAST_VARIETY seat 2 table 2 dishes 1.0\n")
+}
