@@ -75,7 +75,8 @@ pub fn run(edit state: State, command: Command) -> List<Text> fails Refusal {
     state.day is some(after) and effects.removes_only(id, before.belt, after.belt)
   }
 
-  // A plate can be taken just when it's in reach, and then fills only that table's request.
+  // A plate can be taken just when it's been in reach within a minute, and then fills only that
+  // table's request.
   claim if command is :take_plate(seat, id) and (old state).day is some(before) {
     succeeds == (before.phase is not :closed and effects.can_take(before, seat, id))
   }

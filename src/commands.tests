@@ -188,3 +188,31 @@ test "the server agrees with a plain model for two days in any rooms" (
 ) {
   _ = compare_days([first, second].map(sizes => sizes.map(size => Int(size))), 40, seed)
 }
+
+type SmallTable = Int where 1 <= it <= 6
+type SmallRoom = List<SmallTable> where 1 <= it.size <= 4
+type Gap = Int where 0 <= it < 10
+
+// The made-up days seldom report a plate in the very second that it comes or goes.
+test "at every second of a plate's first laps, just the right tables can report it" (
+  room: SmallRoom,
+  gap: Gap,
+  made_at: Pause,
+) {
+  sizes = room.map(size => Int(size))
+  tables = List.filled_by(sizes.size, index => index + 1)
+  var chef = Terminal {}, model = Model {}
+  seatings = tables.map(table => Report.arrive(table, 1))
+  for report in [Report.open(sizes)] + seatings + [Report.time(made_at), :make(:eel, [gap])] {
+    expect chef.send(report.line()) == model.apply(report)
+  }
+
+  for time in made_at..made_at + 4 * model.belt_size() + 70 {
+    expect chef.send("TIME {time}") == model.apply(:time(time))
+    for table in tables {
+      report = Report.pick_up(model.first_seat(table), 1)
+      var trial = copy chef, expected = copy model
+      expect trial.send(report.line()) == expected.apply(report)
+    }
+  }
+}

@@ -72,13 +72,25 @@ spec fn waiting_for(table: Table, dish: Dish) -> Int { table.party?.requests[Int
 
 spec fn has_seat(table: Table, seat: Int) -> Bool { 0 <= seat - table.first_seat < table.seats }
 
-// Someone is in the seat, and the plate is in front of their table.
+spec fn faces(table: Table, position: Int) -> Bool {
+  position >= 10 and has_seat(table, (position - 10) / 2 + 1)
+}
+
+// Someone is in the seat, and the plate is in front of their table or has been in the last minute.
 pub spec fn can_take(day: Day, seat: Int, id: Int) -> Bool {
   position = day.belt.positions.find_where(place => place?.id == id) else return false
   any table in day.room.tables {
     table.party is some(party)
       and 0 <= seat - table.first_seat < party.diners
-      and position >= 10
-      and has_seat(table, (position - 10) / 2 + 1)
+      and (faces(table, position) or faced_lately(table, day.belt, position))
+  }
+}
+
+// At some second of the last minute, this plate had been made and was in front of the table.
+spec fn faced_lately(table: Table, belt: Belt, position: Int) -> Bool {
+  some(some(plate)) = belt.positions.get(position) else return false
+  any then in belt.now - 60..belt.now {
+    then >= plate.made_at
+      and faces(table, (position - (belt.now / 4 - then / 4)).floor_mod(belt.positions.size))
   }
 }

@@ -53,6 +53,7 @@ pub data Plate {
   start: Int,
   fate: Fate = :circling,
   is_flagged: Bool = false,
+  moved_on_at: Map<Int, Int> = Map(),  // when it last left each table
 }
 
 pub fn Plate.expires_at(self) -> Int { @made_at + @item.life }
@@ -212,7 +213,9 @@ fn Model.pick_up(edit self, seat: Int, id: Int) -> Text {
   index = @parties.find_where(party => @seats_of(party).has(seat))
     else fail Refused { word: "empty_seat" }
   plate = @circling(id)
-  refuse_if(@table_facing(@position(plate)) != @parties[index].table, "out_of_reach")
+  table = @parties[index].table
+  has_just_left = plate.moved_on_at.get(table) is some(at) and @now - at < 60
+  refuse_if(@table_facing(@position(plate)) != table and not has_just_left, "out_of_reach")
   @plates[id - 1].fate = :taken
   edit party = @parties[index]
   party.eaten += 1
@@ -227,8 +230,16 @@ fn Model.wait_until(edit self, time: Int) {
     @now += 1
     if @now % 4 != 0 { continue }
     has_flagged = @flag_arriving_plate()
+    @note_departures()
     @look_at_plates()
     if has_flagged { return }
+  }
+}
+
+fn Model.note_departures(edit self) {
+  for table in 1..=@sizes.size {
+    id = @id_at((10 + 2 * @sizes[..table].sum()) % @belt_size())
+    if id != 0 { @plates[id - 1].moved_on_at[table] = @now }
   }
 }
 

@@ -43,13 +43,18 @@ fn some_item(edit rng: Rng) -> Item {
 
 fn some_plate(model: Model, edit rng: Rng) -> Int { rng.below(model.plates.size + 2) }
 
-// A diner, or the seat beside one, reaches for a plate that's at their table or just outside it.
+// A diner, or the seat beside one, reaches for a plate that's at their table or just outside it. Or
+// they report one whose place on the belt went by up to 68 seconds ago.
 fn pick_up(model: Model, edit rng: Rng) -> Report {
   party = rng.choice(model.parties) else return :pick_up(1, some_plate(model, edit rng))
   seat = model.first_seat(party.table) + rng.below(party.diners + 1)
   start = 8 + 2 * model.first_seat(party.table)
   end = start + 2 * model.sizes[party.table - 1]
-  near = model.belt().filter(plate => start - 1 <= model.position(plate) <= end)
+  steps_late = if rng.below(2) == 0 { 0 } else { 16 }
+  near = model.belt().filter(plate => {
+    start - 1 <= model.position(plate) <= end
+      or (model.position(plate) - end).floor_mod(model.belt_size()) <= steps_late
+  })
   :pick_up(seat, rng.choice(near)?.id else some_plate(model, edit rng))
 }
 
