@@ -16,9 +16,8 @@
 - **Should a report have an id, so that it's safe to repeat?** It has none. A query tells whether a
   report counted, but not one that's still on the network, or queued behind another on a lost
   connection.
-- **Should a late `TAKE` or a mistaken `TIME` be correctable?** Neither is. A `TAKE` is refused once
-  the plate has passed the table, which takes 8 seconds a seat. The eaten plate then stays on the belt
-  and ends as waste, and its request stays open. A time that's too late holds for the rest of the day.
+- **Should a mistaken `TIME` be correctable?** It isn't. A time that's too late holds for the rest of
+  the day.
 - **Should gaps be kept for requests?** They aren't. Past a batch of three, the other gaps go to plates
   that nobody ordered, and in a small room the advice fills the whole belt. With no gap, `NEXT` doesn't
   mention a waiting request, even after last orders. `TABLES` does.
@@ -40,6 +39,7 @@
 5. A report that's refused changes nothing, and one that's confirmed survives a crash.
 6. A request stays open until its table takes that dish or leaves. If no plate is coming for it, I'm
    told to make that dish, unless the kitchen has no gap or other requests fill them all.
+7. No table is ever credited with a plate that hasn't been in front of it within the last minute.
 
 ## Other rules
 - The menu, each dish's life and cost, and the belt's speed are fixed in the program.
@@ -55,6 +55,9 @@
 - A diner is expected to eat eight plates, and then one more while they keep taking them. A party's
   appetite fades to nothing as 150 plates go by untaken, but is never less than its open requests.
 - After last orders, `SEAT` and `ORDER` are refused. `MAKE` takes any dish, as it reports a fact.
+- A late `TAKE` needs someone in the seat now, whenever they sat down. It counts at the time of the
+  report, for `WARN` too, and variety that has been counted stays counted. Until it's reported, the
+  plate is treated as still on the belt.
 - Taking a flagged plate is recorded, with a `WARN` line if it had expired. Flagged plates don't count
   toward variety or supply.
 - Any plate can be discarded, wherever it is, and all are waste. `CLOSE` discards those that are left.

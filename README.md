@@ -91,7 +91,7 @@ sent back as it is. A reply's last line begins with `OK`, or is `ERR word: expla
 | `TIME seconds` | It's this long since opening (86,400 at most). If the reply says `short of`, a plate has just been flagged: deal with it, and send the same line again |
 | `SEAT table diners`, `LEAVE table` | A party sits down or goes. The first party starts the service |
 | `ORDER table dish [plates]` | A table asks for a dish |
-| `TAKE seat plate` | A diner took a plate that's in front of their table. Report the time first |
+| `TAKE seat plate` | A diner took a plate that's in front of their table, or moved on from it less than 60 seconds ago by the server's clock. Report the time first |
 | `NEXT` | What to make, and for which gaps. It changes nothing |
 | `MAKE dish position ...` | The chef filled these gaps in the kitchen. The reply has the plates' numbers |
 | `DISCARD plate` | A plate was thrown away. `TIME` and `NEXT` list the ones to throw away as `FLAG` |
@@ -116,7 +116,7 @@ The proofs start from a request that has been parsed, and from a day as the stor
   it as taken or discarded. `CLOSE` counts what's left as discarded, and no other report in a day
   changes a count.
 - While the restaurant is open, `TAKE` is accepted just when someone is in that seat and the plate is
-  in front of their table.
+  in front of their table, or that very plate has been within the last minute.
 
 **Flags**
 - No plate is past its life without a flag. Passing time flags a plate only if it wouldn't last

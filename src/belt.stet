@@ -85,6 +85,39 @@ pub fn Belt.has_another_lap(self, position: Size) -> Bool {
   @positions[position] is some(plate) and plate.expires_at() >= comes_in_at + @lap_seconds()
 }
 
+// The positions that the plate here has moved on from less than `seconds` ago. Those that its gap
+// passed before it was made aren't among them.
+pub fn Belt.trail(self, position: Size, seconds: Size) -> List<Int> {
+  require position < @positions.size and @positions[position] is not none
+  spec since = max(@now - seconds, @positions[position]?.made_at else 0)
+  claim every at in result {
+    any then in since..@now { at == @traced_back(position, then) }
+  }
+
+  claim every then in since..@now {
+    @traced_back(position, then) == position or result.has(@traced_back(position, then))
+  }
+
+  plate = @positions[position] else panic("there's a plate here")
+  steps = @now / step_seconds - max(@now - seconds, plate.made_at) / step_seconds
+  var passed = List<Int>()
+  for done in 0..steps {
+    invariant every at in passed {
+      any then in since..@now { at == @traced_back(position, then) }
+    }
+
+    invariant every then in since..@now {
+      if 0 < @now / 4 - then / 4 <= done { passed.has(@traced_back(position, then)) }
+    }
+
+    at = (position - done - 1).floor_mod(@positions.size)
+    prove at == @traced_back(position, (@now / 4 - done) * 4 - 1)
+    passed.push(at)
+  }
+
+  passed
+}
+
 pub fn Belt.position_of(self, id: Int) -> Size fails Refusal {
   @positions.find_where(place => place?.id == id) else fail Refusal.no_such_plate
 }
@@ -180,6 +213,11 @@ pub fn Belt.tick(edit self) -> Bool {
 
   @positions.insert(0, arriving)
   has_flagged
+}
+
+// Where the part of the belt that's now at `position` was at an earlier time.
+pub spec fn Belt.traced_back(self, position: Int, then: Int) -> Int {
+  (position - (@now / 4 - then / 4)).floor_mod(@positions.size)
 }
 
 // A plate is flagged only if it wouldn't last another lap.

@@ -8,6 +8,9 @@ import ./party { Party, Portions }
 import ./refusal { Refusal }
 import ./room { has_same_requests, Room }
 
+// Nobody can report every plate while it's still in front of the table.
+const late_report_seconds = 60
+
 // Service begins when the first party is seated.
 pub type Phase = opening | service | last_orders | closed
 
@@ -49,7 +52,8 @@ pub fn Day.order(edit self, table: Size, dish: Dish, portions: Portions) -> Size
 pub fn Day.take_plate(edit self, seat: Size, id: Int) -> Plate fails Refusal {
   table = @room.table_with_diner_in(seat)
   position = @belt.position_of(id)
-  if not table.can_reach(position) { fail Refusal.out_of_reach }
+  was_in_reach = @belt.trail(position, late_report_seconds).any(at => table.can_reach(at))
+  if not (table.can_reach(position) or was_in_reach) { fail Refusal.out_of_reach }
   plate = @belt.hand_over(position)
   @room.party_to_edit(table.number).eat(plate.dish)
   plate

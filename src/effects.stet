@@ -90,7 +90,6 @@ pub spec fn can_take(day: Day, seat: Int, id: Int) -> Bool {
 spec fn faced_lately(table: Table, belt: Belt, position: Int) -> Bool {
   some(some(plate)) = belt.positions.get(position) else return false
   any then in belt.now - 60..belt.now {
-    then >= plate.made_at
-      and faces(table, (position - (belt.now / 4 - then / 4)).floor_mod(belt.positions.size))
+    then >= plate.made_at and faces(table, belt.traced_back(position, then))
   }
 }

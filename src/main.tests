@@ -180,6 +180,15 @@ test "when a plate is reported taken and discarded at once, only one report coun
   })
 }
 
+test "when two tables report a plate late at once, it counts for only one" {
+  with_server(() => {
+    _ = set_up([:open([1, 1, 4]), :arrive(1, 1), :arrive(2, 1), :make(:eel, [9]), :time(40)])
+    replies = simulate(only: [], () => tasks.map(["TAKE 1 1", "TAKE 2 1"], line => ask(line, line)))
+    expect replies.sorted() == ["ERR no_such_plate", "OK taken eel"]
+    expect send("chef", "TABLES").count("eaten 1") == 1
+  })
+}
+
 // The model's refusals have no explanation.
 fn ask(connection: Str, request: Str) -> Text {
   reply = send(connection, request)
@@ -312,6 +321,7 @@ const races: List<List<Report>> = [
   [:pick_up(1, 1), :pick_up(2, 1), :leave(1)],
   [:pick_up(1, 1), :time(24), :make(:eel, [9])],
   [:time(1_800), :time(1_800), :discard(2)],
+  [:arrive(2, 1), :time(24), :pick_up(3, 1)],
 ]
 
 test "reports from three terminals at once act as if they came one at a time" {

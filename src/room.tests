@@ -12,15 +12,15 @@ test "a party needs a free table that's large enough" {
   expect chef.send("SEAT 2 4") == "OK seats 3 to 6"
 }
 
-test "a diner can take a plate only while it's in front of the table" {
+test "a diner can take a plate only once it has come to the table" {
   var chef = Terminal.after(["OPEN 1 2 1", "SEAT 2 1", "MAKE tuna 9 8 5 4", "TIME 28"])
-  expect chef.send("TAKE 2 1") == "ERR out_of_reach"  // The table has positions 12 to 15.
-  expect chef.send("TAKE 2 4") == "ERR out_of_reach"
+  expect chef.send("TAKE 2 4") == "ERR out_of_reach"  // The table has positions 12 to 15.
   expect chef.send(each("TAKE 0 2", "TAKE 1 2", "TAKE 3 2", "TAKE 5 2")) == "ERR empty_seat"
   expect chef.send("TAKE 2 2") == "OK taken tuna"
   expect chef.send("TAKE 2 3") == "OK taken tuna"
   expect chef.send(each("TAKE 2 3", "DISCARD 3")) == "ERR no_such_plate"
-  expect chef.send("LEAVE 2") == "OK eaten 2"
+  expect chef.send("TAKE 2 1") == "OK taken tuna"
+  expect chef.send("LEAVE 2") == "OK eaten 3"
 }
 
 test "a request stays open until its own table takes that dish" {

@@ -55,6 +55,7 @@ fn pick_up(model: Model, edit rng: Rng) -> Report {
     start - 1 <= model.position(plate) <= end
       or (model.position(plate) - end).floor_mod(model.belt_size()) <= steps_late
   })
+
   :pick_up(seat, rng.choice(near)?.id else some_plate(model, edit rng))
 }
 
