@@ -220,6 +220,27 @@ pub spec fn Belt.traced_back(self, position: Int, then: Int) -> Int {
   (position - (@now / 4 - then / 4)).floor_mod(@positions.size)
 }
 
+// Tracing a plate back gives where it really was: that starts as where it is, and passing time
+// never changes it.
+pub proof fn tracing_back_is_true(before: Belt, position: Size, then: Time) {
+  require before.now < layout.max_time and position < before.positions.size
+
+  after = a_second_later(before)
+  moved_to = (position + after.now / 4 - before.now / 4) % before.positions.size
+  claim before.traced_back(position, before.now) == position
+  claim after.positions[moved_to]?.id == before.positions[position]?.id
+  claim after.positions[moved_to]?.made_at == before.positions[position]?.made_at
+  claim after.traced_back(moved_to, then) == before.traced_back(position, then)
+}
+
+spec fn a_second_later(belt: Belt) -> Belt {
+  require belt.now < layout.max_time
+
+  var later = belt
+  _ = later.tick()
+  later
+}
+
 // A plate is flagged only if it wouldn't last another lap.
 spec fn after_inspection(place: Plate?, now: Time, belt_size: Int) -> Plate? {
   plate = try place
