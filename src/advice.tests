@@ -107,3 +107,47 @@ test "a request gets the first gap, however popular the other dishes are" {
   // A plate is more likely than not to be taken by one of two hungry tables, so it gets a spare.
   expect chef.send("NEXT").starts_with("MAKE cucumber 9 8 # ordered by table 3, for table 3\n")
 }
+
+test "orders beyond a batch of three are listed as waiting" {
+  var chef = Terminal.after(["OPEN 4 4", "SEAT 1 4", "SEAT 2 4", "ORDER 1 eel 3", "ORDER 2 eel 4"])
+  expect chef.send("NEXT") == """
+    MAKE eel 9 8 7 # ordered by table 1
+    MAKE salmon 6 # for table 1
+    MAKE tuna 5 # for table 1
+    MAKE yellowtail 4 # for table 1
+    MAKE shrimp 3 # for table 1
+    MAKE squid 2 # for table 1
+    MAKE battera 1 # for table 1
+    MAKE tamago 0 # for table 1
+    WAITING table 2 eel 4
+    OK service plates 10
+    """
+}
+
+test "orders with no gap are listed as waiting, by table and dish, until a gap is made" {
+  var chef = Terminal.after([
+    "OPEN 2 2",
+    "SEAT 1 2",
+    "SEAT 2 2",
+    "MAKE inari 0 1 2 3 4 5 6 7 8 9",
+    "ORDER 2 eel 2",
+    "ORDER 2 tuna",
+    "ORDER 1 eel",
+    "ORDER 1 inari",
+    "LAST",
+  ])
+  expect chef.send("NEXT") == """
+    WAITING table 1 eel 1
+    WAITING table 2 tuna 1
+    WAITING table 2 eel 2
+    OK last_orders plates 0
+    """
+
+  chef.run("DISCARD 10")
+  expect chef.send("NEXT") == """
+    MAKE eel 9 # ordered by table 1
+    WAITING table 2 tuna 1
+    WAITING table 2 eel 2
+    OK last_orders plates 1
+    """
+}
