@@ -50,16 +50,19 @@ fn Batch.of(line: Str) -> Batch {
   }
 }
 
-// The model says exactly what's made for requests, and how much for the opening display. It has no
-// forecast, so it leaves open what else is made in service.
+// The model says exactly what's made for requests, which are left waiting, and how much is made for
+// the opening display. It has no forecast, so it leaves open what else is made in service.
 fn check_batches(model: Model, edit chef: Terminal) {
   if model.phase is :closed { return }
   reply = chef.send("NEXT")
-  batches = reply.lines().filter(line => line.starts_with("MAKE")).map(line => Batch.of(line))
+  make_lines = reply.lines().filter(line => line.starts_with("MAKE"))
+  batches = make_lines.map(line => Batch.of(line))
   positions = batches.flat_map(batch => batch.positions)
-  expect reply.starts_with(model.flag_lines())
-  expect reply.count("FLAG") == model.belt().count(plate => plate.is_flagged)
-  expect reply.ends_with("OK {model.phase.name} plates {positions.size}")
+  expect reply
+    == model.flag_lines()
+      + make_lines.map(line => "{line}\n").join("")
+      + model.waiting_lines()
+      + "OK {model.phase.name} plates {positions.size}"
   expect positions == model.gaps().first_items(positions.size)
 
   requests = model.requests_to_make()
@@ -189,6 +192,11 @@ test "the server agrees with a plain model for two days in any rooms" (
   _ = compare_days([first, second].map(sizes => sizes.map(size => Int(size))), 40, seed)
 }
 
+// Compares only the reply, which is quicker than `compare`.
+fn play(edit model: Model, edit chef: Terminal, report: Report) {
+  expect chef.send(report.line()) == model.apply(report)
+}
+
 type SmallTable = Int where 1 <= it <= 6
 type SmallRoom = List<SmallTable> where 1 <= it.size <= 4
 type Gap = Int where 0 <= it < 10
@@ -204,15 +212,63 @@ test "at every second of a plate's first laps, just the right tables can report 
   var chef = Terminal {}, model = Model {}
   seatings = tables.map(table => Report.arrive(table, 1))
   for report in [Report.open(sizes)] + seatings + [Report.time(made_at), :make(:eel, [gap])] {
-    expect chef.send(report.line()) == model.apply(report)
+    play(edit model, edit chef, report)
   }
 
   for time in made_at..made_at + 4 * model.belt_size() + 70 {
-    expect chef.send("TIME {time}") == model.apply(:time(time))
+    play(edit model, edit chef, :time(time))
     for table in tables {
-      report = Report.pick_up(model.first_seat(table), 1)
       var trial = copy chef, expected = copy model
-      expect trial.send(report.line()) == expected.apply(report)
+      play(edit expected, edit trial, :pick_up(model.first_seat(table), 1))
     }
   }
+}
+
+type Portions = Int where 1 <= it <= 5
+type Orders = List<(Seat, Choice, Portions)> where it.size <= 8
+
+// For two laps, each table takes what it's still waiting for, and nothing else.
+fn take_what_was_ordered(edit model: Model, edit chef: Terminal) {
+  for _ in 0..2 * model.belt_size() {
+    for plate in model.belt() {
+      table = model.table_facing(model.position(plate))
+      if model.parties.any(party => party.table == table and party.requests.has(plate.item)) {
+        play(edit model, edit chef, :pick_up(model.first_seat(table), plate.id))
+      }
+    }
+
+    play(edit model, edit chef, :time(model.now + 4))
+  }
+}
+
+// This doesn't use the model's idea of which plate counts for which request. The lap is so short
+// that every plate comes to every table.
+test "if the chef follows one NEXT and cleans down, just the plates listed as waiting are missed" (
+  kitchen: [Choice?; 10],
+  pause: Pause,
+  orders: Orders,
+) {
+  var chef = Terminal {}, model = Model {}
+  var reports: List<Report> = [:open([1, 1, 1]), :arrive(1, 1), :arrive(2, 1), :arrive(3, 1)]
+  for position, place in kitchen {
+    if place is some(choice) { reports.push(:make(few_items[choice], [position])) }
+  }
+
+  reports.push(:time(pause))
+  for (table, choice, plates) in orders { reports.push(:order(table, few_items[choice], plates)) }
+  for report in reports + [Report.last_orders] { play(edit model, edit chef, report) }
+
+  var listed = 0
+  for line in chef.send("NEXT").lines() {
+    if line.starts_with("MAKE") {
+      batch = Batch.of(line)
+      play(edit model, edit chef, :make(batch.item, batch.positions))
+    } else if line.words().list() is ["WAITING", _, _, _, plates] {
+      listed += plates.to_int() else panic("{line} has no count")
+    }
+  }
+
+  take_what_was_ordered(edit model, edit chef)
+  expect chef.send("CLOSE").lines().first_where(line => line.starts_with("MISSED"))
+    == "MISSED requests {listed}"
 }

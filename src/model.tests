@@ -366,8 +366,8 @@ pub fn Model.gaps(self) -> List<Int> {
 
 pub data Request { table: Int, item: Item }
 
-// The requests that should get a gap now, with the nearest table's first.
-pub fn Model.requests_to_make(self) -> List<Request> {
+// The requests that no circling plate counts for, by table and then in the menu's order.
+fn Model.requests_with_no_plate(self) -> List<Request> {
   var waiting = @parties
     .flat_map(party => party.requests.map(item => Request { table: party.table, item }))
     .sorted_by(request => (request.table, Int(request.item)))
@@ -378,11 +378,28 @@ pub fn Model.requests_to_make(self) -> List<Request> {
     }
   }
 
+  waiting
+}
+
+// The requests that should get a gap now, with the nearest table's first.
+pub fn Model.requests_to_make(self) -> List<Request> {
   var chosen = List<Request>()
-  for request in waiting {
+  for request in @requests_with_no_plate() {
     if chosen.count(each => each.item == request.item) < 3 { chosen.push(request) }
   }
 
   chosen.truncate(@gaps().size)
   chosen
+}
+
+pub fn Model.waiting_lines(self) -> Text {
+  var left = @requests_with_no_plate()
+  for request in @requests_to_make() {
+    left.remove(left.find(request) else panic("it had no plate"))
+  }
+
+  left
+    .chunks_by(request => request)
+    .map(same => "WAITING table {same[0].table} {same[0].item.name} {same.size}\n")
+    .join("")
 }
