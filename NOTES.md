@@ -18,9 +18,6 @@
   connection.
 - **Should a mistaken `TIME` be correctable?** It isn't. A time that's too late holds for the rest of
   the day.
-- **Should gaps be kept for requests?** They aren't. Past a batch of three, the other gaps go to plates
-  that nobody ordered, and in a small room the advice fills the whole belt. With no gap, `NEXT` doesn't
-  mention a waiting request, even after last orders. `TABLES` does.
 - **Should a far table's request ever go first?** The nearest table's does, however long the other has
   waited.
 - **Should a diner who wants one more plate always be offered one?** A plate that nobody ordered is
@@ -40,6 +37,8 @@
 6. A request stays open until its table takes that dish or leaves. If no plate is coming for it, I'm
    told to make that dish, unless the kitchen has no gap or other requests fill them all.
 7. No table is ever credited with a plate that hasn't been in front of it within the last minute.
+8. In every reply to `NEXT`, each requested plate is accounted for just once: it's coming on the belt,
+   it's advised, or it's listed as waiting.
 
 ## Other rules
 - The menu, each dish's life and cost, and the belt's speed are fixed in the program.
@@ -50,6 +49,8 @@
   a party leaves, or at closing, are reported as missed.
 - Requests are advised first, nearest table first. A circling plate counts for one if it has yet to
   pass that table, or will be back there unflagged within ten minutes.
+- No gap is kept for requests. Past a batch of three, the other gaps go to plates that nobody ordered,
+  and in a small room the advice can fill the whole belt.
 - Before the first party, the advice stocks a quarter of the belt. In service with nobody seated, it
   makes nothing.
 - A diner is expected to eat eight plates, and then one more while they keep taking them. A party's

@@ -82,8 +82,8 @@ Table 2 ordered one eel and was advised two in service, since table 1 may well t
 The belt moves one position every 4 seconds. Positions 0 to 9 are in the kitchen, and then each seat
 faces two. Tables and seats are numbered from 1 in the belt's direction, so table 1 has first pick.
 
-A request is one line, in either case, and anything after `#` is ignored, so a line of advice can be
-sent back as it is. A reply's last line begins with `OK`, or is `ERR word: explanation`.
+A request is one line, in either case, and anything after `#` is ignored, so a `MAKE` line of advice
+can be sent back as it is. A reply's last line begins with `OK`, or is `ERR word: explanation`.
 
 | Request | Meaning |
 |-|-|
@@ -92,11 +92,16 @@ sent back as it is. A reply's last line begins with `OK`, or is `ERR word: expla
 | `SEAT table diners`, `LEAVE table` | A party sits down or goes. The first party starts the service |
 | `ORDER table dish [plates]` | A table asks for a dish |
 | `TAKE seat plate` | A diner took a plate that's in front of their table, or moved on from it less than 60 seconds ago by the server's clock. Report the time first |
-| `NEXT` | What to make, and for which gaps. It changes nothing |
+| `NEXT` | What to make, for which gaps, and what's still owed. It changes nothing |
 | `MAKE dish position ...` | The chef filled these gaps in the kitchen. The reply has the plates' numbers |
 | `DISCARD plate` | A plate was thrown away. `TIME` and `NEXT` list the ones to throw away as `FLAG` |
 | `LAST`, `CLOSE` | Call last orders, and then close and get the report |
 | `BELT`, `TABLES`, `REPORT`, `MENU`, `HELP` | Look at the plates, the appetites and requests, the day so far, the dishes or this list |
+
+`NEXT` gives its `FLAG` lines, its `MAKE` lines, and then a line such as `WAITING table 2 eel 4` for
+ordered plates that aren't coming on the belt and got no gap in this advice. Those are by table, and
+then in the menu's order. `plates` in the last line counts only what's to be made, so `plates 0`
+doesn't mean that everyone has been served. To make a gap, discard a plate in the kitchen.
 
 A plate is in the kitchen for 40 seconds, and the real belt doesn't stop when the server's clock does.
 So send `TIME` every few seconds, and from the chef's terminal alone. Wait for each reply before you

@@ -60,6 +60,16 @@ pub fn suggest(day: Day) -> List<Suggestion> {
   suggestions
 }
 
+// Each table's requests, less those that a circling plate or one of these suggestions will fill.
+pub fn left_waiting(day: Day, suggestions: [Suggestion]) -> List<ByDish<Size>> {
+  var waiting = unmet_requests(day)
+  for each in suggestions {
+    if each.pick.reason is :requested(table) { waiting[table - 1][Int(each.pick.dish)] -= 1 }
+  }
+
+  waiting
+}
+
 // The gap that will leave the kitchen soonest is first.
 fn approaching_gaps(belt: Belt) -> List<Size> {
   claim result.size == belt.positions[..kitchen_size].count(place => place is none)

@@ -20,6 +20,7 @@ test "after last orders only requests are made, in small batches" {
   expect chef.send("NEXT") == """
     MAKE eel 9 8 7 # ordered by table 1, ordered by table 2
     MAKE inari 6 # ordered by table 1
+    WAITING table 2 eel 2
     OK last_orders plates 4
     """
 
@@ -84,7 +85,7 @@ test "a plate counts for a request if it's back in just ten minutes, or lasts ju
 
 test "nothing is suggested when there's no gap" {
   var chef = Terminal.after(["OPEN 1", "SEAT 1 1", "ORDER 1 eel", "MAKE tuna 0 1 2 3 4 5 6 7 8 9"])
-  expect chef.send("NEXT") == "OK service plates 0"
+  expect chef.send("NEXT") == "WAITING table 1 eel 1\nOK service plates 0"
 }
 
 test "in service the belt is stocked for those who are seated, and no further" {

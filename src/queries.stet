@@ -2,7 +2,7 @@
 import ./advice { Reason, Suggestion }
 import ./belt { Belt, Plate }
 import ./day { Day }
-import ./menu { Dish }
+import ./menu { ByDish, Dish }
 import ./protocol { Query }
 import ./refusal { Refusal }
 import ./report
@@ -30,7 +30,20 @@ fn advice_lines(day: Day) -> List<Text> fails Refusal {
   if day.phase is :closed { fail Refusal.not_open }
   suggestions = advice.suggest(day)
   batches = suggestions.chunks_by(each => each.pick.dish).map(batch => batch_line(batch))
-  flag_lines(day.belt) + batches + ["OK {day.phase.name} plates {suggestions.size}"]
+  waiting = waiting_lines(advice.left_waiting(day, suggestions))
+  flag_lines(day.belt) + batches + waiting + ["OK {day.phase.name} plates {suggestions.size}"]
+}
+
+fn waiting_lines(waiting: [ByDish<Size>]) -> List<Text> {
+  var lines = List<Text>()
+  for index, counts in waiting {
+    for dish in Dish.all {
+      plates = counts[Int(dish)]
+      if plates > 0 { lines.push("WAITING table {index + 1} {dish.name} {plates}") }
+    }
+  }
+
+  lines
 }
 
 fn batch_line(batch: [Suggestion]) -> Text {
