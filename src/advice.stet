@@ -43,6 +43,9 @@ pub fn suggest(day: Day) -> List<Suggestion> {
     day.belt.positions[..kitchen_size].count(place => place is none),
   )
 
+  // No request is given a gap twice, or given one when a circling plate counts for it.
+  claim fits_within(result.map(each => each.pick), unmet_requests(day))
+
   gaps = approaching_gaps(day.belt)
   picks = choose(day, gaps.size)
   in_batches = picks.sorted_by(pick => picks.find_where(first => first.dish == pick.dish) else 0)
@@ -62,8 +65,42 @@ pub fn suggest(day: Day) -> List<Suggestion> {
 
 // Each table's requests, less those that a circling plate or one of these suggestions will fill.
 pub fn left_waiting(day: Day, suggestions: [Suggestion]) -> List<ByDish<Size>> {
+  spec picks = suggestions.map(each => each.pick)
+  proved require fits_within(picks, unmet_requests(day))
+  claim result.size == day.room.tables.size
+
+  // Each plate that a table has ordered is waiting, advised, or matched by one that will reach it.
+  claim every index, table in day.room.tables {
+    every dish in Dish.all {
+      coming = table.requested(dish) - plates_for(picks, index + 1, dish) - result[index][Int(dish)]
+      0 <= coming <= route.plates_coming(day.belt, table, dish)
+    }
+  }
+
+  // Tables that are relying on the belt never outnumber the plates on it.
+  claim every dish in Dish.all {
+    advised = picks.count(pick => pick.dish == dish and pick.reason is :requested(_))
+    day.room.open_requests(dish) - advised - result.sum(each => each[Int(dish)])
+      <= route.plates_on_offer(day.belt, dish)
+  }
+
   var waiting = unmet_requests(day)
-  for each in suggestions {
+  spec unmet = waiting
+  for done, each in suggestions {
+    invariant waiting.size == unmet.size
+    invariant every index in 0..unmet.size {
+      every dish in Dish.all {
+        waiting[index][Int(dish)]
+          == unmet[index][Int(dish)] - plates_for(picks[..done], index + 1, dish)
+      }
+    }
+
+    invariant every dish in Dish.all {
+      waiting.sum(counts => counts[Int(dish)])
+        == unmet.sum(counts => counts[Int(dish)])
+          - picks[..done].count(pick => pick.dish == dish and pick.reason is :requested(_))
+    }
+
     if each.pick.reason is :requested(table) { waiting[table - 1][Int(each.pick.dish)] -= 1 }
   }
 
@@ -92,6 +129,7 @@ fn choose(day: Day, gaps: Size) -> List<Pick> {
   claim are_small_batches(result)
   claim if day.phase is :last_orders { are_requested(result, day) }
   claim serves_requests(result, day, gaps)
+  claim fits_within(result, unmet_requests(day))
 
   var picks = for_requests(day, gaps)
   match day.phase {
@@ -109,11 +147,13 @@ fn for_requests(day: Day, gaps: Size) -> List<Pick> {
   claim are_small_batches(result)
   claim are_requested(result, day)
   claim serves_requests(result, day, gaps)
+  claim fits_within(result, unmet_requests(day))
 
   var picks = List<Pick>()
   unmet = unmet_requests(day)
   for index, waiting in unmet {
     invariant every pick in picks { pick.reason is :requested(_) }
+    invariant fits_within(picks, unmet[..index])
     invariant picks.size >= gaps or every dish in Dish.all {
       plates_of(picks, dish) >= min(unmet[..index].sum(each => each[Int(dish)]), max_batch)
     }
@@ -136,6 +176,15 @@ fn add_requests(edit picks: List<Pick>, table: Size, waiting: ByDish<Size>, gaps
     )
   }
 
+  claim every pick in picks { (old picks).has(pick) or pick.reason == :requested(table) }
+  claim every number in 1..=table {
+    every dish in Dish.all {
+      plates_for(picks, number, dish)
+        <= plates_for(old picks, number, dish)
+          + if number == table { waiting[Int(dish)] } else { 0 }
+    }
+  }
+
   claim picks.size >= (old picks).size
   claim if (every pick in old picks { pick.reason is :requested(_) }) {
     every pick in picks { pick.reason is :requested(_) }
@@ -146,6 +195,13 @@ fn add_requests(edit picks: List<Pick>, table: Size, waiting: ByDish<Size>, gaps
   }
 
   for done, dish in Dish.all {
+    invariant every number in 1..=table {
+      every other in Dish.all {
+        added = if number == table and Int(other) < done { waiting[Int(other)] } else { 0 }
+        plates_for(picks, number, other) <= plates_for(old picks, number, other) + added
+      }
+    }
+
     invariant picks.size >= gaps or every other in Dish.all {
       if Int(other) < done {
         plates_of(picks, other) >= min(plates_of(old picks, other) + waiting[Int(other)], max_batch)
@@ -216,6 +272,7 @@ fn unmet_requests(day: Day) -> List<ByDish<Size>> {
 fn add_display(edit picks: List<Pick>, belt: Belt, gaps: Size) {
   claim if are_small_batches(old picks) { are_small_batches(picks) }
   claim (old picks).is_prefix_of(picks)
+  claim every pick in picks[(old picks).size..] { pick.reason is not :requested(_) }
 
   stock = Dish.all.sum(dish => belt.count_on_offer(dish))
   while picks.size < gaps and stock + picks.size < belt.positions.size / 4 {
@@ -233,6 +290,7 @@ fn add_display(edit picks: List<Pick>, belt: Belt, gaps: Size) {
 fn add_for_appetites(edit picks: List<Pick>, day: Day, gaps: Size) {
   claim if are_small_batches(old picks) { are_small_batches(picks) }
   claim (old picks).is_prefix_of(picks)
+  claim every pick in picks[(old picks).size..] { pick.reason is not :requested(_) }
 
   var forecast = Forecast(day)
   for pick in picks { forecast.add(pick.dish) }
@@ -274,4 +332,18 @@ spec fn serves_requests(picks: [Pick], day: Day, gaps: Int) -> Bool {
         plates >= min(table.requested(dish) - route.plates_coming(day.belt, table, dish), 3)
       }
   }
+}
+
+spec fn plates_for(picks: [Pick], table: Int, dish: Dish) -> Int {
+  picks.count(pick => pick.dish == dish and pick.reason is :requested(number) and number == table)
+}
+
+// No table is given more plates for its requests than it lacks.
+spec fn fits_within(picks: [Pick], unmet: [ByDish<Size>]) -> Bool {
+  (every pick in picks {
+    if pick.reason is :requested(table) { 1 <= table <= unmet.size }
+  })
+    and every index, lacking in unmet {
+      every dish in Dish.all { plates_for(picks, index + 1, dish) <= lacking[Int(dish)] }
+    }
 }

@@ -16,6 +16,11 @@ pub fn run(state: State, query: Query) -> List<Text> fails Refusal {
     succeeds and lists_every_flag(result, day.belt)
   }
 
+  // It also has a line for each table and dish that its advice leaves waiting.
+  claim if succeeds and query is :next and state.day is some(day) {
+    lists_all_waiting(result, advice.left_waiting(day, advice.suggest(day)))
+  }
+
   match query {
     :next => advice_lines(state.today())
     :help => help_lines()
@@ -35,6 +40,8 @@ fn advice_lines(day: Day) -> List<Text> fails Refusal {
 }
 
 fn waiting_lines(waiting: [ByDish<Size>]) -> List<Text> {
+  claim lists_all_waiting(result, waiting)
+
   var lines = List<Text>()
   for index, counts in waiting {
     for dish in Dish.all {
@@ -119,6 +126,15 @@ pub spec fn lists_every_flag(lines: [Text], belt: Belt) -> Bool {
     if place is some(plate) and plate.flagged_at is not none {
       expiry = plate.made_at + plate.dish.life_minutes * 60
       lines.has("FLAG {plate.id} {plate.dish.name} at {position} expires {expiry}")
+    }
+  }
+}
+
+spec fn lists_all_waiting(lines: [Text], waiting: [ByDish<Size>]) -> Bool {
+  every index, counts in waiting {
+    every dish in Dish.all {
+      plates = counts[Int(dish)]
+      plates == 0 or lines.has("WAITING table {index + 1} {dish.name} {plates}")
     }
   }
 }
