@@ -147,17 +147,23 @@ The proofs start from a request that has been parsed, and from a day as the stor
   lacks, and at least enough for the belt to hold a plate for every request.
 - After last orders, the open requests for a dish never grow, and advice has no more plates of it than
   those requests.
+- Each plate that a table has ordered is advised, left waiting, or counted as coming, and just one of
+  those. No more are counted as coming than will reach that table, or for all the tables than are on
+  the belt unflagged.
+- A table's order is advised or left waiting only if the requests that are counted as coming are
+  enough to use up every plate of the dish that's coming its way.
+- The reply to `NEXT` has a `WAITING` line, with the count, for each table and dish that's left waiting.
 
-These are about the advice as it's worked out. It's only tested that it adds up what several tables
-lack, that it doesn't repeat a plate that's already coming, and that it's written rightly as `MAKE`
-lines.
+Apart from the last, these are about the advice as it's worked out. It's only tested which table a
+circling plate counts for when several want it, that the advice is written rightly as `MAKE` lines,
+that the lines are in order, and that there are no other `WAITING` lines.
 
 ## What's only tested
 - Parsing, which other reports are accepted, that `MAKE` takes any gaps in the kitchen and fills those
   that it names, and the rest of each reply. They're compared with a plain model (src/model.tests) over
   several days, with wide and part-filled tables and laps of up to 27 minutes. That covers the
-  appetites, the waste, the variety, the size of the opening display, and exactly which requests get a
-  gap and in what order.
+  appetites, the waste, the variety, the size of the opening display, exactly which requests get a gap
+  and in what order, and which are left waiting.
 - That the forecast is useful. The model doesn't have one. On simulated evenings with 40 seats, the
   advice wastes under two thirds as much as keeping the belt full when trade is slow, with a mean wait
   of under 45 seconds, and keeps up when it's busy.

@@ -77,11 +77,15 @@ pub fn left_waiting(day: Day, suggestions: [Suggestion]) -> List<ByDish<Size>> {
     }
   }
 
-  // Tables that are relying on the belt never outnumber the plates on it.
+  // The requests that rely on the belt never outnumber its plates. And if a table is advised a dish
+  // or left waiting for it, there are enough of them to use up every plate that's coming its way.
   claim every dish in Dish.all {
     advised = picks.count(pick => pick.dish == dish and pick.reason is :requested(_))
-    day.room.open_requests(dish) - advised - result.sum(each => each[Int(dish)])
-      <= route.plates_on_offer(day.belt, dish)
+    coming = day.room.open_requests(dish) - advised - result.sum(each => each[Int(dish)])
+    coming <= route.plates_on_offer(day.belt, dish) and every index, table in day.room.tables {
+      plates_for(picks, index + 1, dish) + result[index][Int(dish)] == 0
+        or coming >= route.plates_coming(day.belt, table, dish)
+    }
   }
 
   var waiting = unmet_requests(day)
@@ -243,6 +247,14 @@ fn unmet_requests(day: Day) -> List<ByDish<Size>> {
       >= day.room.open_requests(dish) - route.plates_on_offer(day.belt, dish)
   }
 
+  // A table lacks a dish only if every plate that's coming to it counts for some request already.
+  claim every index, table in day.room.tables {
+    every dish in Dish.all {
+      counted = day.room.open_requests(dish) - result.sum(each => each[Int(dish)])
+      result[index][Int(dish)] == 0 or counted >= route.plates_coming(day.belt, table, dish)
+    }
+  }
+
   var unmet: List<ByDish<Size>> =
     day.room.tables.map(table => table.party?.requests else [0; dish_count])
   routes = route.circling(day)
@@ -258,6 +270,14 @@ fn unmet_requests(day: Day) -> List<ByDish<Size>> {
     invariant every dish in Dish.all {
       unmet.sum(each => each[Int(dish)])
         >= day.room.open_requests(dish) - routes[..done].count(each => each.dish == dish)
+    }
+
+    invariant every at in 0..unmet.size {
+      every dish in Dish.all {
+        counted = day.room.open_requests(dish) - unmet.sum(each => each[Int(dish)])
+        unmet[at][Int(dish)] == 0
+          or counted >= routes[..done].count(each => each.dish == dish and each.tables.has(at))
+      }
     }
 
     index = plate.tables.first_where(index => unmet[index][Int(plate.dish)] > 0) else continue

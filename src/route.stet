@@ -21,7 +21,7 @@ pub fn circling(day: Day) -> List<Route> {
   claim every index, table in day.room.tables {
     every dish in Dish.all {
       result.count(route => route.dish == dish and route.tables.has(index))
-        <= plates_coming(day.belt, table, dish)
+        == if table.party is none { 0 } else { plates_coming(day.belt, table, dish) }
     }
   }
 
@@ -35,8 +35,12 @@ pub fn circling(day: Day) -> List<Route> {
     invariant every index, table in day.room.tables {
       every each in Dish.all {
         routes.count(route => route.dish == each and route.tables.has(index))
-          <= range_list(position, day.belt.positions.size)
-            .count(at => offers(day.belt.positions[at], each) and will_reach(day.belt, at, table))
+          == if table.party is none {
+            0
+          } else {
+            range_list(position, day.belt.positions.size)
+              .count(at => offers(day.belt.positions[at], each) and will_reach(day.belt, at, table))
+          }
       }
     }
 
@@ -49,8 +53,9 @@ pub fn circling(day: Day) -> List<Route> {
 
 fn tables_ahead(day: Day, position: Size) -> List<Size> {
   proved require position < day.belt.positions.size and day.belt.positions[position] is not none
-  claim every index in result {
-    index < day.room.tables.size and will_reach(day.belt, position, day.room.tables[index])
+  claim every index in result { index < day.room.tables.size }
+  claim every index, table in day.room.tables {
+    result.has(index) == (table.party is not none and will_reach(day.belt, position, table))
   }
 
   steps_to_kitchen = day.belt.positions.size - position
