@@ -1,37 +1,13 @@
 # Notes
 
 ## Open questions about the spec
-- **When is a plate flagged?** The spec only asks for expired plates. Here a plate is flagged as it
-  enters the kitchen if it would expire before it came back, so that none expires unflagged in front
-  of a diner. That costs each plate up to a lap of its life.
-- **What if one report of time would carry a plate right through the kitchen?** The flag would come
-  too late. So the clock stops as a newly flagged plate comes in, and the terminal repeats its report.
-- **What if the reply with a new flag is lost, or goes to another terminal?** Flags aren't
-  acknowledged, so the next `TIME` can carry the plate out of the kitchen. It's flagged and listed in
-  that reply, but the chef hears late. So after a lost reply to `TIME`, ask `NEXT` before repeating it,
-  and report the time only from the chef's terminal.
-- **What if the time is reported only once a minute?** A plate crosses the kitchen in 40 seconds, so
-  it may really have left when the chef is told that it's at position 0. The server could instead warn
-  of plates that are about to come in.
-- **Should a report have an id, so that it's safe to repeat?** It has none. A query tells whether a
-  report counted, but not one that's still on the network, or queued behind another on a lost
-  connection.
-- **Should a mistaken `TIME` be correctable?** It isn't. A time that's too late holds for the rest of
-  the day.
-- **Should a far table's request ever go first?** The nearest table's does, however long the other has
-  waited.
-- **Should a diner who wants one more plate always be offered one?** A plate that nobody ordered is
-  advised only if it has a 12% chance of being eaten on its first lap. So a lone diner who has had
-  seven different dishes may face an empty belt, and have to order.
-- **Is a flagged plate discarded?** Not until the chef says so. It keeps its place and its flag.
-- **What does "already requested" cover?** Requests that are still open, from parties still seated.
-- **Which gaps are "approaching"?** Those moving through the kitchen toward its exit, since they're
-  the ones that the chef can fill.
+None.
 
 ## Rules that must always hold
 1. Every plate that I made is on the belt, taken or discarded. None is lost or counted twice.
 2. No position holds two plates, and I'm never told to put a plate where there's one already.
-3. An expired plate never leaves the kitchen unflagged, and I hear of it while it's still there.
+3. An expired plate never leaves the kitchen unflagged. I hear of a flagged plate while it's in the
+   kitchen, provided that my terminal reports the time as README.md says.
 4. After last orders, I'm only told to make dishes that were already requested.
 5. A report that's refused changes nothing, and one that's confirmed survives a crash.
 6. A request stays open until its table takes that dish or leaves. If no plate is coming for it, I'm
@@ -42,20 +18,29 @@
 
 ## Other rules
 - The menu, each dish's life and cost, and the belt's speed are fixed in the program.
-- Time passes only by `TIME`. An earlier time is refused.
+- Time passes only by `TIME`. An earlier time is refused, so a `TIME` that's too late can't be undone.
+- A plate is flagged as it enters the kitchen if it would expire before it came back, which can cost it
+  up to a lap of its life. The clock stops there, and the terminal repeats its `TIME`.
+- Flags aren't acknowledged, so the next `TIME` can carry a flagged plate out of the kitchen. After a
+  lost reply to `TIME`, ask `NEXT` before repeating it. There's no warning before a plate comes in.
+- A flagged plate keeps its place and its flag until it's reported as discarded or taken.
 - Diners sit from a table's first seat on. A table has one party at a time.
 - Ordered plates aren't reserved. Any plate of the dish that the table takes fills its request.
 - An order is for 1 to 1,000 plates, and adds to the table's earlier ones. Requests that are open when
   a party leaves, or at closing, are reported as missed.
-- Requests are advised first, nearest table first. A circling plate counts for one if it has yet to
-  pass that table, or will be back there unflagged within ten minutes.
+- The approaching gaps, which the advice fills, are those that are moving through the kitchen.
+- Requests are advised first, nearest table first, however long a far one has waited. A circling plate
+  counts for one if it has yet to pass that table, or will be back there unflagged within ten minutes.
 - No gap is kept for requests. Past a batch of three, the other gaps go to plates that nobody ordered,
   and in a small room the advice can fill the whole belt.
+- In service, a plate that nobody ordered is advised only if it has at least a 12% chance of being eaten
+  on its first lap. So a lone diner near the end of a meal may face an empty belt, and have to order.
 - Before the first party, the advice stocks a quarter of the belt. In service with nobody seated, it
   makes nothing.
 - A diner is expected to eat eight plates, and then one more while they keep taking them. A party's
   appetite fades to nothing as 150 plates go by untaken, but is never less than its open requests.
 - After last orders, `SEAT` and `ORDER` are refused. `MAKE` takes any dish, as it reports a fact.
+  "Already requested" covers the requests that are still open, from parties still seated.
 - A late `TAKE` needs someone in the seat now, whenever they sat down. It counts at the time of the
   report, for `WARN` too, and variety that has been counted stays counted. Until it's reported, the
   plate is treated as still on the belt.
@@ -67,7 +52,8 @@
 - A line that's blank, or has only a comment, gets no reply. A comment may be in any encoding.
 - The server closes a connection after an unknown command, a line of over 1,024 bytes, 30 silent
   minutes, or `ERR down`.
-- After `ERR down` or a lost reply, the report may have been saved. `ORDER` would count twice if it
-  were repeated, so check `TABLES` first.
-- A query waits for any report that's being saved. While the disk is failing, it shows the day as it
-  was last saved.
+- After `ERR down` or a lost reply, the report may have been saved. Reports have no id, so `ORDER`
+  would count twice if it were repeated. Check `TABLES` first.
+- A query waits for any report that's being saved, but not for one that's still on the network, or
+  queued behind another on a lost connection. While the disk is failing, it shows the day as it was
+  last saved.
