@@ -1,6 +1,7 @@
 #!/bin/bash
 # Runs the built server at its largest: 200 tables, a full belt and a whole day in one report. It's
-# killed partway, and has to remember everything. The test runner sets PROGRAM and PORT.
+# killed partway, and has to remember everything. A second day has the longest reply to NEXT. The
+# test runner sets PROGRAM and PORT.
 set -e
 trap 'kill "$pid" 2> /dev/null || true' EXIT
 
@@ -71,6 +72,24 @@ ask TABLES
 expect_last LAST 'OK requests 200000'
 expect_last CLOSE 'OK closed'
 [[ ${lines[*]} = *'TOTAL made 410 taken 0 discarded 410 on_belt 0'* ]] || die "${lines[*]}"
+
+# Every table waits for every dish. Table 1 gets the ten gaps, but no order of its own in full.
+ask "OPEN$(printf ' 1%.0s' $(seq 200))"
+for table in $(seq 200); do
+  ask "SEAT $table 1"
+  for dish in "${dishes[@]}" yellowtail shrimp squid battera tamago cucumber; do
+    ask "ORDER $table $dish 1000"
+  done
+done
+expect_last NEXT 'OK service plates 10'
+[ ${#lines[@]} = 2005 ] || die "the reply didn't have 4 batches and 2,000 waiting orders"
+[ "${lines[4]}" = 'WAITING table 1 salmon 997' ] || die "${lines[4]}"
+[ "${lines[2003]}" = 'WAITING table 200 cucumber 1000' ] || die "${lines[2003]}"
+
+# The last table reports a plate 59 seconds late, when it has been through the kitchen.
+ask 'MAKE inari 9'
+ask 'TIME 1663'
+expect_last 'TAKE 200 1' 'OK taken inari'
 
 kill "$pid"
 wait "$pid"
