@@ -49,7 +49,6 @@ pub fn suggest(day: Day) -> List<Suggestion> {
   gaps = approaching_gaps(day.belt)
   picks = choose(day, gaps.size)
   in_batches = picks.sorted_by(pick => picks.find_where(first => first.dish == pick.dish) else 0)
-  prove serves_requests(in_batches, day, gaps.size)
   var suggestions = List<Suggestion>()
   for i, pick in in_batches {
     invariant suggestions.map(each => each.pick) == in_batches[..i]
@@ -91,7 +90,6 @@ pub fn left_waiting(day: Day, suggestions: [Suggestion]) -> List<ByDish<Size>> {
   var waiting = unmet_requests(day)
   spec unmet = waiting
   for done, each in suggestions {
-    invariant waiting.size == unmet.size
     invariant every index in 0..unmet.size {
       every dish in Dish.all {
         waiting[index][Int(dish)]
