@@ -154,9 +154,10 @@ The proofs start from a request that has been parsed, and from a day as the stor
   enough to use up every plate of the dish that's coming its way.
 - The reply to `NEXT` has a `WAITING` line, with the count, for each table and dish that's left waiting.
 
-Apart from the last, these are about the advice as it's worked out. It's only tested which table a
-circling plate counts for when several want it, that the advice is written rightly as `MAKE` lines,
-that the lines are in order, and that there are no other `WAITING` lines.
+Apart from the last, these are about the advice as it's worked out. It's only tested that a batch
+adds up what several tables lack, which table a circling plate counts for when several want it, that
+the advice is written rightly as `MAKE` lines, that the lines are in order, and that there are no other
+`WAITING` lines.
 
 ## What's only tested
 - Parsing, which other reports are accepted, that `MAKE` takes any gaps in the kitchen and fills those
