@@ -15,6 +15,10 @@ None.
 7. No table is ever credited with a plate that hasn't been in front of it within the last minute.
 8. In every reply to `NEXT`, each requested plate is accounted for just once: it's coming on the belt,
    it's advised, or it's listed as waiting.
+9. A table never has more plates of a dish reserved than it has open requests for that dish.
+10. A request never loses its place. It keeps its time until it's filled or missed, and `NEXT` never
+    leaves it waiting while giving a gap to a later one, unless three requests for its dish that are
+    at least as old have gaps.
 
 ## Other rules
 - The menu, each dish's life and cost, and the belt's speed are fixed in the program.
@@ -25,12 +29,27 @@ None.
   lost reply to `TIME`, ask `NEXT` before repeating it. There's no warning before a plate comes in.
 - A flagged plate keeps its place and its flag until it's reported as discarded or taken.
 - Diners sit from a table's first seat on. A table has one party at a time.
-- Ordered plates aren't reserved. Any plate of the dish that the table takes fills its request.
+- `MAKE ... FOR` reserves its plates in the order named, until the table has one for each open request
+  of the dish. Ordinary plates on their way don't lower that number, and a free table gets none. An
+  unknown table is refused before any position is looked at.
+- A plate becomes ordinary for good when its party leaves, when it's flagged, or 60 seconds after it
+  first moved on from its table, even if it has come round again. So does a table's highest-numbered
+  plate of a dish, when it takes some other plate and then has more reserved than requested.
+- A reserved plate doesn't count toward other tables' variety or supply, or as one that they let go by.
+  Nor does the forecast offer them a plate that it's advising for a request. They can still take it,
+  with a `WARN` line, and the request that it was made for stays open.
+- Each requested plate waits from the clock's time at its `ORDER`. Any plate of the dish that the table
+  takes, reserved or not, fills its oldest request.
 - An order is for 1 to 1,000 plates, and adds to the table's earlier ones. Requests that are open when
   a party leaves, or at closing, are reported as missed.
 - The approaching gaps, which the advice fills, are those that are moving through the kitchen.
-- Requests are advised first, nearest table first, however long a far one has waited. A circling plate
-  counts for one if it has yet to pass that table, or will be back there unflagged within ten minutes.
+- A reserved plate is coming for its own table, even once it has gone past. An ordinary, unflagged plate
+  is coming only for the first party that it's in front of, or has yet to pass on this lap, whether or
+  not they ordered it. Coming plates count for a table's oldest requests.
+- The other requests get gaps first: by longest wait, then lowest table number, then the menu's order.
+  One that would be its dish's fourth plate is passed over.
+- For appetites, a circling ordinary plate is supply for each table that it has yet to pass, or will be
+  back at unflagged within ten minutes.
 - No gap is kept for requests. Past a batch of three, the other gaps go to plates that nobody ordered,
   and in a small room the advice can fill the whole belt.
 - In service, a plate that nobody ordered is advised only if it has at least a 12% chance of being eaten
@@ -42,13 +61,17 @@ None.
 - After last orders, `SEAT` and `ORDER` are refused. `MAKE` takes any dish, as it reports a fact.
   "Already requested" covers the requests that are still open, from parties still seated.
 - A late `TAKE` needs someone in the seat now, whenever they sat down. It counts at the time of the
-  report, for `WARN` too, and variety that has been counted stays counted. Until it's reported, the
-  plate is treated as still on the belt.
+  report, for `WARN` and the wait too, and variety that has been counted stays counted. Until it's
+  reported, the plate is treated as still on the belt.
 - Taking a flagged plate is recorded, with a `WARN` line if it had expired. Flagged plates don't count
   toward variety or supply.
 - Any plate can be discarded, wherever it is, and all are waste. `CLOSE` discards those that are left.
 - The report lists five seats at most, farthest first in a tie, and leaves out unused seats. It can be
   read until the next `OPEN`, which erases it.
+- `SLOWEST` covers all of a table's parties that day. Open and missed requests aren't in it, however
+  long they waited.
+- In a day that was saved before waits were kept, the open requests count as ordered at time 0, and
+  those already filled aren't in `SLOWEST`.
 - A line that's blank, or has only a comment, gets no reply. A comment may be in any encoding.
 - The server closes a connection after an unknown command, a line of over 1,024 bytes, 30 silent
   minutes, or `ERR down`.
