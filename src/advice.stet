@@ -1,9 +1,10 @@
 // Decides what the chef should make next. Requests come first, whatever the time of day.
+import arrays
 import ./belt { Belt }
 import ./day { Day }
 import ./forecast { Forecast, Prospect }
 import ./layout { kitchen_size }
-import ./menu { ByDish, Dish, dish_count }
+import ./menu { ByDish, Dish }
 import ./route
 
 const max_batch = 3  // plates of one dish
@@ -254,7 +255,7 @@ fn unmet_requests(day: Day) -> List<ByDish<Size>> {
   }
 
   var unmet: List<ByDish<Size>> =
-    day.room.tables.map(table => table.party?.requests else [0; dish_count])
+    day.room.tables.map(table => arrays.map(Dish.all, dish => table.requested(dish)))
   routes = route.circling(day)
   for done, plate in routes {
     invariant every at, table in day.room.tables {

@@ -44,8 +44,8 @@ pub fn Day.leave(edit self, table: Size) -> Party fails Refusal { @room.leave(ta
 pub fn Day.order(edit self, table: Size, dish: Dish, portions: Portions) -> Size fails Refusal {
   @check_before_last_orders()
   edit party = @room.party_to_edit(table)
-  party.order(dish, portions)
-  party.requests[Int(dish)]
+  party.order(dish, portions, @belt.now)
+  party.requested(dish)
 }
 
 // A flagged plate isn't refused, since the diner already has it.

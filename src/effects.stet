@@ -68,7 +68,9 @@ pub spec fn tracks_requests(before: Day, command: Command, after: Day) -> Bool {
   }
 }
 
-spec fn waiting_for(table: Table, dish: Dish) -> Int { table.party?.requests[Int(dish)] else 0 }
+spec fn waiting_for(table: Table, dish: Dish) -> Int {
+  table.party?.requests[Int(dish)].count else 0
+}
 
 spec fn has_seat(table: Table, seat: Int) -> Bool { 0 <= seat - table.first_seat < table.seats }
 

@@ -34,12 +34,12 @@ data Demand {
 
 fn Demand.of(party: Party, is_novel: ByDish<Bool>) -> Demand {
   pace = F64(party.diners * route.horizon_seconds) / F64(seconds_per_plate)
-  hunger = max(min(party.appetite(), pace) - F64(party.requests.sum()), 0.0)
+  hunger = max(min(party.appetite(), pace) - F64(party.all_requested()), 0.0)
   all_tastes = F64(Dish.all.sum(dish => taste(party, dish)))
   var demand = Demand { is_novel }
   for dish in Dish.all {
     demand.wants[Int(dish)] = hunger * F64(taste(party, dish)) / all_tastes
-    demand.requests[Int(dish)] = F64(party.requests[Int(dish)])
+    demand.requests[Int(dish)] = F64(party.requested(dish))
   }
 
   demand

@@ -1,6 +1,9 @@
 // The people at one table, and an estimate of how much more they'll eat.
-import ./layout { SeatCount }
+import arrays
+import server/store
+import ./layout { SeatCount, Time }
 import ./menu { ByDish, Dish, dish_count }
+import ./requests { no_requests, Requests }
 
 const usual_plates_per_diner = 8
 
@@ -14,20 +17,49 @@ pub type Portions = Int where 1 <= it <= 1_000
 pub data Party {
   diners: SeatCount,
   eaten: ByDish<Size> = [0; dish_count],
-  requests: ByDish<Size> = [0; dish_count],  // plates that they've ordered and not yet taken
+  requests: ByDish<Requests> = [no_requests; dish_count],  // ordered, and not yet taken
   passed_up: Size = 0,  // plates that have come by since they last took or ordered one
 }
 
-pub fn Party.order(edit self, dish: Dish, portions: Portions) {
-  @requests[Int(dish)] += portions
+pub Party is store.Row {
+  version = 2
+
+  fn upgrade(take old: PartyV1) -> Party {
+    requests = arrays.map(old.requests, plates => ordered_at_opening(plates))
+    Party { diners: old.diners, eaten: old.eaten, requests, passed_up: old.passed_up }
+  }
+}
+
+// A party as it was saved before requests had times.
+data PartyV1 {
+  diners: SeatCount,
+  eaten: ByDish<Size> = [0; dish_count],
+  requests: ByDish<Size> = [0; dish_count],
+  passed_up: Size = 0,
+}
+
+pub PartyV1 is store.Row
+
+fn ordered_at_opening(plates: Size) -> Requests {
+  var requests = no_requests
+  requests.add(plates, 0)
+  requests
+}
+
+pub fn Party.requested(self, dish: Dish) -> Size { @requests[Int(dish)].count }
+
+pub fn Party.all_requested(self) -> Int { @requests.sum(each => each.count) }
+
+pub fn Party.order(edit self, dish: Dish, portions: Portions, now: Time) {
+  @requests[Int(dish)].add(portions, now)
   @passed_up = 0
 }
 
-// Plates aren't reserved, so any plate of a dish fills a request for it.
+// Any plate of a dish fills the oldest request for it.
 pub fn Party.eat(edit self, dish: Dish) {
   @eaten[Int(dish)] += 1
-  if @requests[Int(dish)] > 0 { @requests[Int(dish)] -= 1 }
   @passed_up = 0
+  _ = @requests[Int(dish)].fill_oldest()
 }
 
 // How many more plates they're expected to eat. Those who've had a usual meal and are still taking
@@ -35,5 +67,5 @@ pub fn Party.eat(edit self, dish: Dish) {
 pub fn Party.appetite(self) -> F64 {
   plates_left = max(@diners * usual_plates_per_diner - @eaten.sum(), @diners)
   patience_left = max(patience - @passed_up, 0)
-  max(F64(plates_left * patience_left) / F64(patience), F64(@requests.sum()))
+  max(F64(plates_left * patience_left) / F64(patience), F64(@all_requested()))
 }

@@ -30,5 +30,6 @@ test "a table that's been offered nothing stays hungry" {
 }
 
 test "a party has room for what it has ordered" {
-  expect Party { diners: 1, requests: [2; dish_count], passed_up: 999 }.appetite() == 20.0
+  requests = [ordered_at_opening(2); dish_count]
+  expect Party { diners: 1, requests, passed_up: 999 }.appetite() == 20.0
 }

@@ -93,7 +93,7 @@ fn table_line(table: Table) -> Text {
   party = table.party else return "{start} free"
   var requests = ""
   for dish in Dish.all {
-    count = party.requests[Int(dish)]
+    count = party.requested(dish)
     if count > 0 { requests.add(" {dish.name} {count}") }
   }
 

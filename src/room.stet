@@ -24,7 +24,7 @@ pub fn Table.can_reach(self, position: Int) -> Bool {
 }
 
 pub fn Table.requested(self, dish: Dish) -> Size {
-  if @party is some(party) { party.requests[Int(dish)] } else { 0 }
+  if @party is some(party) { party.requested(dish) } else { 0 }
 }
 
 pub type Room {
@@ -76,7 +76,7 @@ pub fn Room.seat(edit self, number: Size, diners: SeatCount) fails Refusal {
 // The party's open requests go with it.
 pub fn Room.leave(edit self, number: Size) -> Party fails Refusal {
   party = @table_to_edit(number).party.take() else fail Refusal.empty_table
-  @missed_requests += party.requests.sum()
+  @missed_requests += party.all_requested()
   party
 }
 
@@ -84,7 +84,7 @@ pub fn Room.clear(edit self) {
   claim @tables.size == (old @tables).size and every table in @tables { table.party is none }
 
   for edit table in @tables {
-    if table.party.take() is some(party) { @missed_requests += party.requests.sum() }
+    if table.party.take() is some(party) { @missed_requests += party.all_requested() }
   }
 }
 

@@ -5,7 +5,7 @@ import ./day { Day }
 import ./layout { TableSizes }
 import ./refusal { Refusal }
 
-// Every change writes the whole day. Its size depends on the seats, and doesn't grow with time.
+// Every change writes the whole day. Its size depends on the seats and on the orders that are open.
 pub type State { pub readonly day: Day? = none }
 
 pub State is store.Tables

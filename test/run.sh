@@ -1,7 +1,7 @@
 #!/bin/bash
 # Runs the built server at its largest: 200 tables, a full belt and a whole day in one report. It's
-# killed partway, and has to remember everything. A second day has the longest reply to NEXT. The
-# test runner sets PROGRAM and PORT.
+# killed partway, and has to remember everything. A second day has the longest reply to NEXT, and a
+# third was saved by an earlier build. The test runner sets PROGRAM and PORT.
 set -e
 trap 'kill "$pid" 2> /dev/null || true' EXIT
 
@@ -35,6 +35,11 @@ ask() {
 expect_last() {
   ask "$1"
   [ "$last" = "$2" ] || die "$1 gave $last, and not $2"
+}
+
+expect_line() {
+  ask "$1"
+  printf '%s\n' "${lines[@]}" | grep -qxF "$2" || die "$1 gave ${lines[*]}, without $2"
 }
 
 mkdir -pm 700 data
@@ -90,6 +95,19 @@ expect_last NEXT 'OK service plates 10'
 ask 'MAKE inari 9'
 ask 'TIME 1663'
 expect_last 'TAKE 200 1' 'OK taken inari'
+
+kill "$pid"
+wait "$pid"
+
+# This was saved before requests had times, after OPEN 2 2, SEAT 1 2, SEAT 2 2, MAKE tuna 9 8, TIME 8,
+# ORDER 1 tuna, TAKE 1 1, ORDER 2 eel 2, ORDER 1 inari and TIME 20.
+rm -r data
+mkdir -m 700 data
+tar -xzf "$(dirname "$0")/saved/before-waits.tar.gz" -C data
+start_server
+expect_line BELT 'PLATE 2 tuna at 13 expires 1800'
+expect_line TABLES 'TABLE 1 seats 1 to 2 diners 2 eaten 1 appetite 15.0 requests inari 1'
+expect_last 'ORDER 2 eel' 'OK requested 3'
 
 kill "$pid"
 wait "$pid"
