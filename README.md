@@ -3,8 +3,8 @@
 A TCP console that tells a sushi chef what to put on the belt next. The chef's terminal reports
 seatings, plates and time. The server tracks the loop, estimates each table's appetite, and
 recommends small batches for the gaps coming through the kitchen, allowing for the plates already
-circling and the tables that get first pick. At closing it reports the waste, and the seats that saw
-the least variety.
+circling and the tables that get first pick. At closing it reports the waste, the tables that waited
+longest, and the seats that saw the least variety.
 
     stet build
     tmp/main --listen 127.0.0.1:7311 --data data
@@ -71,6 +71,7 @@ The lines after `>` are the terminal's.
     TOTAL made 3 taken 2 discarded 1 on_belt 0
     WASTE percent 33.3 yen 80 left_at_closing 0
     MISSED requests 0
+    SLOWEST table 2 filled 1 mean 20 longest 20
     LEAST_VARIETY seat 3 table 2 dishes 1.2
     LEAST_VARIETY seat 2 table 1 dishes 1.2
     LEAST_VARIETY seat 1 table 1 dishes 1.3
@@ -106,6 +107,9 @@ doesn't mean that everyone has been served. To make a gap, discard a plate in th
 A plate is in the kitchen for 40 seconds, and the real belt doesn't stop when the server's clock does.
 So send `TIME` every few seconds, and from the chef's terminal alone. Wait for each reply before you
 send the next request. If a reply is lost, ask `NEXT` and `TABLES` before you repeat anything.
+
+`SLOWEST` lists up to five tables, by their longest wait and then farthest first. It has the number of
+requests filled there all day, and the mean (rounded down) and longest seconds from `ORDER` to `TAKE`.
 
 A seat's variety is the number of different dishes that passed it in five minutes, averaged over the
 time that someone sat there.

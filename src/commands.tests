@@ -1,6 +1,6 @@
 // Compares every reply with that of the plain model in model.tests.
 import random
-import ./model { Item, Model, Report, Request }
+import ./model { Item, Model, Report }
 import ./staff
 import ./terminal { Terminal }
 
@@ -16,7 +16,7 @@ fn check_listings(model: Model, edit chef: Terminal) {
 fn check_advice(model: Model, edit chef: Terminal) {
   reply = chef.send("NEXT")
   expect (reply == "ERR not_open") == (model.phase is :closed)
-  requests = model.parties.flat_map(party => party.requests)
+  requests = model.parties.flat_map(party => party.requests.map(request => request.item))
   var obedient = copy chef, dishes = Set<Text>()
   for line in reply.lines().filter(line => line.starts_with("MAKE")) {
     obedient.run(line)
@@ -34,8 +34,8 @@ fn check_advice(model: Model, edit chef: Terminal) {
   if has_gap and is_missing { expect reply.contains("ordered by table") }
 }
 
-// A line of advice. `requests` has one for each table that the line says has ordered the dish.
-data Batch { item: Item, positions: List<Int>, requests: List<Request> }
+// A line of advice. `tables` has each one that the line says has ordered the dish.
+data Batch { item: Item, positions: List<Int>, tables: List<Int> }
 
 fn Batch.of(line: Str) -> Batch {
   (request, comment) = line.cut('#')
@@ -46,7 +46,7 @@ fn Batch.of(line: Str) -> Batch {
   Batch {
     item,
     positions: words[2..].map(word => word.to_int() else panic("{line} has a bad position")),
-    requests: tables.map(table => Request { table, item }),
+    tables,
   }
 }
 
@@ -70,10 +70,10 @@ fn check_batches(model: Model, edit chef: Terminal) {
   for request in requests { items.push_unique(request.item) }
   expect batches.first_items(items.size).map(batch => batch.item) == items
   for batch in batches {
-    var own = requests.filter(request => request.item == batch.item)
+    var own = requests.filter(request => request.item == batch.item).map(request => request.table)
     expect batch.positions.size >= own.size
     own.dedup()
-    expect batch.requests == own
+    expect batch.tables == own
   }
 
   if model.phase is :opening {
@@ -176,6 +176,7 @@ test "the server agrees with a plain model through a long day in each room" {
     "ERR already_open",
     "ERR too_early",
     "ERR not_open",
+    "SLOWEST",
     "LEAST_VARIETY",
   ].filter(words => not replies.contains(words))
   expect missing == []
@@ -232,7 +233,7 @@ fn take_what_was_ordered(edit model: Model, edit chef: Terminal) {
   for _ in 0..2 * model.belt_size() {
     for plate in model.belt() {
       table = model.table_facing(model.position(plate))
-      if model.parties.any(party => party.table == table and party.requests.has(plate.item)) {
+      if model.parties.any(party => party.table == table and party.requested(plate.item) > 0) {
         play(edit model, edit chef, :pick_up(model.first_seat(table), plate.id))
       }
     }

@@ -55,7 +55,7 @@ pub fn Day.take_plate(edit self, seat: Size, id: Int) -> Plate fails Refusal {
   was_in_reach = @belt.trail(position, late_report_seconds).any(at => table.can_reach(at))
   if not (table.can_reach(position) or was_in_reach) { fail Refusal.out_of_reach }
   plate = @belt.hand_over(position)
-  @room.party_to_edit(table.number).eat(plate.dish)
+  @room.serve(table.number, plate.dish, @belt.now)
   plate
 }
 

@@ -28,7 +28,7 @@ test "a request needs more than one plate if hungry tables come first" {
 
 test "a table is expected to want more of what it has taken" {
   var party = Party { diners: 1 }
-  for _ in 0..3 { party.eat(:cucumber) }
+  for _ in 0..3 { _ = party.eat(:cucumber) }
   demand = Demand.of(party, [false; menu.dish_count])
   expect demand.wants[Int(Dish.cucumber)] > demand.wants[Int(Dish.salmon)]
 }

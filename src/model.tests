@@ -58,13 +58,18 @@ pub data Plate {
 
 pub fn Plate.expires_at(self) -> Int { @made_at + @item.life }
 
+// One plate that has been ordered.
+pub data Request { table: Int, item: Item, at: Int }
+
 pub data Party {
   table: Int,
   diners: Int,
   eaten: Int = 0,
-  requests: List<Item> = [],
+  requests: List<Request> = [],  // in the order that they were made
   plates_ignored: Int = 0,
 }
+
+pub fn Party.requested(self, item: Item) -> Int { @requests.count(each => each.item == item) }
 
 fn Party.appetite(self) -> F64 {
   hunger = max(8 * @diners - @eaten, @diners)
@@ -82,6 +87,7 @@ pub data Model {
   parties: List<Party> = [],
   sightings: Map<(Int, Item), Int> = Map(),  // when each dish last came to each position
   samples: Map<Int, List<Int>> = Map(),      // each seat's variety, at each step that it was in use
+  waits: Map<Int, List<Int>> = Map(),        // each table's, for the requests that were filled
   missed: Int = 0,
   left_at_closing: Int = 0,
 }
@@ -165,9 +171,9 @@ fn Model.carry_out(edit self, report: Report) -> Text {
     :order(table, item, plates) => {
       refuse_if(@phase is :last_orders, "last_orders")
       edit party = @parties[@find_party(table)]
-      party.requests.grow_by(plates, item)
+      party.requests.grow_by(plates, Request { table, item, at: @now })
       party.plates_ignored = 0
-      "OK requested {party.requests.count(each => each == item)}"
+      "OK requested {party.requested(item)}"
     }
     :time(time) => {
       refuse_if(time < @now, "past")
@@ -220,7 +226,10 @@ fn Model.pick_up(edit self, seat: Int, id: Int) -> Text {
   edit party = @parties[index]
   party.eaten += 1
   party.plates_ignored = 0
-  if party.requests.find(plate.item) is some(at) { party.requests.remove(at) }
+  if party.requests.find_where(request => request.item == plate.item) is some(oldest) {
+    @waits.get_or_insert(table, []).push(@now - party.requests.remove(oldest).at)
+  }
+
   warning = if @now >= plate.expires_at() { "WARN plate {id} had expired\n" } else { "" }
   "{warning}OK taken {plate.item.name}"
 }
@@ -300,9 +309,7 @@ fn Party.describe(self) -> Text {
   var text = "diners {@diners} eaten {@eaten} appetite {@appetite().to_fixed(1)}"
   if not @requests.is_empty() { text.add(" requests") }
   for item in Item.all {
-    if @requests.has(item) {
-      text.add(" {item.name} {@requests.count(each => each == item)}")
-    }
+    if @requested(item) > 0 { text.add(" {item.name} {@requested(item)}") }
   }
 
   text
@@ -321,7 +328,24 @@ pub fn Model.report_reply(self) -> Text {
   reply.add("TOTAL {fates(@plates)} on_belt {@belt().size}\n")
   reply.add("WASTE percent {percent} yen {yen} left_at_closing {@left_at_closing}\n")
   reply.add("MISSED requests {@missed}\n")
-  reply + @variety_lines() + "OK {@phase.name}"
+  reply + @slowest_lines() + @variety_lines() + "OK {@phase.name}"
+}
+
+// Ranks the tables that had a request filled, by taking out the worst one five times.
+fn Model.slowest_lines(self) -> Text {
+  var lines = "", tables = @waits.keys().sorted().reversed()
+  for _ in 0..5 {
+    table = tables.remove(tables.find_min_by(table => -@longest_wait(table)) else break)
+    waits = @waits.get(table) else panic("it had a request filled")
+    lines.add("SLOWEST table {table} filled {waits.size} mean {waits.sum() / waits.size} ")
+    lines.add("longest {@longest_wait(table)}\n")
+  }
+
+  lines
+}
+
+fn Model.longest_wait(self, table: Int) -> Int {
+  @waits.get(table)?.max() else panic("it had a request filled")
 }
 
 // Ranks the seats that were used, by taking out the worst one five times.
@@ -364,18 +388,17 @@ pub fn Model.gaps(self) -> List<Int> {
   [9, 8, 7, 6, 5, 4, 3, 2, 1, 0].filter(position => @id_at(position) == 0)
 }
 
-pub data Request { table: Int, item: Item }
-
 // The requests that no circling plate counts for, by table and then in the menu's order.
 fn Model.requests_with_no_plate(self) -> List<Request> {
   var waiting = @parties
-    .flat_map(party => party.requests.map(item => Request { table: party.table, item }))
+    .flat_map(party => party.requests)
     .sorted_by(request => (request.table, Int(request.item)))
   for plate in @belt().reversed().filter(plate => not plate.is_flagged) {
-    served = @tables_served_by(plate).map(table => Request { table, item: plate.item })
-    if served.filter_map(request => waiting.find(request)).first() is some(at) {
-      waiting.remove(at)
-    }
+    served = @tables_served_by(plate).filter_map(table => {
+      waiting.find_where(request => request.table == table and request.item == plate.item)
+    })
+
+    if served.first() is some(at) { waiting.remove(at) }
   }
 
   waiting
@@ -399,7 +422,7 @@ pub fn Model.waiting_lines(self) -> Text {
   }
 
   left
-    .chunks_by(request => request)
+    .chunks_by(request => (request.table, request.item))
     .map(same => "WAITING table {same[0].table} {same[0].item.name} {same.size}\n")
     .join("")
 }

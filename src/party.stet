@@ -55,11 +55,11 @@ pub fn Party.order(edit self, dish: Dish, portions: Portions, now: Time) {
   @passed_up = 0
 }
 
-// Any plate of a dish fills the oldest request for it.
-pub fn Party.eat(edit self, dish: Dish) {
+// Any plate of a dish fills the oldest request for it. Returns when that was ordered.
+pub fn Party.eat(edit self, dish: Dish) -> Time? {
   @eaten[Int(dish)] += 1
   @passed_up = 0
-  _ = @requests[Int(dish)].fill_oldest()
+  @requests[Int(dish)].fill_oldest()
 }
 
 // How many more plates they're expected to eat. Those who've had a usual meal and are still taking

@@ -7,9 +7,9 @@ fn appetite_in(edit chef: Terminal) -> Text {
 test "appetite starts at eight plates a diner, and falls to one while they go on eating" {
   var pair = Party { diners: 2 }
   expect pair.appetite() == 16.0
-  for _ in 0..5 { pair.eat(:tuna) }
+  for _ in 0..5 { _ = pair.eat(:tuna) }
   expect pair.appetite() == 11.0
-  for _ in 0..20 { pair.eat(:tuna) }
+  for _ in 0..20 { _ = pair.eat(:tuna) }
   expect pair.appetite() == 2.0
 }
 

@@ -1,12 +1,18 @@
 // The day's report, which covers the day so far if it hasn't closed yet.
 import ./day { Day }
 import ./menu { Dish }
+import ./room { Waits }
 import ./variety
 
+const tables_listed = 5
 const seats_listed = 5
 
 pub fn lines(day: Day) -> List<Text> {
-  dish_lines(day) + total_lines(day) + variety_lines(day) + ["OK {day.phase.name}"]
+  dish_lines(day)
+    + total_lines(day)
+    + slowest_lines(day)
+    + variety_lines(day)
+    + ["OK {day.phase.name}"]
 }
 
 fn dish_lines(day: Day) -> List<Text> {
@@ -33,6 +39,17 @@ fn total_lines(day: Day) -> List<Text> {
     "WASTE percent {percent.to_fixed(1)} yen {yen} left_at_closing {day.left_at_closing}",
     "MISSED requests {day.room.missed_requests}",
   ]
+}
+
+fn slowest_lines(day: Day) -> List<Text> {
+  day.room.tables
+    .filter(table => table.waits.filled > 0)
+    .sorted_by(table => (-table.waits.longest, -table.number))
+    .first_items(tables_listed)
+    .map(table => {
+      Waits { filled, total, longest } = table.waits
+      "SLOWEST table {table.number} filled {filled} mean {total / filled} longest {longest}"
+    })
 }
 
 fn variety_lines(day: Day) -> List<Text> {

@@ -1,13 +1,28 @@
 // The tables, and who is at them. Tables and seats are numbered from 1, in the belt's direction.
 import server/store
 import ./belt { Belt }
-import ./layout { SeatCount, TableSizes }
+import ./layout { SeatCount, TableSizes, Time }
 import ./menu { Dish }
 import ./party { Party }
 import ./refusal { Refusal }
 import ./variety { View }
 
-pub data Table { number: Size, first_seat: SeatCount, seats: SeatCount, party: Party? = none }
+// The requests that have been filled at a table today, and the seconds from ORDER to TAKE.
+pub data Waits { filled: Size = 0, total: Size = 0, longest: Size = 0 }
+
+fn Waits.add(edit self, seconds: Size) {
+  @filled += 1
+  @total += seconds
+  @longest = max(@longest, seconds)
+}
+
+pub data Table {
+  number: Size,
+  first_seat: SeatCount,
+  seats: SeatCount,
+  party: Party? = none,
+  waits: Waits = Waits {},
+}
 
 pub fn Table.last_seat(self) -> Int { @first_seat + @seats - 1 }
 
@@ -71,6 +86,11 @@ pub fn Room.seat(edit self, number: Size, diners: SeatCount) fails Refusal {
   if table.party is not none { fail Refusal.table_in_use }
   if diners > table.seats { fail Refusal.too_many_diners }
   table.party = Party { diners }
+}
+
+pub fn Room.serve(edit self, number: Size, dish: Dish, now: Time) fails Refusal {
+  ordered_at = @party_to_edit(number).eat(dish) else return
+  @tables[number - 1].waits.add(now - ordered_at)
 }
 
 // The party's open requests go with it.

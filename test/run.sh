@@ -108,6 +108,8 @@ start_server
 expect_line BELT 'PLATE 2 tuna at 13 expires 1800'
 expect_line TABLES 'TABLE 1 seats 1 to 2 diners 2 eaten 1 appetite 15.0 requests inari 1'
 expect_last 'ORDER 2 eel' 'OK requested 3'
+for request in 'MAKE eel 9' 'TIME 40' 'TAKE 3 3'; do ask "$request"; done
+expect_line REPORT 'SLOWEST table 2 filled 1 mean 40 longest 40'
 
 kill "$pid"
 wait "$pid"
