@@ -94,7 +94,7 @@ can be sent back as it is. A reply's last line begins with `OK`, or is `ERR word
 | `ORDER table dish [plates]` | A table asks for a dish |
 | `TAKE seat plate` | A diner took a plate that's in front of their table, or moved on from it less than 60 seconds ago by the server's clock. Report the time first |
 | `NEXT` | What to make, for which gaps, and what's still owed. It changes nothing |
-| `MAKE dish position ...` | The chef filled these gaps in the kitchen. The reply has the plates' numbers |
+| `MAKE dish position ... [FOR table]` | The chef filled these gaps in the kitchen. The reply has the plates' numbers. `FOR` reserves them for that table |
 | `DISCARD plate` | A plate was thrown away. `TIME` and `NEXT` list the ones to throw away as `FLAG` |
 | `LAST`, `CLOSE` | Call last orders, and then close and get the report |
 | `BELT`, `TABLES`, `REPORT`, `MENU`, `HELP` | Look at the plates, the appetites and requests, the day so far, the dishes or this list |
@@ -103,6 +103,13 @@ can be sent back as it is. A reply's last line begins with `OK`, or is `ERR word
 ordered plates that aren't coming on the belt and got no gap in this advice. Those are by table, and
 then in the menu's order. `plates` in the last line counts only what's to be made, so `plates 0`
 doesn't mean that everyone has been served. To make a gap, discard a plate in the kitchen.
+
+`FOR` reserves plates in the order named, until the table has one for each open request of the dish.
+Any others are ordinary, and get `WARN plate N is not reserved`. `BELT` ends a reserved plate's line
+with `for table T`. Another table can still take it, which gets `WARN plate N was for table T` and
+leaves T's request open. A plate becomes ordinary for good when its party leaves, when it's flagged, or
+60 seconds after it first moved on from its table. If a table takes some other plate, and so has more
+reserved than requested, the highest-numbered one is released.
 
 A plate is in the kitchen for 40 seconds, and the real belt doesn't stop when the server's clock does.
 So send `TIME` every few seconds, and from the chef's terminal alone. Wait for each reply before you

@@ -4,14 +4,28 @@ import ./layout { kitchen_size, SeatCount, step_seconds, Time }
 import ./menu { ByDish, Dish, dish_count }
 import ./refusal { Refusal }
 
+pub data Reservation { table: Size, ends_at: Size }
+
 // A flag tells the chef to take the plate off. It's never removed.
-pub data Plate { id: Size, dish: Dish, made_at: Time, flagged_at: Time? = none }
+pub data Plate {
+  id: Size,
+  dish: Dish,
+  made_at: Time,
+  flagged_at: Time? = none,
+  reservation: Reservation? = none,  // It may have lapsed, so ask `reserved_for`.
+}
 
 pub fn Plate.expires_at(self) -> Int { @made_at + @dish.life_seconds() }
 
 pub fn Plate.has_expired(self, now: Time) -> Bool { now >= @expires_at() }
 
 pub fn Plate.is_flagged(self) -> Bool { @flagged_at is not none }
+
+// Returns none for an ordinary plate.
+pub fn Plate.reserved_for(self, now: Time) -> Size? {
+  reservation = try @reservation
+  if @is_flagged() or now >= reservation.ends_at { none } else { reservation.table }
+}
 
 // What has become of one dish's plates.
 pub data Tally { made: Size = 0, taken: Size = 0, discarded: Size = 0 }
@@ -79,9 +93,20 @@ pub fn Belt.count_on_offer(self, dish: Dish) -> Size {
   @positions.count(place => place is some(plate) and plate.dish == dish and not plate.is_flagged())
 }
 
+pub fn Belt.count_reserved(self, table: Size, dish: Dish) -> Size {
+  @positions.count(place => is_reserved(place, table, dish, @now))
+}
+
+fn is_reserved(place: Plate?, table: Size, dish: Dish, now: Time) -> Bool {
+  place is some(plate) and plate.dish == dish and plate.reserved_for(now) == table
+}
+
+// When the belt will have moved on by this many positions.
+pub fn Belt.time_after(self, steps: Int) -> Int { (@now / step_seconds + steps) * step_seconds }
+
 // Whether the plate here will get through its next visit to the kitchen without a flag.
 pub fn Belt.has_another_lap(self, position: Size) -> Bool {
-  comes_in_at = (@now / step_seconds + @positions.size - position) * step_seconds
+  comes_in_at = @time_after(@positions.size - position)
   @positions[position] is some(plate) and plate.expires_at() >= comes_in_at + @lap_seconds()
 }
 
@@ -123,7 +148,8 @@ pub fn Belt.position_of(self, id: Int) -> Size fails Refusal {
 }
 
 // Puts a new plate in a gap in the kitchen.
-pub fn Belt.make(edit self, dish: Dish, position: Size) -> Plate fails Refusal {
+pub fn Belt.make(edit self, dish: Dish, position: Size, reservation: Reservation?) -> Plate
+    fails Refusal {
   // A position never gets a second plate, and no other plate is disturbed.
   claim succeeds == (position < kitchen_size and (old @positions)[position] is none)
   claim if succeeds { @positions[position] == result and result.dish == dish }
@@ -139,10 +165,27 @@ pub fn Belt.make(edit self, dish: Dish, position: Size) -> Plate fails Refusal {
   if position >= kitchen_size { fail Refusal.not_in_kitchen }
   if @positions[position] is not none { fail Refusal.occupied }
   @last_id += 1
-  plate = Plate { id: @last_id, dish, made_at: @now }
+  plate = Plate { id: @last_id, dish, made_at: @now, reservation }
   @positions[position] = plate
   @tallies[Int(dish)].made += 1
   plate
+}
+
+// Makes all of a table's plates ordinary.
+pub fn Belt.release_all(edit self, table: Size) {
+  for edit place in @positions {
+    if edit place is some(plate) and plate.reservation?.table == table { plate.reservation = none }
+  }
+}
+
+// Makes the highest-numbered of a table's reserved plates of a dish ordinary.
+pub fn Belt.release_newest(edit self, table: Size, dish: Dish) {
+  require @count_reserved(table, dish) > 0
+
+  position = @positions.find_max_by(
+    place => (is_reserved(place, table, dish, @now), place?.id else 0)
+  ) else panic("a belt has positions")
+  if edit @positions[position] is some(plate) { plate.reservation = none }
 }
 
 pub fn Belt.hand_over(edit self, position: Size) -> Plate {

@@ -60,3 +60,62 @@ test "every dish lasts a lap of the longest belt" {
   var chef = Terminal.after(["OPEN 200", "MAKE {each(Dish.all).name} 0"])
   expect chef.send("TIME 1639") == "OK time 1639"
 }
+
+test "MAKE FOR reserves plates in the order named, one for each open request" {
+  var chef =
+    Terminal.after(["OPEN 2 2", "SEAT 1 2", "SEAT 2 2", "ORDER 2 eel 2", "TIME 40", "LAST"])
+  expect chef.send(each("MAKE eel 9 FOR 3", "MAKE eel 9 FOR 0", "MAKE eel 10 FOR 3"))
+    == "ERR no_such_table"
+  expect chef.send("MAKE eel 9 72057594037927936 FOR 2") == "ERR not_in_kitchen"
+  expect chef.send("MAKE eel 9 8 7 FOR 2") == "WARN plate 3 is not reserved\nOK plates 1 2 3"
+  expect chef.send("BELT") == """
+    PLATE 3 eel at 7 expires 2740
+    PLATE 2 eel at 8 expires 2740 for table 2
+    PLATE 1 eel at 9 expires 2740 for table 2
+    OK time 40 plates 3
+    """
+
+  chef.run("TIME 52")
+  expect chef.send("TAKE 1 1") == "WARN plate 1 was for table 2\nOK taken eel"
+  expect chef.send("TABLES").ends_with("requests eel 2\nOK")
+  expect chef.send("MAKE eel 9 FOR 2") == "OK plates 4"
+}
+
+test "a table that takes another plate gives up its highest-numbered one, and all when it leaves" {
+  var chef = Terminal.after(["OPEN 2 2", "SEAT 2 2", "MAKE eel 9", "ORDER 2 eel 2", "TIME 20"])
+  expect chef.send("MAKE eel 9 8 FOR 2") == "OK plates 2 3"
+  chef.run("TAKE 3 1")
+  expect chef.send("BELT") == """
+    PLATE 3 eel at 8 expires 2720
+    PLATE 2 eel at 9 expires 2720 for table 2
+    OK time 20 plates 2
+    """
+
+  chef.run("LEAVE 2")
+  expect not chef.send("BELT").contains("for table")
+  expect chef.send("MAKE tuna 0 FOR 2") == "WARN plate 4 is not reserved\nOK plates 4"
+
+  // They stay ordinary for the next party.
+  for request in ["SEAT 2 2", "ORDER 2 eel 2"] { chef.run(request) }
+  expect not chef.send("BELT").contains("for table")
+}
+
+test "a plate is ordinary from 60 seconds after it first moved on from its table" {
+  var chef =
+    Terminal.after(["OPEN 2 2 8", "SEAT 2 2", "ORDER 2 eel", "MAKE eel 9 FOR 2", "TIME 95"])
+  expect chef.send("BELT").starts_with("PLATE 1 eel at 32 expires 2700 for table 2\n")
+  chef.run("TIME 96")
+  expect chef.send("BELT").starts_with("PLATE 1 eel at 33 expires 2700\n")
+}
+
+test "a plate is ordinary once it's flagged, even if it has only just left its table" {
+  var chef = Terminal.after([
+    "OPEN 199 1", "SEAT 1 199", "SEAT 2 1", "ORDER 2 tuna", "MAKE tuna 9 FOR 2", "TIME 1603",
+  ])
+  expect chef.send("BELT").starts_with("PLATE 1 tuna at 409 expires 1800 for table 2\n")
+  chef.run("TIME 1604")
+  expect chef.send("BELT").starts_with("PLATE 1 tuna at 0 expires 1800 flagged\n")
+  expect chef.send("MAKE tuna 9 FOR 2") == "OK plates 2"
+  chef.run("TIME 1644")
+  expect chef.send("TAKE 1 1") == "OK taken tuna"
+}

@@ -93,9 +93,9 @@ pub fn run(edit state: State, command: Command) -> List<Text> fails Refusal {
         "OK tables {sizes.size} seats {sizes.sum()} positions {belt.positions.size} lap {belt.lap_seconds()}",
       ]
     }
-    :make(dish, positions) => {
+    :make(dish, positions, table) => {
       edit day = state.today_to_edit()
-      var reply = "OK plates"
+      var warnings = List<Text>(), reply = "OK plates"
       spec before = day
       for done, position in positions {
         invariant every each in Dish.all {
@@ -111,10 +111,15 @@ pub fn run(edit state: State, command: Command) -> List<Text> fails Refusal {
           place is none or day.belt.positions[i] == place
         }
 
-        reply.add(" {day.make(dish, position).id}")
+        plate = day.make(dish, position, table)
+        if plate.reserved_for(day.belt.now) != table {
+          warnings.push("WARN plate {plate.id} is not reserved")
+        }
+
+        reply.add(" {plate.id}")
       }
 
-      [reply]
+      warnings + [reply]
     }
     :discard(id) => ["OK discarded {state.today_to_edit().discard(id).dish.name}"]
     :time(time) => {
@@ -138,6 +143,11 @@ pub fn run(edit state: State, command: Command) -> List<Text> fails Refusal {
       plate = day.take_plate(seat, id)
       var lines = List<Text>()
       if plate.has_expired(day.belt.now) { lines.push("WARN plate {id} had expired") }
+      if plate.reserved_for(day.belt.now) is some(table)
+          and not day.room.table(table).has_diner_in(seat) {
+        lines.push("WARN plate {id} was for table {table}")
+      }
+
       lines + ["OK taken {plate.dish.name}"]
     }
     :last_orders => {

@@ -6,6 +6,11 @@ import ./terminal { Terminal }
 
 fn check_listings(model: Model, edit chef: Terminal) {
   for plate in model.belt() { expect plate.is_flagged or model.now < plate.expires_at() }
+  for plate in model.belt() {
+    table = plate.reserved_for else continue
+    expect model.reserved(table, plate.item).size <= model.requested(table, plate.item)
+  }
+
   expect chef.send("BELT") == model.belt_reply()
   expect chef.send("TABLES") == model.tables_reply()
   expect chef.send("REPORT") == model.report_reply()
@@ -105,6 +110,7 @@ type Pause = Int where 0 <= it <= 70
 
 type Step =
   | make(Choice, Position)
+  | make_for(Seat, Choice, Position)
   | discard(Position)
   | pick_up(Seat, Position)
   | arrive(Seat)
@@ -119,6 +125,7 @@ type Steps = List<Step> where it.size <= 40
 fn Step.report(self, model: Model) -> Report {
   match self {
     :make(choice, position) => :make(few_items[choice], [position])
+    :make_for(seat, choice, position) => :make_for(seat, few_items[choice], [position])
     :discard(position) => :discard(model.id_at(position))
     :pick_up(seat, position) => :pick_up(seat, model.id_at(position))
     :arrive(seat) => :arrive(seat, 1)
@@ -166,7 +173,9 @@ test "the server agrees with a plain model through a long day in each room" {
     "OK eaten",
     "FLAG",
     "short of",
-    "WARN",
+    "had expired",
+    "is not reserved",
+    "was for table",
     "ERR out_of_reach",
     "ERR empty_seat",
     "ERR too_many_diners",
@@ -222,6 +231,42 @@ test "at every second of a plate's first laps, just the right tables can report 
       var trial = copy chef, expected = copy model
       play(edit expected, edit trial, :pick_up(model.first_seat(table), 1))
     }
+  }
+}
+
+type Stand = (Seat, Gap)
+type Stands = List<Stand> where it.size <= 8
+
+// Random steps seldom leave a table with several plates on stands, either.
+test "the server agrees with a plain model once plates have been reserved" (
+  stands: Stands,
+  pause: Pause,
+  steps: Steps,
+) {
+  var start: List<Step> = [:arrive(1), :arrive(2), :arrive(3), :make(1, 9), :make(1, 5)]
+  for (table, gap) in stands {
+    start += [Step.order(table, 1), :make_for(table, 1, gap), :pause(2)]
+  }
+
+  compare_steps(start + [Step.pause(pause)] + steps)
+}
+
+test "at every second of a reserved plate's first laps, BELT says rightly whether it still is" (
+  room: SmallRoom,
+  gap: Gap,
+  made_at: Pause,
+) {
+  sizes = room.map(size => Int(size))
+  table = each(1, sizes.size)
+  var chef = Terminal {}, model = Model {}
+  start: List<Report> = [:open(sizes), :arrive(table, 1), :order(table, :eel, 1), :time(made_at)]
+  for report in start + [Report.make_for(table, :eel, [gap])] {
+    play(edit model, edit chef, report)
+  }
+
+  for time in made_at..made_at + 4 * model.belt_size() + 70 {
+    play(edit model, edit chef, :time(time))
+    expect chef.send("BELT") == model.belt_reply()
   }
 }
 

@@ -1,7 +1,7 @@
 // One day's business, from opening to closing. A method that fails may have done part of its work,
 // so the caller has to drop the day, as a change to the store does.
 import server/store
-import ./belt { Belt, Plate }
+import ./belt { Belt, Plate, Reservation }
 import ./layout { SeatCount, TableSizes, Time }
 import ./menu { Dish }
 import ./party { Party, Portions }
@@ -10,6 +10,9 @@ import ./room { has_same_requests, Room }
 
 // Nobody can report every plate while it's still in front of the table.
 const late_report_seconds = 60
+
+// How long a plate stays reserved after it first moves on from its table.
+const hold_seconds = 60
 
 // Service begins when the first party is seated.
 pub type Phase = opening | service | last_orders | closed
@@ -38,7 +41,11 @@ pub fn Day.seat(edit self, table: Size, diners: SeatCount) fails Refusal {
   @phase = :service
 }
 
-pub fn Day.leave(edit self, table: Size) -> Party fails Refusal { @room.leave(table) }
+pub fn Day.leave(edit self, table: Size) -> Party fails Refusal {
+  party = @room.leave(table)
+  @belt.release_all(table)
+  party
+}
 
 // Returns how many plates of the dish the table is now waiting for.
 pub fn Day.order(edit self, table: Size, dish: Dish, portions: Portions) -> Size fails Refusal {
@@ -56,11 +63,26 @@ pub fn Day.take_plate(edit self, seat: Size, id: Int) -> Plate fails Refusal {
   if not (table.can_reach(position) or was_in_reach) { fail Refusal.out_of_reach }
   plate = @belt.hand_over(position)
   @room.serve(table.number, plate.dish, @belt.now)
+  still_requested = @room.table(table.number).requested(plate.dish)
+  if @belt.count_reserved(table.number, plate.dish) > still_requested {
+    @belt.release_newest(table.number, plate.dish)
+  }
+
   plate
 }
 
-pub fn Day.make(edit self, dish: Dish, position: Size) -> Plate fails Refusal {
-  @belt.make(dish, position)
+pub fn Day.make(edit self, dish: Dish, position: Size, table: Size? = none) -> Plate fails Refusal {
+  reservation = if table is some(number) { @reservation(number, dish, position) } else { none }
+  @belt.make(dish, position, reservation)
+}
+
+// Returns none if the table already has a plate reserved for each of its requests.
+fn Day.reservation(self, number: Size, dish: Dish, position: Size) -> Reservation? fails Refusal {
+  table = @room.table(number)
+  if position >= layout.kitchen_size { fail Refusal.not_in_kitchen }
+  if @belt.count_reserved(number, dish) >= table.requested(dish) { return none }
+  moves_on_at = @belt.time_after(table.end_position() - position)
+  Reservation { table: number, ends_at: moves_on_at + hold_seconds }
 }
 
 pub fn Day.discard(edit self, id: Int) -> Plate fails Refusal {

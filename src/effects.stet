@@ -12,7 +12,8 @@ pub spec fn phase_after(phase: Phase, command: Command) -> Phase {
     :seat(_, _) => :service
     :last_orders => :last_orders
     :close => :closed
-    :make(_, _) | :discard(_) | :time(_) | :leave(_) | :order(_, _, _) | :take_plate(_, _) => phase
+    :make(_, _, _) | :discard(_) | :time(_) | :leave(_) | :order(_, _, _) | :take_plate(_, _) =>
+      phase
   }
 }
 
@@ -27,7 +28,7 @@ pub spec fn counts_plates(before: Belt, command: Command, after: Belt) -> Bool {
   every dish in Dish.all {
     was = before.tallies[Int(dish)]
     now = after.tallies[Int(dish)]
-    made = if command is :make(each, positions) and each == dish { positions.size } else { 0 }
+    made = if command is :make(each, positions, _) and each == dish { positions.size } else { 0 }
     taken = if command is :take_plate(_, id) and dish_of(before, id) == dish { 1 } else { 0 }
     discarded = match command {
       :discard(id) if dish_of(before, id) == dish => 1

@@ -18,6 +18,7 @@ pub table Item | life: Int | cost: Int {
 pub type Report =
   | open(sizes: List<Int>)
   | make(item: Item, positions: List<Int>)
+  | make_for(table: Int, item: Item, positions: List<Int>)
   | discard(id: Int)
   | pick_up(seat: Int, id: Int)
   | arrive(table: Int, diners: Int)
@@ -31,6 +32,7 @@ pub fn Report.line(self) -> Text {
   match self {
     :open(sizes) => "OPEN {spaced(sizes)}"
     :make(item, positions) => "MAKE {item.name} {spaced(positions)}"
+    :make_for(table, item, positions) => "MAKE {item.name} {spaced(positions)} FOR {table}"
     :discard(id) => "DISCARD {id}"
     :pick_up(seat, id) => "TAKE {seat} {id}"
     :arrive(table, diners) => "SEAT {table} {diners}"
@@ -54,6 +56,8 @@ pub data Plate {
   fate: Fate = :circling,
   is_flagged: Bool = false,
   moved_on_at: Map<Int, Int> = Map(),  // when it last left each table
+  reserved_for: Int? = none,
+  seconds_past_its_table: Int? = none,
 }
 
 pub fn Plate.expires_at(self) -> Int { @made_at + @item.life }
@@ -148,6 +152,7 @@ fn Model.carry_out(edit self, report: Report) -> Text {
       "OK tables {sizes.size} seats {sizes.sum()} positions {@belt_size()} lap {4 * @belt_size()}"
     }
     :make(item, positions) => "OK plates {spaced(positions.map(position => @make(item, position)))}"
+    :make_for(table, item, positions) => @make_for(table, item, positions)
     :discard(id) => {
       plate = @circling(id)
       @plates[id - 1].fate = :discarded
@@ -166,6 +171,10 @@ fn Model.carry_out(edit self, report: Report) -> Text {
     :leave(table) => {
       party = @parties.remove(@find_party(table))
       @missed += party.requests.size
+      for edit plate in @plates {
+        if plate.reserved_for == table { plate.reserved_for = none }
+      }
+
       "OK eaten {party.eaten}"
     }
     :order(table, item, plates) => {
@@ -215,6 +224,30 @@ fn Model.make(edit self, item: Item, position: Int) -> Int {
   @plates.size
 }
 
+fn Model.make_for(edit self, table: Int, item: Item, positions: [Int]) -> Text {
+  refuse_if(table < 1 or table > @sizes.size, "no_such_table")
+  ids = positions.map(position => @make(item, position))
+  var warnings = ""
+  for id in ids {
+    if @reserved(table, item).size < @requested(table, item) {
+      @plates[id - 1].reserved_for = table
+    } else {
+      warnings.add("WARN plate {id} is not reserved\n")
+    }
+  }
+
+  "{warnings}OK plates {spaced(ids)}"
+}
+
+// The numbers of the plates that are on the table's stands.
+pub fn Model.reserved(self, table: Int, item: Item) -> List<Int> {
+  @belt().filter(plate => plate.item == item and plate.reserved_for == table).map(plate => plate.id)
+}
+
+pub fn Model.requested(self, table: Int, item: Item) -> Int {
+  @parties.first_where(party => party.table == table)?.requested(item) else 0
+}
+
 fn Model.pick_up(edit self, seat: Int, id: Int) -> Text {
   index = @parties.find_where(party => @seats_of(party).has(seat))
     else fail Refused { word: "empty_seat" }
@@ -230,13 +263,23 @@ fn Model.pick_up(edit self, seat: Int, id: Int) -> Text {
     @waits.get_or_insert(table, []).push(@now - party.requests.remove(oldest).at)
   }
 
-  warning = if @now >= plate.expires_at() { "WARN plate {id} had expired\n" } else { "" }
-  "{warning}OK taken {plate.item.name}"
+  stands = @reserved(table, plate.item)
+  if stands.size > @requested(table, plate.item) and stands.max() is some(highest) {
+    @plates[highest - 1].reserved_for = none
+  }
+
+  var warnings = if @now >= plate.expires_at() { "WARN plate {id} had expired\n" } else { "" }
+  if plate.reserved_for is some(owner) and owner != table {
+    warnings.add("WARN plate {id} was for table {owner}\n")
+  }
+
+  "{warnings}OK taken {plate.item.name}"
 }
 
 fn Model.wait_until(edit self, time: Int) {
   while @now < time {
     @now += 1
+    @age_reservations()
     if @now % 4 != 0 { continue }
     has_flagged = @flag_arriving_plate()
     @note_departures()
@@ -245,10 +288,24 @@ fn Model.wait_until(edit self, time: Int) {
   }
 }
 
+fn Model.age_reservations(edit self) {
+  for edit plate in @plates {
+    seconds = plate.seconds_past_its_table else continue
+    plate.seconds_past_its_table = seconds + 1
+    if seconds + 1 == 60 { plate.reserved_for = none }
+  }
+}
+
 fn Model.note_departures(edit self) {
   for table in 1..=@sizes.size {
     id = @id_at((10 + 2 * @sizes[..table].sum()) % @belt_size())
-    if id != 0 { @plates[id - 1].moved_on_at[table] = @now }
+    if id == 0 { continue }
+    edit plate = @plates[id - 1]
+    if plate.reserved_for == table and not plate.moved_on_at.has(table) {
+      plate.seconds_past_its_table = 0
+    }
+
+    plate.moved_on_at[table] = @now
   }
 }
 
@@ -275,6 +332,7 @@ fn Model.flag_arriving_plate(edit self) -> Bool {
   plate = @plates.get(@id_at(0) - 1) else return false
   if plate.is_flagged or @now + 4 * @belt_size() <= plate.expires_at() { return false }
   @plates[plate.id - 1].is_flagged = true
+  @plates[plate.id - 1].reserved_for = none
   true
 }
 
@@ -288,7 +346,8 @@ pub fn Model.flag_lines(self) -> Text {
 
 pub fn Model.belt_reply(self) -> Text {
   lines = @belt().map(plate => {
-    "PLATE {@describe(plate)}{if plate.is_flagged { " flagged" } else { "" }}\n"
+    stand = plate.reserved_for.map(table => " for table {table}") else ""
+    "PLATE {@describe(plate)}{if plate.is_flagged { " flagged" } else { "" }}{stand}\n"
   })
 
   "{lines.join("")}OK time {@now} plates {lines.size}"

@@ -12,7 +12,7 @@ pub type Query = next | menu | belt | tables | report | help
 // A command reports something that has happened.
 pub type Command =
   | open(TableSizes)
-  | make(dish: Dish, positions: List<Size>)
+  | make(dish: Dish, positions: List<Size>, table: Size?)
   | discard(plate: Size)
   | time(Time)
   | seat(table: Size, diners: SeatCount)
@@ -29,7 +29,7 @@ pub const usages: List<Text> = [
   "ORDER table dish [plates]",
   "TAKE seat plate",
   "LEAVE table",
-  "MAKE dish position ...",
+  "MAKE dish position ... [FOR table]",
   "DISCARD plate",
   "LAST",
   "CLOSE",
@@ -60,7 +60,7 @@ pub fn parse(line: [u8]) -> Request fails Refusal {
 fn parse_command(words: [Str]) -> Command fails Refusal {
   match words {
     ["open", ..] => :open(parse_sizes(words[1..]))
-    ["make", dish, _, ..] => :make(parse_dish(dish), words[2..].map(word => parse_number(word)))
+    ["make", dish, _, ..] => parse_make(parse_dish(dish), words[2..])
     ["discard", plate] => :discard(parse_number(plate))
     ["time", seconds] => :time(Time.of(parse_number(seconds)) else fail Refusal.usage)
     ["seat", table, diners] => :seat(parse_number(table), parse_seat_count(diners))
@@ -77,6 +77,16 @@ fn parse_command(words: [Str]) -> Command fails Refusal {
     else => fail Refusal.unknown
   }
 }
+
+fn parse_make(dish: Dish, words: [Str]) -> Command fails Refusal {
+  if words.size > 2 and words.last_items(2) is ["for", table] {
+    return :make(dish, parse_numbers(words[..words.size - 2]), parse_number(table))
+  }
+
+  :make(dish, parse_numbers(words), none)
+}
+
+fn parse_numbers(words: [Str]) -> List<Size> fails Refusal { words.map(word => parse_number(word)) }
 
 fn parse_sizes(words: [Str]) -> TableSizes fails Refusal {
   TableSizes.of(words.map(word => parse_seat_count(word))) else fail Refusal.usage

@@ -17,6 +17,22 @@ test "a known command with the wrong arguments isn't taken for an unknown one" {
   ) fails :usage
 }
 
+test "MAKE may end with FOR and one table" {
+  expect parse("make eel 9 8 For 2 # waited 40") == :command(:make(:eel, [9, 8], 2))
+  expect parse(
+    each(
+      "MAKE eel FOR 2",
+      "MAKE eel 9 FOR",
+      "MAKE eel 9 FOR x",
+      "MAKE eel 9 FOR 1 2",
+      "MAKE eel 9 FOR 1 FOR 2",
+    )
+  ) fails :usage
+
+  var chef = Terminal {}
+  expect chef.send("HELP").contains("USAGE MAKE dish position ... [FOR table]\n")
+}
+
 test "no bytes in an argument make a known command unknown" (argument: List<u8>) {
   _ = parse(concat(["ORDER 1 ", argument])) catch reason {
     expect reason is :usage | :no_such_dish

@@ -82,7 +82,8 @@ fn belt_lines(day: Day) -> List<Text> {
   for position, place in day.belt.positions {
     plate = place else continue
     flag = if plate.is_flagged() { " flagged" } else { "" }
-    lines.push("PLATE {describe(plate, position)}{flag}")
+    stand = if plate.reserved_for(day.belt.now) is some(table) { " for table {table}" } else { "" }
+    lines.push("PLATE {describe(plate, position)}{flag}{stand}")
   }
 
   lines + ["OK time {day.belt.now} plates {lines.size}"]

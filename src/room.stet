@@ -33,9 +33,12 @@ pub fn Table.has_diner_in(self, seat: Int) -> Bool {
 
 pub fn Table.first_position(self) -> Int { layout.position_of_seat(@first_seat) }
 
+// A plate has moved on from the table when it gets here. For the last table that's the belt's size.
+pub fn Table.end_position(self) -> Int { layout.position_of_seat(@first_seat + @seats) }
+
 // Diners pass plates to each other, so each can get any plate in front of the table.
 pub fn Table.can_reach(self, position: Int) -> Bool {
-  @first_position() <= position < layout.position_of_seat(@first_seat + @seats)
+  @first_position() <= position < @end_position()
 }
 
 pub fn Table.requested(self, dish: Dish) -> Size {
@@ -75,6 +78,10 @@ pub fn Room.requested(self, dish: Dish) -> Int { @tables.sum(table => table.requ
 // The same for claims, where a sum can't overflow.
 pub spec fn Room.open_requests(self, dish: Dish) -> Int {
   @tables.sum(table => table.requested(dish))
+}
+
+pub fn Room.table(self, number: Size) -> read Table fails Refusal {
+  @tables.get(number - 1) else fail Refusal.no_such_table
 }
 
 pub fn Room.table_with_diner_in(self, seat: Int) -> Table fails Refusal {

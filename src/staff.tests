@@ -25,7 +25,8 @@ pub fn report_at(index: Int, length: Int, sizes: [Int], model: Model, edit rng: 
 
 fn some_report(model: Model, edit rng: Rng) -> Report {
   match rng.below(100) {
-    0..=21 => :make(some_item(edit rng), List.filled_by(1 + rng.below(3), _ => rng.below(11)))
+    0..=11 => :make(some_item(edit rng), some_positions(edit rng))
+    12..=21 => make_for(model, edit rng)
     22..=43 => pick_up(model, edit rng)
     44..=47 => :discard(some_plate(model, edit rng))
     48..=57 => :arrive(rng.below(model.sizes.size + 2), 1 + rng.below(4))
@@ -33,6 +34,20 @@ fn some_report(model: Model, edit rng: Rng) -> Report {
     61..=72 => :order(rng.below(model.sizes.size + 2), some_item(edit rng), 1 + rng.below(3))
     else => :time(max(some_time(model, edit rng), 0))
   }
+}
+
+fn some_positions(edit rng: Rng) -> List<Int> {
+  List.filled_by(1 + rng.below(3), _ => rng.below(11))
+}
+
+// Most of these are for a dish that the table has ordered.
+fn make_for(model: Model, edit rng: Rng) -> Report {
+  requests = model.parties.flat_map(party => party.requests)
+  if rng.below(4) > 0 and rng.choice(requests) is some(request) {
+    return :make_for(request.table, request.item, some_positions(edit rng))
+  }
+
+  :make_for(rng.below(model.sizes.size + 2), some_item(edit rng), some_positions(edit rng))
 }
 
 // Two dishes come up often, so that requests and plates meet.
