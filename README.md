@@ -119,7 +119,7 @@ send the next request. If a reply is lost, ask `NEXT` and `TABLES` before you re
 requests filled there all day, and the mean (rounded down) and longest seconds from `ORDER` to `TAKE`.
 
 A seat's variety is the number of different dishes that passed it in five minutes, averaged over the
-time that someone sat there.
+time that someone sat there. Plates that were flagged, or reserved for another table, don't count.
 
 ## What's proved
 The proofs start from a request that has been parsed, and from a day as the store hands it over.

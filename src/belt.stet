@@ -89,6 +89,13 @@ pub fn Belt.on_offer_at(self, position: Size) -> Dish? {
   if plate.is_flagged() { none } else { plate.dish }
 }
 
+// Nor are they expected to take one that's reserved for another table.
+pub fn Belt.on_offer_to(self, table: Size, position: Size) -> Dish? {
+  plate = try @positions[position]
+  if plate.reserved_for(@now) is some(owner) and owner != table { return none }
+  @on_offer_at(position)
+}
+
 pub fn Belt.count_on_offer(self, dish: Dish) -> Size {
   @positions.count(place => place is some(plate) and plate.dish == dish and not plate.is_flagged())
 }

@@ -313,8 +313,9 @@ fn Model.look_at_plates(edit self) {
   for plate in @belt() {
     if plate.is_flagged { continue }
     position = @position(plate)
-    @sightings[(position, plate.item)] = @now
     table = @table_facing(position)
+    if plate.reserved_for is not none and plate.reserved_for != table { continue }
+    @sightings[(position, plate.item)] = @now
     if table == @table_facing(position - 1) { continue }
     if edit @parties.first_where(party => party.table == table) is some(party) {
       party.plates_ignored += 1

@@ -121,11 +121,14 @@ pub fn Room.watch(edit self, belt: Belt) {
   claim has_same_requests(old self, self)
 
   for edit table in @tables {
-    has_new_plate = belt.on_offer_at(table.first_position()) is not none
+    has_new_plate = belt.on_offer_to(table.number, table.first_position()) is not none
     if has_new_plate and edit table.party is some(party) { party.passed_up += 1 }
     for seat in table.first_seat..=table.last_seat() {
       edit view = @views[seat - 1]
-      if belt.on_offer_at(layout.position_of_seat(seat)) is some(dish) { view.see(dish, belt.now) }
+      if belt.on_offer_to(table.number, layout.position_of_seat(seat)) is some(dish) {
+        view.see(dish, belt.now)
+      }
+
       if table.has_diner_in(seat) { view.sample(belt.now) }
     }
   }

@@ -23,6 +23,19 @@ test "a flagged plate isn't a choice" {
   expect least_variety(edit chef) == ["seat 1 table 1 dishes 0.0"]
 }
 
+test "a reserved plate isn't a choice for another table, or one that it lets go by" {
+  var chef = Terminal.after([
+    "OPEN 1 1", "SEAT 1 1", "SEAT 2 1", "ORDER 2 eel", "MAKE eel 9 FOR 2", "TIME 12", "TAKE 2 1",
+  ])
+  expect chef.send("TABLES").starts_with("TABLE 1 seats 1 to 1 diners 1 eaten 0 appetite 8.0\n")
+  expect chef.send("REPORT").ends_with("""
+    SLOWEST table 2 filled 1 mean 12 longest 12
+    LEAST_VARIETY seat 1 table 1 dishes 0.0
+    LEAST_VARIETY seat 2 table 2 dishes 0.3
+    OK service
+    """)
+}
+
 test "five seats are listed, and the farthest come first in a tie" {
   var chef = Terminal.after(["OPEN 8", "SEAT 1 7", "TIME 60"])
   expect least_variety(edit chef)
