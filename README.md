@@ -39,7 +39,7 @@ The lines after `>` are the terminal's.
     > ORDER 2 eel
     OK requested 1
     > NEXT
-    MAKE eel 9 8 # ordered by table 2, for table 2
+    MAKE eel 9 8 # ordered by table 2, for table 1
     MAKE yellowtail 7 # for table 1
     MAKE shrimp 6 # for table 1
     MAKE salmon 5 4 # for table 1
@@ -77,7 +77,7 @@ The lines after `>` are the terminal's.
     LEAST_VARIETY seat 1 table 1 dishes 1.3
     OK closed
 
-Table 2 ordered one eel and was advised two in service, since table 1 may well take the first.
+Table 2 ordered one eel. In service a second was advised, since the first won't be on offer to table 1.
 
 ## The protocol
 The belt moves one position every 4 seconds. Positions 0 to 9 are in the kitchen, and then each seat

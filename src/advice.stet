@@ -69,23 +69,20 @@ pub fn left_waiting(day: Day, suggestions: [Suggestion]) -> List<ByDish<Size>> {
   proved require fits_within(picks, unmet_requests(day))
   claim result.size == day.room.tables.size
 
-  // Each plate that a table has ordered is waiting, advised, or matched by one that will reach it.
+  // Each plate that a table has ordered is waiting, advised, or matched by one that's coming for
+  // it.
   claim every index, table in day.room.tables {
     every dish in Dish.all {
       coming = table.requested(dish) - plates_for(picks, index + 1, dish) - result[index][Int(dish)]
-      0 <= coming <= route.plates_coming(day.belt, table, dish)
+      coming == min(table.requested(dish), route.plates_coming(day, index, dish))
     }
   }
 
-  // The requests that rely on the belt never outnumber its plates. And if a table is advised a dish
-  // or left waiting for it, there are enough of them to use up every plate that's coming its way.
+  // The requests that rely on the belt never outnumber its plates.
   claim every dish in Dish.all {
     advised = picks.count(pick => pick.dish == dish and pick.reason is :requested(_))
     coming = day.room.open_requests(dish) - advised - result.sum(each => each[Int(dish)])
-    coming <= route.plates_on_offer(day.belt, dish) and every index, table in day.room.tables {
-      plates_for(picks, index + 1, dish) + result[index][Int(dish)] == 0
-        or coming >= route.plates_coming(day.belt, table, dish)
-    }
+    coming <= route.plates_on_offer(day.belt, dish)
   }
 
   var waiting = unmet_requests(day)
@@ -227,17 +224,14 @@ fn add_requests(edit picks: List<Pick>, table: Size, waiting: ByDish<Size>, gaps
   }
 }
 
-// Each table's requests, less those that a circling plate will fill. If another diner takes that
-// plate first, the request is unmet again.
+// Each table's requests, less the plates that are coming for it. If another diner takes one of
+// those, or the table lets it go, the request is unmet again.
 fn unmet_requests(day: Day) -> List<ByDish<Size>> {
   claim result.size == day.room.tables.size
   claim every index, table in day.room.tables {
-    every dish in Dish.all { result[index][Int(dish)] <= table.requested(dish) }
-  }
-
-  claim every index, table in day.room.tables {
     every dish in Dish.all {
-      result[index][Int(dish)] >= table.requested(dish) - route.plates_coming(day.belt, table, dish)
+      result[index][Int(dish)]
+        == max(table.requested(dish) - route.plates_coming(day, index, dish), 0)
     }
   }
 
@@ -246,41 +240,12 @@ fn unmet_requests(day: Day) -> List<ByDish<Size>> {
       >= day.room.open_requests(dish) - route.plates_on_offer(day.belt, dish)
   }
 
-  // A table lacks a dish only if every plate that's coming to it counts for some request already.
-  claim every index, table in day.room.tables {
-    every dish in Dish.all {
-      counted = day.room.open_requests(dish) - result.sum(each => each[Int(dish)])
-      result[index][Int(dish)] == 0 or counted >= route.plates_coming(day.belt, table, dish)
-    }
-  }
-
   var unmet: List<ByDish<Size>> =
     day.room.tables.map(table => arrays.map(Dish.all, dish => table.requested(dish)))
-  routes = route.circling(day)
-  for done, plate in routes {
-    invariant every at, table in day.room.tables {
-      every dish in Dish.all {
-        unmet[at][Int(dish)]
-          >= table.requested(dish)
-            - routes[..done].count(each => each.dish == dish and each.tables.has(at))
-      }
-    }
-
-    invariant every dish in Dish.all {
-      unmet.sum(each => each[Int(dish)])
-        >= day.room.open_requests(dish) - routes[..done].count(each => each.dish == dish)
-    }
-
-    invariant every at in 0..unmet.size {
-      every dish in Dish.all {
-        counted = day.room.open_requests(dish) - unmet.sum(each => each[Int(dish)])
-        unmet[at][Int(dish)] == 0
-          or counted >= routes[..done].count(each => each.dish == dish and each.tables.has(at))
-      }
-    }
-
-    index = plate.tables.first_where(index => unmet[index][Int(plate.dish)] > 0) else continue
-    unmet[index][Int(plate.dish)] -= 1
+  for position, place in day.belt.positions {
+    plate = place else continue
+    index = route.coming_for(day, position) else continue
+    if unmet[index][Int(plate.dish)] > 0 { unmet[index][Int(plate.dish)] -= 1 }
   }
 
   unmet
@@ -312,7 +277,10 @@ fn add_for_appetites(edit picks: List<Pick>, day: Day, gaps: Size) {
   claim every pick in picks[(old picks).size..] { pick.reason is not :requested(_) }
 
   var forecast = Forecast(day)
-  for pick in picks { forecast.add(pick.dish) }
+  for pick in picks {
+    if pick.reason is :requested(table) { forecast.add_reserved(pick.dish, table) }
+  }
+
   while picks.size < gaps {
     best = best_prospect(forecast, picks) else return
     forecast.add(best.dish)
@@ -347,8 +315,8 @@ spec fn serves_requests(picks: [Pick], day: Day, gaps: Int) -> Bool {
   picks.count(pick => pick.reason is :requested(_)) >= gaps or every dish in Dish.all {
     plates = picks.count(pick => pick.dish == dish and pick.reason is :requested(_))
     plates >= min(day.room.open_requests(dish) - route.plates_on_offer(day.belt, dish), 3)
-      and every table in day.room.tables {
-        plates >= min(table.requested(dish) - route.plates_coming(day.belt, table, dish), 3)
+      and every index, table in day.room.tables {
+        plates >= min(table.requested(dish) - route.plates_coming(day, index, dish), 3)
       }
   }
 }

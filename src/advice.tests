@@ -24,7 +24,7 @@ test "after last orders only requests are made, in small batches" {
     OK last_orders plates 4
     """
 
-  for request in ["MAKE eel 9 8 7", "MAKE inari 6"] { chef.run(request) }
+  for request in ["MAKE eel 9 FOR 1", "MAKE eel 8 7 FOR 2", "MAKE inari 6"] { chef.run(request) }
   expect chef.send("NEXT") == "MAKE eel 5 4 # ordered by table 2\nOK last_orders plates 2"
   chef.run("LEAVE 2")
   expect chef.send("NEXT") == "OK last_orders plates 0"
@@ -34,25 +34,39 @@ test "after last orders only requests are made, in small batches" {
 
 test "a request is made again if a nearer table takes its plate" {
   var chef = Terminal.after([
-    "OPEN 1 1", "SEAT 1 1", "SEAT 2 1", "ORDER 2 eel", "LAST", "MAKE eel 9", "TIME 4",
+    "OPEN 1 1", "SEAT 1 1", "SEAT 2 1", "ORDER 2 eel", "LAST", "MAKE eel 9 FOR 2", "TIME 4",
   ])
   expect chef.send("NEXT") == "OK last_orders plates 0"
   chef.run("TAKE 1 1")
   expect chef.send("NEXT") == "MAKE eel 9 # ordered by table 2\nOK last_orders plates 1"
 }
 
-test "a plate that has gone past counts for a request only if it will be back soon" {
-  for (sizes, plates) in [("1 9", 0), ("1 199", 1)] {
-    var chef = Terminal.after([
-      "OPEN {sizes}",
-      "MAKE inari 9",
-      "TIME 40",
-      "SEAT 1 1",
-      "ORDER 1 inari",
-      "LAST",
-    ])
-    expect chef.send("NEXT").ends_with("plates {plates}")
-  }
+test "an ordinary plate is coming only for the first party on its way, ordered or not" {
+  var chef = Terminal.after([
+    "OPEN 2 2", "SEAT 1 2", "SEAT 2 2", "ORDER 2 eel", "LAST", "MAKE eel 9", "TIME 19",
+  ])
+  expect chef.send("NEXT").ends_with("plates 1")
+
+  var alone = copy chef
+  alone.run("LEAVE 1")
+  chef.run("TIME 20")
+  expect [alone.send("NEXT"), chef.send("NEXT")] == ["OK last_orders plates 0"; 2].list()
+}
+
+test "a plate that has gone past doesn't count for a request, however soon it will be back" {
+  var chef = Terminal.after([
+    "OPEN 2 2", "MAKE eel 9", "TIME 20", "SEAT 1 2", "SEAT 2 2", "ORDER 1 eel", "ORDER 2 eel",
+    "LAST",
+  ])
+  expect chef.send("NEXT") == "MAKE eel 9 # ordered by table 1\nOK last_orders plates 1"
+}
+
+test "a reserved plate is coming for its table until it's released, even once it has gone past" {
+  var chef =
+    Terminal.after(["OPEN 2 2 8", "SEAT 2 2", "ORDER 2 eel", "MAKE eel 9 FOR 2", "LAST", "TIME 95"])
+  expect chef.send("NEXT") == "OK last_orders plates 0"
+  chef.run("TIME 96")
+  expect chef.send("NEXT") == "MAKE eel 9 # ordered by table 2\nOK last_orders plates 1"
 }
 
 test "a plate that's flagged, or will be before it's back, doesn't count for a request" {
@@ -63,24 +77,6 @@ test "a plate that's flagged, or will be before it's back, doesn't count for a r
   expect chef.send("NEXT") == "MAKE tuna 9 # ordered by table 1\nOK last_orders plates 1"
   chef.run("TIME 1724")
   expect chef.send("NEXT").starts_with("FLAG 1 tuna at 0 expires 1800\nMAKE tuna 9 ")
-}
-
-test "a plate counts for a request if it's back in just ten minutes, or lasts just one more lap" {
-  (sizes, dish, time, plates) = each(
-    ("1 199", "inari 9", 1_043, 1),
-    ("1 199", "inari 9", 1_044, 0),  // It's back at table 1 at 1,644.
-    ("1 9", "tuna 0", 1_660, 0),     // Its last lap is from 1,680 to 1,800.
-    ("1 9", "tuna 0", 1_780, 1),
-  )
-  var chef = Terminal.after([
-    "OPEN {sizes}",
-    "MAKE {dish}",
-    "TIME {time}",
-    "SEAT 1 1",
-    "ORDER 1 {dish.cut(' ').0}",
-    "LAST",
-  ])
-  expect chef.send("NEXT").ends_with("plates {plates}")
 }
 
 test "nothing is suggested when there's no gap" {
@@ -105,8 +101,8 @@ test "in service the belt is stocked for those who are seated, and no further" {
 test "a request gets the first gap, however popular the other dishes are" {
   var chef = Terminal.after(["OPEN 4 4 1", "SEAT 1 4", "SEAT 2 4", "SEAT 3 1", "ORDER 3 cucumber"])
 
-  // A plate is more likely than not to be taken by one of two hungry tables, so it gets a spare.
-  expect chef.send("NEXT").starts_with("MAKE cucumber 9 8 # ordered by table 3, for table 3\n")
+  // The two hungry tables aren't expected to take a reserved plate, so it needs no spare.
+  expect chef.send("NEXT").starts_with("MAKE cucumber 9 # ordered by table 3\n")
 }
 
 test "orders beyond a batch of three are listed as waiting" {

@@ -273,12 +273,12 @@ test "at every second of a reserved plate's first laps, BELT says rightly whethe
 type Portions = Int where 1 <= it <= 5
 type Orders = List<(Seat, Choice, Portions)> where it.size <= 8
 
-// For two laps, each table takes what it's still waiting for, and nothing else.
-fn take_what_was_ordered(edit model: Model, edit chef: Terminal) {
-  for _ in 0..2 * model.belt_size() {
+// Each table takes every plate that isn't on another table's stand.
+fn take_all_that_comes(edit model: Model, edit chef: Terminal) {
+  while not model.belt().is_empty() {
     for plate in model.belt() {
       table = model.table_facing(model.position(plate))
-      if model.parties.any(party => party.table == table and party.requested(plate.item) > 0) {
+      if table != 0 and (plate.reserved_for else table) == table {
         play(edit model, edit chef, :pick_up(model.first_seat(table), plate.id))
       }
     }
@@ -287,8 +287,7 @@ fn take_what_was_ordered(edit model: Model, edit chef: Terminal) {
   }
 }
 
-// This doesn't use the model's idea of which plate counts for which request. The lap is so short
-// that every plate comes to every table.
+// This doesn't use the model's idea of which plate counts for which request.
 test "if the chef follows one NEXT and cleans down, just the plates listed as waiting are missed" (
   kitchen: [Choice?; 10],
   pause: Pause,
@@ -304,17 +303,20 @@ test "if the chef follows one NEXT and cleans down, just the plates listed as wa
   for (table, choice, plates) in orders { reports.push(:order(table, few_items[choice], plates)) }
   for report in reports + [Report.last_orders] { play(edit model, edit chef, report) }
 
+  advice = chef.send("NEXT")
+  gaps = model.gaps()
   var listed = 0
-  for line in chef.send("NEXT").lines() {
-    if line.starts_with("MAKE") {
-      batch = Batch.of(line)
-      play(edit model, edit chef, :make(batch.item, batch.positions))
-    } else if line.words().list() is ["WAITING", _, _, _, plates] {
+  for i, request in model.requests_to_make() {
+    play(edit model, edit chef, :make_for(request.table, request.item, [gaps[i]]))
+  }
+
+  for line in advice.lines() {
+    if line.words().list() is ["WAITING", _, _, _, plates] {
       listed += plates.to_int() else panic("{line} has no count")
     }
   }
 
-  take_what_was_ordered(edit model, edit chef)
+  take_all_that_comes(edit model, edit chef)
   expect chef.send("CLOSE").lines().first_where(line => line.starts_with("MISSED"))
     == "MISSED requests {listed}"
 }

@@ -94,6 +94,10 @@ pub fn Forecast.new(day: Day) -> Forecast {
 // Allows for a plate that's about to be made.
 pub fn Forecast.add(edit self, dish: Dish) { send_past(edit @demands, @occupied, dish) }
 
+pub fn Forecast.add_reserved(edit self, dish: Dish, table: Size) {
+  send_past(edit @demands, [table - 1], dish)
+}
+
 fn send_past(edit demands: [Demand], tables: [Size], dish: Dish) {
   var left = 1.0
   for index in tables {

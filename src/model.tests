@@ -431,17 +431,15 @@ fn fates(plates: [Plate]) -> Text {
   "made {plates.size} taken {taken} discarded {discarded}"
 }
 
-// Follows a plate round the belt. Returns the tables that it can be counted on for, in order.
-fn Model.tables_served_by(self, plate: Plate) -> List<Int> {
-  var tables = List<Int>()
-  steps_to_kitchen = @belt_size() - @position(plate)
-  will_be_flagged = 4 * (@now / 4 + steps_to_kitchen + @belt_size()) > plate.expires_at()
-  for steps in 0..@belt_size() {
-    if steps >= steps_to_kitchen and (will_be_flagged or 4 * steps > 600) { break }
-    tables.push_unique(@table_facing((@position(plate) + steps) % @belt_size()))
+// Follows an ordinary plate along the belt, until it meets a party or the lap ends.
+fn Model.table_served_by(self, plate: Plate) -> Int? {
+  if plate.reserved_for is some(table) { return table }
+  for position in @position(plate)..@belt_size() {
+    table = @table_facing(position)
+    if @parties.any(party => party.table == table) { return table }
   }
 
-  tables
+  none
 }
 
 pub fn Model.gaps(self) -> List<Int> {
@@ -453,12 +451,10 @@ fn Model.requests_with_no_plate(self) -> List<Request> {
   var waiting = @parties
     .flat_map(party => party.requests)
     .sorted_by(request => (request.table, Int(request.item)))
-  for plate in @belt().reversed().filter(plate => not plate.is_flagged) {
-    served = @tables_served_by(plate).filter_map(table => {
-      waiting.find_where(request => request.table == table and request.item == plate.item)
-    })
-
-    if served.first() is some(at) { waiting.remove(at) }
+  for plate in @belt().filter(plate => not plate.is_flagged) {
+    table = @table_served_by(plate) else continue
+    oldest = waiting.find_where(request => request.table == table and request.item == plate.item)
+    if oldest is some(at) { waiting.remove(at) }
   }
 
   waiting

@@ -5,47 +5,35 @@ import ./layout { kitchen_size, positions_per_seat, step_seconds }
 import ./menu { Dish }
 import ./room { Table }
 
-// How far ahead the kitchen plans. A table shouldn't wait longer than this for a plate to come
-// round.
+// How far ahead the forecast of appetites looks.
 pub const horizon_seconds = 10 * 60
 
-// `tables` has the indexes of the occupied tables that the plate will pass, in that order.
+// The index of the one table whose requests the plate here counts for. An ordinary plate can't be
+// relied on to get past a party, even one that didn't order it.
+pub fn coming_for(day: Day, position: Size) -> Size? {
+  claim every index in 0..day.room.tables.size {
+    (result == index) == is_coming_for(day, position, index)
+  }
+
+  plate = try day.belt.positions[position]
+  if plate.is_flagged() { return none }
+  if plate.reserved_for(day.belt.now) is some(table) { return table - 1 }
+  day.room.tables.find_where(table => table.party is not none and position < table.end_position())
+}
+
+// `tables` has the indexes of the occupied tables that the plate is supply for, in the order that
+// it will pass them.
 pub data Route { dish: Dish, tables: List<Size> }
 
 // Returns a route for each plate that's on offer, beginning with the plate that's farthest along.
 pub fn circling(day: Day) -> List<Route> {
-  claim every dish in Dish.all {
-    result.count(route => route.dish == dish) == plates_on_offer(day.belt, dish)
-  }
-
-  claim every index, table in day.room.tables {
-    every dish in Dish.all {
-      result.count(route => route.dish == dish and route.tables.has(index))
-        == if table.party is none { 0 } else { plates_coming(day.belt, table, dish) }
-    }
-  }
-
   var routes = List<Route>()
   for position in reverse 0..day.belt.positions.size {
-    invariant every each in Dish.all {
-      routes.count(route => route.dish == each)
-        == day.belt.positions[position..].count(place => offers(place, each))
-    }
-
-    invariant every index, table in day.room.tables {
-      every each in Dish.all {
-        routes.count(route => route.dish == each and route.tables.has(index))
-          == if table.party is none {
-            0
-          } else {
-            range_list(position, day.belt.positions.size)
-              .count(at => offers(day.belt.positions[at], each) and will_reach(day.belt, at, table))
-          }
-      }
-    }
-
     dish = day.belt.on_offer_at(position) else continue
-    routes.push(Route { dish, tables: tables_ahead(day, position) })
+    routes.push(match day.belt.positions[position]?.reserved_for(day.belt.now) {
+      some(table) => Route { dish, tables: [table - 1] }
+      none => Route { dish, tables: tables_ahead(day, position) }
+    })
   }
 
   routes
@@ -78,13 +66,30 @@ pub spec fn plates_on_offer(belt: Belt, dish: Dish) -> Int {
   belt.positions.count(place => offers(place, dish))
 }
 
-// The plates of a dish that a table can count on, if nobody else takes them.
-pub spec fn plates_coming(belt: Belt, table: Table, dish: Dish) -> Int {
-  range_list(0, belt.positions.size)
-    .count(at => offers(belt.positions[at], dish) and will_reach(belt, at, table))
+// The plates of a dish that count for the requests of the table at `index`.
+pub spec fn plates_coming(day: Day, index: Int, dish: Dish) -> Int {
+  range_list(0, day.belt.positions.size)
+    .count(at => offers(day.belt.positions[at], dish) and is_coming_for(day, at, index))
 }
 
-spec fn offers(place: Plate?, dish: Dish) -> Bool {
+// The plate is unflagged, and is reserved for this table, or is ordinary and gets to this party
+// first.
+pub spec fn is_coming_for(day: Day, position: Int, index: Int) -> Bool {
+  some(some(plate)) = day.belt.positions.get(position) else return false
+  if plate.flagged_at is not none { return false }
+  if plate.reservation is some(reservation) and day.belt.now < reservation.ends_at {
+    return reservation.table == index + 1
+  }
+
+  day.room.tables.find_where(table => table.party is not none and has_yet_to_pass(position, table))
+    == index
+}
+
+spec fn has_yet_to_pass(position: Int, table: Table) -> Bool {
+  position < kitchen_size + (table.first_seat - 1 + table.seats) * positions_per_seat
+}
+
+pub spec fn offers(place: Plate?, dish: Dish) -> Bool {
   place is some(plate) and plate.dish == dish and plate.flagged_at is none
 }
 
@@ -92,7 +97,7 @@ spec fn offers(place: Plate?, dish: Dish) -> Bool {
 spec fn will_reach(belt: Belt, position: Int, table: Table) -> Bool {
   some(some(plate)) = belt.positions.get(position) else return false
   start = kitchen_size + (table.first_seat - 1) * positions_per_seat
-  if position < start + table.seats * positions_per_seat { return true }
+  if has_yet_to_pass(position, table) { return true }
 
   steps_to_kitchen = belt.positions.size - position
   next_lap_ends_at =
