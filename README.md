@@ -39,7 +39,8 @@ The lines after `>` are the terminal's.
     > ORDER 2 eel
     OK requested 1
     > NEXT
-    MAKE eel 9 8 # ordered by table 2, for table 1
+    MAKE eel 9 FOR 2 # waited 0
+    MAKE eel 8 # for table 1
     MAKE yellowtail 7 # for table 1
     MAKE shrimp 6 # for table 1
     MAKE salmon 5 4 # for table 1
@@ -51,9 +52,9 @@ The lines after `>` are the terminal's.
     > LAST
     OK requests 1
     > NEXT
-    MAKE eel 9 # ordered by table 2
+    MAKE eel 9 FOR 2 # waited 0
     OK last_orders plates 1
-    > MAKE eel 9
+    > MAKE eel 9 FOR 2
     OK plates 3
     > TIME 28
     OK time 28
@@ -72,9 +73,9 @@ The lines after `>` are the terminal's.
     WASTE percent 33.3 yen 80 left_at_closing 0
     MISSED requests 0
     SLOWEST table 2 filled 1 mean 20 longest 20
+    LEAST_VARIETY seat 2 table 1 dishes 1.0
     LEAST_VARIETY seat 3 table 2 dishes 1.2
-    LEAST_VARIETY seat 2 table 1 dishes 1.2
-    LEAST_VARIETY seat 1 table 1 dishes 1.3
+    LEAST_VARIETY seat 1 table 1 dishes 1.2
     OK closed
 
 Table 2 ordered one eel. In service a second was advised, since the first won't be on offer to table 1.
@@ -103,6 +104,13 @@ can be sent back as it is. A reply's last line begins with `OK`, or is `ERR word
 ordered plates that aren't coming on the belt and got no gap in this advice. Those are by table, and
 then in the menu's order. `plates` in the last line counts only what's to be made, so `plates 0`
 doesn't mean that everyone has been served. To make a gap, discard a plate in the kitchen.
+
+Ordered plates get gaps first, by longest wait, then lowest table number, then the menu's order, with
+three plates of a dish at most. A dish's lines come together: one for each table, such as
+`MAKE eel 9 8 FOR 2 # waited 40` with the seconds that its oldest request has waited, and then one for
+plates that nobody ordered. A request needs no gap if a plate is coming for it. A reserved plate is
+coming for its own table, and an ordinary, unflagged one only for the first party that it's in front
+of, or has yet to pass on this lap.
 
 `FOR` reserves plates in the order named, until the table has one for each open request of the dish.
 Any others are ordinary, and get `WARN plate N is not reserved`. `BELT` ends a reserved plate's line

@@ -3,7 +3,7 @@ import arrays
 import ./belt { Belt }
 import ./day { Day }
 import ./forecast { Forecast, Prospect }
-import ./layout { kitchen_size }
+import ./layout { kitchen_size, Time }
 import ./menu { ByDish, Dish }
 import ./route
 
@@ -12,14 +12,22 @@ const max_batch = 3  // plates of one dish
 // A plate that's less likely than this to be eaten on its first lap isn't worth the waste.
 const min_chance_eaten = 0.12
 
-pub type Reason = requested(table: Size) | display | appetite(table: Size)
+pub type Reason = requested(table: Size, ordered_at: Time) | display | appetite(table: Size)
 
 // One plate to make.
 pub data Pick { dish: Dish, reason: Reason }
 
+// The table that the plate is to be reserved for.
+pub fn Pick.table(self) -> Size? {
+  if @reason is :requested(table, _) { table } else { none }
+}
+
+// Picks share a line of advice if this is the same for them.
+pub fn Pick.line(self) -> (Dish, Size?) { (@dish, @table()) }
+
 pub data Suggestion { position: Size, pick: Pick }
 
-// Plates of one dish come together, in gaps that follow one another.
+// Plates of one dish come together, in gaps that follow one another, and so do each table's.
 pub fn suggest(day: Day) -> List<Suggestion> {
   // Each plate has a gap of its own in the kitchen.
   claim every i, suggestion in result {
@@ -49,7 +57,12 @@ pub fn suggest(day: Day) -> List<Suggestion> {
 
   gaps = approaching_gaps(day.belt)
   picks = choose(day, gaps.size)
-  in_batches = picks.sorted_by(pick => picks.find_where(first => first.dish == pick.dish) else 0)
+  in_batches = picks.sorted_by(
+    pick => (
+      picks.find_where(first => first.dish == pick.dish) else 0,
+      picks.find_where(first => first.line() == pick.line()) else 0,
+    )
+  )
   var suggestions = List<Suggestion>()
   for i, pick in in_batches {
     invariant suggestions.map(each => each.pick) == in_batches[..i]
@@ -80,7 +93,7 @@ pub fn left_waiting(day: Day, suggestions: [Suggestion]) -> List<ByDish<Size>> {
 
   // The requests that rely on the belt never outnumber its plates.
   claim every dish in Dish.all {
-    advised = picks.count(pick => pick.dish == dish and pick.reason is :requested(_))
+    advised = picks.count(pick => pick.dish == dish and pick.reason is :requested(_, _))
     coming = day.room.open_requests(dish) - advised - result.sum(each => each[Int(dish)])
     coming <= route.plates_on_offer(day.belt, dish)
   }
@@ -98,10 +111,10 @@ pub fn left_waiting(day: Day, suggestions: [Suggestion]) -> List<ByDish<Size>> {
     invariant every dish in Dish.all {
       waiting.sum(counts => counts[Int(dish)])
         == unmet.sum(counts => counts[Int(dish)])
-          - picks[..done].count(pick => pick.dish == dish and pick.reason is :requested(_))
+          - picks[..done].count(pick => pick.dish == dish and pick.reason is :requested(_, _))
     }
 
-    if each.pick.reason is :requested(table) { waiting[table - 1][Int(each.pick.dish)] -= 1 }
+    if each.pick.reason is :requested(table, _) { waiting[table - 1][Int(each.pick.dish)] -= 1 }
   }
 
   waiting
@@ -149,79 +162,34 @@ fn for_requests(day: Day, gaps: Size) -> List<Pick> {
   claim serves_requests(result, day, gaps)
   claim fits_within(result, unmet_requests(day))
 
-  var picks = List<Pick>()
-  unmet = unmet_requests(day)
-  for index, waiting in unmet {
-    invariant every pick in picks { pick.reason is :requested(_) }
-    invariant fits_within(picks, unmet[..index])
-    invariant picks.size >= gaps or every dish in Dish.all {
-      plates_of(picks, dish) >= min(unmet[..index].sum(each => each[Int(dish)]), max_batch)
-    }
-
-    invariant every dish in Dish.all {
-      plates_of(picks, dish) <= day.room.tables[..index].sum(table => table.requested(dish))
-    }
-
-    add_requests(edit picks, index + 1, waiting, gaps)
+  var picks = List<Pick>(), waiting = unmet_requests(day)
+  while picks.size < gaps {
+    request = most_urgent(day, waiting, picks) else break
+    waiting[request.table - 1][Int(request.dish)] -= 1
+    picks.push(Pick { dish: request.dish, reason: :requested(request.table, request.ordered_at) })
   }
 
   picks
 }
 
-fn add_requests(edit picks: List<Pick>, table: Size, waiting: ByDish<Size>, gaps: Size) {
-  claim every dish in Dish.all {
-    plates_of(picks, dish) <= min(
-      plates_of(old picks, dish) + waiting[Int(dish)],
-      max(plates_of(old picks, dish), max_batch),
-    )
-  }
+data Request { ordered_at: Time, table: Size, dish: Dish }
 
-  claim every pick in picks { (old picks).has(pick) or pick.reason == :requested(table) }
-  claim every number in 1..=table {
-    every dish in Dish.all {
-      plates_for(picks, number, dish)
-        <= plates_for(old picks, number, dish)
-          + if number == table { waiting[Int(dish)] } else { 0 }
+// Passes over the dishes that have a full batch. A table's waiting requests are its newest, since
+// plates count for the oldest. In a tie, the first that's found stays.
+fn most_urgent(day: Day, waiting: [ByDish<Size>], picks: [Pick]) -> Request? {
+  dishes = Dish.all.filter(dish => plates_of(picks, dish) < max_batch)
+  var best: Request? = none
+  for index, table in day.room.tables {
+    for dish in dishes {
+      plates = waiting[index][Int(dish)]
+      if plates == 0 { continue }
+      ordered_at = table.ordered_at(dish, table.requested(dish) - plates)
+      if best is some(other) and other.ordered_at <= ordered_at { continue }
+      best = Request { ordered_at, table: index + 1, dish }
     }
   }
 
-  claim picks.size >= (old picks).size
-  claim if (every pick in old picks { pick.reason is :requested(_) }) {
-    every pick in picks { pick.reason is :requested(_) }
-  }
-
-  claim picks.size >= gaps or every dish in Dish.all {
-    plates_of(picks, dish) >= min(plates_of(old picks, dish) + waiting[Int(dish)], max_batch)
-  }
-
-  for done, dish in Dish.all {
-    invariant every number in 1..=table {
-      every other in Dish.all {
-        added = if number == table and Int(other) < done { waiting[Int(other)] } else { 0 }
-        plates_for(picks, number, other) <= plates_for(old picks, number, other) + added
-      }
-    }
-
-    invariant picks.size >= gaps or every other in Dish.all {
-      if Int(other) < done {
-        plates_of(picks, other) >= min(plates_of(old picks, other) + waiting[Int(other)], max_batch)
-      }
-    }
-
-    invariant every other in Dish.all {
-      if Int(other) < done {
-        plates_of(picks, other) <= min(
-          plates_of(old picks, other) + waiting[Int(other)],
-          max(plates_of(old picks, other), max_batch),
-        )
-      } else {
-        plates_of(picks, other) == plates_of(old picks, other)
-      }
-    }
-
-    room = min(gaps - picks.size, max_batch - plates_of(picks, dish))
-    picks.grow_by(min(waiting[Int(dish)], room), Pick { dish, reason: :requested(table) })
-  }
+  best
 }
 
 // Each table's requests, less the plates that are coming for it. If another diner takes one of
@@ -256,7 +224,7 @@ fn unmet_requests(day: Day) -> List<ByDish<Size>> {
 fn add_display(edit picks: List<Pick>, belt: Belt, gaps: Size) {
   claim if are_small_batches(old picks) { are_small_batches(picks) }
   claim (old picks).is_prefix_of(picks)
-  claim every pick in picks[(old picks).size..] { pick.reason is not :requested(_) }
+  claim every pick in picks[(old picks).size..] { pick.reason is not :requested(_, _) }
 
   stock = Dish.all.sum(dish => belt.count_on_offer(dish))
   while picks.size < gaps and stock + picks.size < belt.positions.size / 4 {
@@ -274,11 +242,11 @@ fn add_display(edit picks: List<Pick>, belt: Belt, gaps: Size) {
 fn add_for_appetites(edit picks: List<Pick>, day: Day, gaps: Size) {
   claim if are_small_batches(old picks) { are_small_batches(picks) }
   claim (old picks).is_prefix_of(picks)
-  claim every pick in picks[(old picks).size..] { pick.reason is not :requested(_) }
+  claim every pick in picks[(old picks).size..] { pick.reason is not :requested(_, _) }
 
   var forecast = Forecast(day)
   for pick in picks {
-    if pick.reason is :requested(table) { forecast.add_reserved(pick.dish, table) }
+    if pick.reason is :requested(table, _) { forecast.add_reserved(pick.dish, table) }
   }
 
   while picks.size < gaps {
@@ -312,8 +280,8 @@ spec fn are_requested(picks: [Pick], day: Day) -> Bool {
 // Requests fill every gap, or else each dish gets what's lacking, up to a batch of three. That's
 // at least what any one table lacks, and what the whole room does.
 spec fn serves_requests(picks: [Pick], day: Day, gaps: Int) -> Bool {
-  picks.count(pick => pick.reason is :requested(_)) >= gaps or every dish in Dish.all {
-    plates = picks.count(pick => pick.dish == dish and pick.reason is :requested(_))
+  picks.count(pick => pick.reason is :requested(_, _)) >= gaps or every dish in Dish.all {
+    plates = picks.count(pick => pick.dish == dish and pick.reason is :requested(_, _))
     plates >= min(day.room.open_requests(dish) - route.plates_on_offer(day.belt, dish), 3)
       and every index, table in day.room.tables {
         plates >= min(table.requested(dish) - route.plates_coming(day, index, dish), 3)
@@ -322,13 +290,15 @@ spec fn serves_requests(picks: [Pick], day: Day, gaps: Int) -> Bool {
 }
 
 spec fn plates_for(picks: [Pick], table: Int, dish: Dish) -> Int {
-  picks.count(pick => pick.dish == dish and pick.reason is :requested(number) and number == table)
+  picks.count(
+    pick => pick.dish == dish and pick.reason is :requested(number, _) and number == table
+  )
 }
 
 // No table is given more plates for its requests than it lacks.
 spec fn fits_within(picks: [Pick], unmet: [ByDish<Size>]) -> Bool {
   (every pick in picks {
-    if pick.reason is :requested(table) { 1 <= table <= unmet.size }
+    if pick.reason is :requested(table, _) { 1 <= table <= unmet.size }
   })
     and every index, lacking in unmet {
       every dish in Dish.all { plates_for(picks, index + 1, dish) <= lacking[Int(dish)] }

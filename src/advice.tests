@@ -18,14 +18,15 @@ test "after last orders only requests are made, in small batches" {
     "OPEN 2 2", "SEAT 1 2", "SEAT 2 2", "ORDER 1 eel", "ORDER 1 inari", "ORDER 2 eel 4", "LAST",
   ])
   expect chef.send("NEXT") == """
-    MAKE eel 9 8 7 # ordered by table 1, ordered by table 2
-    MAKE inari 6 # ordered by table 1
+    MAKE eel 9 FOR 1 # waited 0
+    MAKE eel 8 7 FOR 2 # waited 0
+    MAKE inari 6 FOR 1 # waited 0
     WAITING table 2 eel 2
     OK last_orders plates 4
     """
 
   for request in ["MAKE eel 9 FOR 1", "MAKE eel 8 7 FOR 2", "MAKE inari 6"] { chef.run(request) }
-  expect chef.send("NEXT") == "MAKE eel 5 4 # ordered by table 2\nOK last_orders plates 2"
+  expect chef.send("NEXT") == "MAKE eel 5 4 FOR 2 # waited 0\nOK last_orders plates 2"
   chef.run("LEAVE 2")
   expect chef.send("NEXT") == "OK last_orders plates 0"
   chef.run("CLOSE")
@@ -38,7 +39,7 @@ test "a request is made again if a nearer table takes its plate" {
   ])
   expect chef.send("NEXT") == "OK last_orders plates 0"
   chef.run("TAKE 1 1")
-  expect chef.send("NEXT") == "MAKE eel 9 # ordered by table 2\nOK last_orders plates 1"
+  expect chef.send("NEXT") == "MAKE eel 9 FOR 2 # waited 4\nOK last_orders plates 1"
 }
 
 test "an ordinary plate is coming only for the first party on its way, ordered or not" {
@@ -58,7 +59,7 @@ test "a plate that has gone past doesn't count for a request, however soon it wi
     "OPEN 2 2", "MAKE eel 9", "TIME 20", "SEAT 1 2", "SEAT 2 2", "ORDER 1 eel", "ORDER 2 eel",
     "LAST",
   ])
-  expect chef.send("NEXT") == "MAKE eel 9 # ordered by table 1\nOK last_orders plates 1"
+  expect chef.send("NEXT") == "MAKE eel 9 FOR 1 # waited 0\nOK last_orders plates 1"
 }
 
 test "a reserved plate is coming for its table until it's released, even once it has gone past" {
@@ -66,7 +67,7 @@ test "a reserved plate is coming for its table until it's released, even once it
     Terminal.after(["OPEN 2 2 8", "SEAT 2 2", "ORDER 2 eel", "MAKE eel 9 FOR 2", "LAST", "TIME 95"])
   expect chef.send("NEXT") == "OK last_orders plates 0"
   chef.run("TIME 96")
-  expect chef.send("NEXT") == "MAKE eel 9 # ordered by table 2\nOK last_orders plates 1"
+  expect chef.send("NEXT") == "MAKE eel 9 FOR 2 # waited 96\nOK last_orders plates 1"
 }
 
 test "a plate that's flagged, or will be before it's back, doesn't count for a request" {
@@ -74,7 +75,7 @@ test "a plate that's flagged, or will be before it's back, doesn't count for a r
     Terminal.after(["OPEN 1 4", "MAKE tuna 9", "SEAT 1 1", "ORDER 1 tuna", "LAST", "TIME 1680"])
   expect chef.send("NEXT") == "OK last_orders plates 0"
   chef.run("TIME 1700")
-  expect chef.send("NEXT") == "MAKE tuna 9 # ordered by table 1\nOK last_orders plates 1"
+  expect chef.send("NEXT") == "MAKE tuna 9 FOR 1 # waited 1700\nOK last_orders plates 1"
   chef.run("TIME 1724")
   expect chef.send("NEXT").starts_with("FLAG 1 tuna at 0 expires 1800\nMAKE tuna 9 ")
 }
@@ -102,13 +103,13 @@ test "a request gets the first gap, however popular the other dishes are" {
   var chef = Terminal.after(["OPEN 4 4 1", "SEAT 1 4", "SEAT 2 4", "SEAT 3 1", "ORDER 3 cucumber"])
 
   // The two hungry tables aren't expected to take a reserved plate, so it needs no spare.
-  expect chef.send("NEXT").starts_with("MAKE cucumber 9 # ordered by table 3\n")
+  expect chef.send("NEXT").starts_with("MAKE cucumber 9 FOR 3 # waited 0\n")
 }
 
 test "orders beyond a batch of three are listed as waiting" {
   var chef = Terminal.after(["OPEN 4 4", "SEAT 1 4", "SEAT 2 4", "ORDER 1 eel 3", "ORDER 2 eel 4"])
   expect chef.send("NEXT") == """
-    MAKE eel 9 8 7 # ordered by table 1
+    MAKE eel 9 8 7 FOR 1 # waited 0
     MAKE salmon 6 # for table 1
     MAKE tuna 5 # for table 1
     MAKE yellowtail 4 # for table 1
@@ -142,9 +143,61 @@ test "orders with no gap are listed as waiting, by table and dish, until a gap i
 
   chef.run("DISCARD 10")
   expect chef.send("NEXT") == """
-    MAKE eel 9 # ordered by table 1
+    MAKE eel 9 FOR 1 # waited 0
     WAITING table 2 tuna 1
     WAITING table 2 eel 2
     OK last_orders plates 1
     """
+}
+
+test "a request keeps its time when its plate is taken by another table" {
+  var chef =
+    Terminal.after(["OPEN 2 2", "SEAT 1 2", "SEAT 2 2", "ORDER 2 eel 2", "TIME 40", "LAST"])
+  expect chef.send("NEXT") == "MAKE eel 9 8 FOR 2 # waited 40\nOK last_orders plates 2"
+  for request in ["MAKE eel 9 8 7 FOR 2", "TIME 52", "TAKE 1 1"] { chef.run(request) }
+
+  // Plate 3 is ordinary, and in front of table 1.
+  expect chef.send("NEXT") == "MAKE eel 9 FOR 2 # waited 52\nOK last_orders plates 1"
+  chef.run("TIME 68")
+  expect chef.send("NEXT") == "OK last_orders plates 0"
+  for request in ["TAKE 3 2", "TIME 73", "TAKE 4 3"] { chef.run(request) }
+  expect chef.send("CLOSE")
+    .contains("MISSED requests 0\nSLOWEST table 2 filled 2 mean 70 longest 73\nLEAST_VARIETY ")
+}
+
+test "the longest wait gets a gap first, and a request beyond a batch of three is passed over" {
+  var chef = Terminal.after([
+    "OPEN 2 2 2", "SEAT 1 2", "SEAT 2 2", "SEAT 3 2", "ORDER 3 eel", "TIME 10", "ORDER 2 tuna",
+    "TIME 20", "ORDER 2 eel", "ORDER 1 eel 3", "TIME 30", "ORDER 1 salmon", "LAST",
+  ])
+  expect chef.send("NEXT") == """
+    MAKE eel 9 FOR 3 # waited 30
+    MAKE eel 8 7 FOR 1 # waited 10
+    MAKE tuna 6 FOR 2 # waited 20
+    MAKE salmon 5 FOR 1 # waited 0
+    WAITING table 1 eel 1
+    WAITING table 2 eel 1
+    OK last_orders plates 5
+    """
+
+  chef.run("MAKE inari 0 1 2 3 4 5 6 7")
+  expect chef.send("NEXT") == """
+    MAKE eel 9 FOR 3 # waited 30
+    MAKE tuna 8 FOR 2 # waited 20
+    WAITING table 1 salmon 1
+    WAITING table 1 eel 3
+    WAITING table 2 eel 1
+    OK last_orders plates 2
+    """
+}
+
+test "a table has one line for a dish, and a coming plate counts for its oldest request" {
+  var chef = Terminal.after([
+    "OPEN 2 2", "SEAT 1 2", "SEAT 2 2", "ORDER 2 eel", "TIME 1", "ORDER 1 eel", "TIME 2",
+    "ORDER 2 eel", "TIME 3", "LAST",
+  ])
+  expect chef.send("NEXT")
+    .starts_with("MAKE eel 9 8 FOR 2 # waited 3\nMAKE eel 7 FOR 1 # waited 2\n")
+  chef.run("MAKE eel 0 FOR 2")
+  expect chef.send("NEXT").starts_with("MAKE eel 9 FOR 1 # waited 2\nMAKE eel 8 FOR 2 # waited 1\n")
 }

@@ -1,6 +1,6 @@
 // Compares every reply with that of the plain model in model.tests.
 import random
-import ./model { Item, Model, Report }
+import ./model { Item, Model, Report, Request }
 import ./staff
 import ./terminal { Terminal }
 
@@ -22,36 +22,54 @@ fn check_advice(model: Model, edit chef: Terminal) {
   reply = chef.send("NEXT")
   expect (reply == "ERR not_open") == (model.phase is :closed)
   requests = model.parties.flat_map(party => party.requests.map(request => request.item))
-  var obedient = copy chef, dishes = Set<Text>()
-  for line in reply.lines().filter(line => line.starts_with("MAKE")) {
-    obedient.run(line)
-    words = line.cut('#').0.words().list()
-    expect dishes.add(words[1]) and 1 <= words.size - 2 <= 3
-    if model.phase is :last_orders {
-      expect words.size - 2 <= requests.count(item => item.name == words[1])
-    }
+  var obedient = copy chef
+  make_lines = reply.lines().filter(line => line.starts_with("MAKE"))
+  for line in make_lines { expect obedient.send(line).starts_with("OK plates ") }
+
+  var dishes = Set<Item>()
+  for same_dish in make_lines.map(line => Batch.of(line)).chunks_by(batch => batch.item) {
+    item = same_dish[0].item
+    plates = same_dish.sum(batch => batch.positions.size)
+    expect dishes.add(item) and 1 <= plates <= 3
+    if model.phase is :last_orders { expect plates <= requests.count(each => each == item) }
   }
 
   // A request isn't ignored while there's a gap for it and none of its dish on the belt.
   has_gap = any position in 0..10 { model.id_at(position) == 0 }
   is_missing =
     requests.any(item => not model.belt().any(plate => plate.item == item and not plate.is_flagged))
-  if has_gap and is_missing { expect reply.contains("ordered by table") }
+  if has_gap and is_missing { expect reply.contains(" FOR ") }
 }
 
-// A line of advice. `tables` has each one that the line says has ordered the dish.
-data Batch { item: Item, positions: List<Int>, tables: List<Int> }
+// A line of advice.
+data Batch { item: Item, positions: List<Int>, table: Int?, comment: Text }
 
 fn Batch.of(line: Str) -> Batch {
-  (request, comment) = line.cut('#')
-  words = request.words().list()
-  item = Item.from_name(words[1]) else panic("{line} names no dish")
-  reasons = (comment else panic("{line} has no reason")).split(',')
-  tables = reasons.filter_map(reason => reason.strip_prefix(" ordered by table ")?.to_int())
+  (request, comment) = line.cut_text(" # ")
+  (plates, table) = request.cut_text(" FOR ")
+  words = plates.words().list()
   Batch {
-    item,
+    item: Item.from_name(words[1]) else panic("{line} names no dish"),
     positions: words[2..].map(word => word.to_int() else panic("{line} has a bad position")),
-    tables,
+    table: table.map(word => word.to_int() else panic("{line} has a bad table")),
+    comment: comment else panic("{line} has no reason"),
+  }
+}
+
+// One dish's lines are one for each table, and then at most one for plates that nobody ordered.
+fn check_dish(batches: [Batch], requests: [Request], now: Int) {
+  var tables = List<Int>()
+  for request in requests { tables.push_unique(request.table) }
+  expect tables.size <= batches.size <= tables.size + 1
+  for i, table in tables {
+    own = requests.filter(request => request.table == table)
+    expect batches[i].table == table and batches[i].positions.size == own.size
+    expect batches[i].comment == "waited {now - own[0].at}"
+  }
+
+  for batch in batches[tables.size..] {
+    expect batch.table is none
+    expect batch.comment == "opening display" or batch.comment.starts_with("for table ")
   }
 }
 
@@ -73,12 +91,10 @@ fn check_batches(model: Model, edit chef: Terminal) {
   requests = model.requests_to_make()
   var items = List<Item>()
   for request in requests { items.push_unique(request.item) }
-  expect batches.first_items(items.size).map(batch => batch.item) == items
-  for batch in batches {
-    var own = requests.filter(request => request.item == batch.item).map(request => request.table)
-    expect batch.positions.size >= own.size
-    own.dedup()
-    expect batch.tables == own
+  by_dish = batches.chunks_by(batch => batch.item)
+  expect by_dish.first_items(items.size).map(same => same[0].item) == items
+  for same in by_dish {
+    check_dish(same, requests.filter(request => request.item == same[0].item), model.now)
   }
 
   if model.phase is :opening {
@@ -303,15 +319,13 @@ test "if the chef follows one NEXT and cleans down, just the plates listed as wa
   for (table, choice, plates) in orders { reports.push(:order(table, few_items[choice], plates)) }
   for report in reports + [Report.last_orders] { play(edit model, edit chef, report) }
 
-  advice = chef.send("NEXT")
-  gaps = model.gaps()
   var listed = 0
-  for i, request in model.requests_to_make() {
-    play(edit model, edit chef, :make_for(request.table, request.item, [gaps[i]]))
-  }
-
-  for line in advice.lines() {
-    if line.words().list() is ["WAITING", _, _, _, plates] {
+  for line in chef.send("NEXT").lines() {
+    if line.starts_with("MAKE") {
+      batch = Batch.of(line)
+      table = batch.table else panic("{line} wasn't ordered")
+      play(edit model, edit chef, :make_for(table, batch.item, batch.positions))
+    } else if line.words().list() is ["WAITING", _, _, _, plates] {
       listed += plates.to_int() else panic("{line} has no count")
     }
   }

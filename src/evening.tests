@@ -47,8 +47,7 @@ fn Evening.cook(edit self, chef: Chef) {
 
   if chef is :advised {
     for each in advice.suggest(@day) {
-      table = if each.pick.reason is :requested(number) { number } else { none }
-      _ = @day.make(each.pick.dish, each.position, table)
+      _ = @day.make(each.pick.dish, each.position, each.pick.table())
     }
 
     return

@@ -446,11 +446,11 @@ pub fn Model.gaps(self) -> List<Int> {
   [9, 8, 7, 6, 5, 4, 3, 2, 1, 0].filter(position => @id_at(position) == 0)
 }
 
-// The requests that no circling plate counts for, by table and then in the menu's order.
+// The requests that no circling plate counts for, with the most urgent first.
 fn Model.requests_with_no_plate(self) -> List<Request> {
   var waiting = @parties
     .flat_map(party => party.requests)
-    .sorted_by(request => (request.table, Int(request.item)))
+    .sorted_by(request => (request.at, request.table, Int(request.item)))
   for plate in @belt().filter(plate => not plate.is_flagged) {
     table = @table_served_by(plate) else continue
     oldest = waiting.find_where(request => request.table == table and request.item == plate.item)
@@ -460,7 +460,7 @@ fn Model.requests_with_no_plate(self) -> List<Request> {
   waiting
 }
 
-// The requests that should get a gap now, with the nearest table's first.
+// The requests that should get a gap now, with the most urgent first.
 pub fn Model.requests_to_make(self) -> List<Request> {
   var chosen = List<Request>()
   for request in @requests_with_no_plate() {
@@ -478,6 +478,7 @@ pub fn Model.waiting_lines(self) -> Text {
   }
 
   left
+    .sorted_by(request => (request.table, Int(request.item)))
     .chunks_by(request => (request.table, request.item))
     .map(same => "WAITING table {same[0].table} {same[0].item.name} {same.size}\n")
     .join("")

@@ -2,6 +2,7 @@
 import ./advice { Reason, Suggestion }
 import ./belt { Belt, Plate }
 import ./day { Day }
+import ./layout { Time }
 import ./menu { ByDish, Dish }
 import ./protocol { Query }
 import ./refusal { Refusal }
@@ -34,7 +35,8 @@ pub fn run(state: State, query: Query) -> List<Text> fails Refusal {
 fn advice_lines(day: Day) -> List<Text> fails Refusal {
   if day.phase is :closed { fail Refusal.not_open }
   suggestions = advice.suggest(day)
-  batches = suggestions.chunks_by(each => each.pick.dish).map(batch => batch_line(batch))
+  batches =
+    suggestions.chunks_by(each => each.pick.line()).map(batch => batch_line(batch, day.belt.now))
   waiting = waiting_lines(advice.left_waiting(day, suggestions))
   flag_lines(day.belt) + batches + waiting + ["OK {day.phase.name} plates {suggestions.size}"]
 }
@@ -53,16 +55,22 @@ fn waiting_lines(waiting: [ByDish<Size>]) -> List<Text> {
   lines
 }
 
-fn batch_line(batch: [Suggestion]) -> Text {
+// A table's first plate is for the oldest request on its line.
+fn batch_line(batch: [Suggestion], now: Time) -> Text {
+  first = batch[0].pick
+  start = "MAKE {first.dish.name} {batch.map(each => "{each.position}").join(" ")}"
+  if first.table() is some(table) {
+    return "{start} FOR {table} # {reason_text(first.reason, now)}"
+  }
+
   var reasons = List<Text>()
-  for each in batch { reasons.push_unique(reason_text(each.pick.reason)) }
-  positions = batch.map(each => "{each.position}").join(" ")
-  "MAKE {batch[0].pick.dish.name} {positions} # {reasons.join(", ")}"
+  for each in batch { reasons.push_unique(reason_text(each.pick.reason, now)) }
+  "{start} # {reasons.join(", ")}"
 }
 
-fn reason_text(reason: Reason) -> Text {
+fn reason_text(reason: Reason, now: Time) -> Text {
   match reason {
-    :requested(table) => "ordered by table {table}"
+    :requested(_, ordered_at) => "waited {now - ordered_at}"
     :display => "opening display"
     :appetite(table) => "for table {table}"
   }

@@ -45,6 +45,14 @@ pub fn Table.requested(self, dish: Dish) -> Size {
   if @party is some(party) { party.requested(dish) } else { 0 }
 }
 
+// When the request at this place in the table's queue for the dish was ordered.
+pub fn Table.ordered_at(self, dish: Dish, place: Size) -> Time {
+  require place < @requested(dish)
+
+  party = @party else panic("a request has a party")
+  party.requests[Int(dish)].ordered_at(place)
+}
+
 pub type Room {
   pub readonly tables: List<Table>,
   pub readonly views: List<View>,          // one for each seat
