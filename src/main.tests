@@ -216,6 +216,35 @@ fn set_up(reports: [Report]) -> Model {
   model
 }
 
+test "reservations and waits survive a power failure" {
+  with_server(() => {
+    var model = set_up([
+      :open([2, 2, 8]),
+      :arrive(2, 2),
+      :time(3),
+      :order(2, :eel, 2),
+      :time(5),
+      :order(2, :eel, 1),
+      :make_for(2, :eel, [9, 8]),
+      :time(24),
+      :pick_up(3, 1),
+      :last_orders,
+    ])
+    power_loss()
+    start([])
+    expect listings("after") == model.listings()
+    expect ask("after", "NEXT") == "MAKE eel 9 FOR 2 # waited 19\nOK last_orders plates 1"
+
+    // Plate 2 moves on from the table at 44.
+    for time in [103, 104] {
+      expect ask("after", "TIME {time}") == model.apply(:time(time))
+      expect listings("after") == model.listings()
+    }
+
+    expect ask("after", "NEXT") == "MAKE eel 9 8 FOR 2 # waited 101\nOK last_orders plates 2"
+  })
+}
+
 // Two days with every kind of report, each of which changes what the terminals can see.
 const every_report: List<Report> = [
   :open([2, 1]),
@@ -223,6 +252,7 @@ const every_report: List<Report> = [
   :arrive(2, 1),
   :order(1, :tuna, 2),
   :make(:tuna, [9, 8, 7]),
+  :make_for(1, :tuna, [6, 5, 4]),
   :time(8),
   :pick_up(2, 1),
   :discard(2),
@@ -322,6 +352,9 @@ const races: List<List<Report>> = [
   [:pick_up(1, 1), :time(24), :make(:eel, [9])],
   [:time(1_800), :time(1_800), :discard(2)],
   [:arrive(2, 1), :time(24), :pick_up(3, 1)],
+  [:order(1, :tuna, 1), :make_for(1, :tuna, [5]), :pick_up(1, 1)],
+  [:order(1, :eel, 1), :make_for(1, :eel, [5]), :make_for(1, :eel, [4])],
+  [:order(1, :eel, 1), :make_for(1, :eel, [5]), :leave(1)],
 ]
 
 test "reports from three terminals at once act as if they came one at a time" {

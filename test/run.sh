@@ -58,6 +58,7 @@ for time in $(seq 0 40 1600); do
   for line in "${lines[@]}"; do [[ $line != MAKE* ]] || ask "$line"; done
 done
 expect_last BELT 'OK time 1600 plates 410'
+[[ ${lines[*]} = *'for table'* ]] || die "no plate was reserved"
 before=${lines[*]}
 
 kill -9 "$pid"
@@ -95,6 +96,7 @@ expect_last NEXT 'OK service plates 10'
 ask 'MAKE inari 9'
 ask 'TIME 1663'
 expect_last 'TAKE 200 1' 'OK taken inari'
+expect_line REPORT 'SLOWEST table 200 filled 1 mean 1663 longest 1663'
 
 kill "$pid"
 wait "$pid"
@@ -108,7 +110,9 @@ start_server
 expect_line BELT 'PLATE 2 tuna at 13 expires 1800'
 expect_line TABLES 'TABLE 1 seats 1 to 2 diners 2 eaten 1 appetite 15.0 requests inari 1'
 expect_last 'ORDER 2 eel' 'OK requested 3'
-for request in 'MAKE eel 9' 'TIME 40' 'TAKE 3 3'; do ask "$request"; done
+expect_line NEXT 'MAKE inari 9 FOR 1 # waited 20'
+expect_line NEXT 'MAKE eel 8 7 6 FOR 2 # waited 20'
+for request in 'MAKE eel 9 FOR 2' 'TIME 40' 'TAKE 3 3'; do ask "$request"; done
 expect_line REPORT 'SLOWEST table 2 filled 1 mean 40 longest 40'
 
 kill "$pid"
