@@ -116,7 +116,14 @@ fn Evening.dine(edit self) {
   @diners.retain(diner => diner.plates_left > 0)
 }
 
-data Outcome { eaten: Int, wasted: Int, mean_wait: Int, worst_variety: F64 }
+data Outcome {
+  eaten: Int,
+  wasted: Int,
+  mean_wait: Int,
+  worst_variety: F64,
+  slowest_order: Int,
+  missed: Int,
+}
 
 fn play(chef: Chef, sizes: TableSizes, mean_vacancy_seconds: Int, seed: u64) -> Outcome {
   var evening = Evening { day: Day(sizes), rng: random.new(seed) }
@@ -135,6 +142,8 @@ fn play(chef: Chef, sizes: TableSizes, mean_vacancy_seconds: Int, seed: u64) -> 
     wasted: evening.day.belt.tallies.sum(tally => tally.discarded),
     mean_wait: evening.seconds_waited.sum() / evening.seconds_waited.size,
     worst_variety: variety.ranking(evening.day.room.views)[0].dishes,
+    slowest_order: evening.day.room.tables.map(table => table.waits.longest).max() else 0,
+    missed: evening.day.room.missed_requests,
   }
 }
 
@@ -159,4 +168,11 @@ test "over a month of busy evenings, little is wasted and the worst seat still h
   month = List.filled_by(30, night => play(:advised, forty_seats, 120, u64(night + 1)))
   expect month.sum(each => each.wasted) * 50 < month.sum(each => each.eaten)
   expect month.sum(each => each.worst_variety) / 30.0 > 7.0
+}
+
+// A plate takes 16 minutes to get to the last seat.
+test "on a busy evening with 120 seats, every order is filled within 20 minutes" {
+  sizes: TableSizes = forty_seats + forty_seats + forty_seats
+  advised = play(:advised, sizes, 120, u64(each(1..=5)))
+  expect advised.missed == 0 and 0 < advised.slowest_order < 20 * 60
 }
