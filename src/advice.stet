@@ -163,10 +163,43 @@ fn for_requests(day: Day, gaps: Size) -> List<Pick> {
   claim fits_within(result, unmet_requests(day))
 
   var picks = List<Pick>(), waiting = unmet_requests(day)
+  spec unmet = waiting
+  prove every dish in Dish.all {
+    unmet.sum(each => each[Int(dish)]) <= day.room.open_requests(dish)
+  }
+
   while picks.size < gaps {
+    invariant are_small_batches(picks)
+    invariant every pick in picks {
+      pick.reason is :requested(table, _) and 1 <= table <= unmet.size
+    }
+
+    invariant every index in 0..unmet.size {
+      every dish in Dish.all {
+        waiting[index][Int(dish)] == unmet[index][Int(dish)] - plates_for(picks, index + 1, dish)
+      }
+    }
+
+    invariant every dish in Dish.all {
+      waiting.sum(each => each[Int(dish)])
+        == unmet.sum(each => each[Int(dish)]) - plates_of(picks, dish)
+    }
+
     request = most_urgent(day, waiting, picks) else break
     waiting[request.table - 1][Int(request.dish)] -= 1
     picks.push(Pick { dish: request.dish, reason: :requested(request.table, request.ordered_at) })
+  }
+
+  prove picks.count(pick => pick.reason is :requested(_, _)) == picks.size
+  prove every dish in Dish.all {
+    picks.count(pick => pick.dish == dish and pick.reason is :requested(_, _))
+      == plates_of(picks, dish)
+  }
+
+  prove every dish in Dish.all {
+    if picks.size < gaps and plates_of(picks, dish) < max_batch {
+      waiting.sum(each => each[Int(dish)]) == 0
+    }
   }
 
   picks
@@ -177,6 +210,19 @@ data Request { ordered_at: Time, table: Size, dish: Dish }
 // Passes over the dishes that have a full batch. A table's waiting requests are its newest, since
 // plates count for the oldest. In a tie, the first that's found stays.
 fn most_urgent(day: Day, waiting: [ByDish<Size>], picks: [Pick]) -> Request? {
+  proved require waiting.size == day.room.tables.size
+  claim if result is some(request) {
+    1 <= request.table <= waiting.size
+      and waiting[request.table - 1][Int(request.dish)] > 0
+      and plates_of(picks, request.dish) < max_batch
+  }
+
+  claim every counts in waiting {
+    every dish in Dish.all {
+      if counts[Int(dish)] > 0 and plates_of(picks, dish) < max_batch { result is not none }
+    }
+  }
+
   dishes = Dish.all.filter(dish => plates_of(picks, dish) < max_batch)
   var best: Request? = none
   for index, table in day.room.tables {
@@ -204,13 +250,30 @@ fn unmet_requests(day: Day) -> List<ByDish<Size>> {
   }
 
   claim every dish in Dish.all {
-    result.sum(each => each[Int(dish)])
-      >= day.room.open_requests(dish) - route.plates_on_offer(day.belt, dish)
+    0
+      <= day.room.open_requests(dish) - result.sum(each => each[Int(dish)])
+      <= route.plates_on_offer(day.belt, dish)
   }
 
   var unmet: List<ByDish<Size>> =
     day.room.tables.map(table => arrays.map(Dish.all, dish => table.requested(dish)))
   for position, place in day.belt.positions {
+    invariant every at, table in day.room.tables {
+      every dish in Dish.all {
+        coming = range_list(0, position).count(
+          each => route.offers(day.belt.positions[each], dish)
+            and route.is_coming_for(day, each, at)
+        )
+        unmet[at][Int(dish)] == max(table.requested(dish) - coming, 0)
+      }
+    }
+
+    invariant every dish in Dish.all {
+      0
+        <= day.room.open_requests(dish) - unmet.sum(each => each[Int(dish)])
+        <= day.belt.positions[..position].count(each => route.offers(each, dish))
+    }
+
     plate = place else continue
     index = route.coming_for(day, position) else continue
     if unmet[index][Int(plate.dish)] > 0 { unmet[index][Int(plate.dish)] -= 1 }

@@ -180,6 +180,10 @@ pub fn Belt.make(edit self, dish: Dish, position: Size, reservation: Reservation
 
 // Makes all of a table's plates ordinary.
 pub fn Belt.release_all(edit self, table: Size) {
+  claim @positions.size == (old @positions).size and every i, place in old @positions {
+    @positions[i] == if place?.reservation?.table == table { released(place) } else { place }
+  }
+
   for edit place in @positions {
     if edit place is some(plate) and plate.reservation?.table == table { plate.reservation = none }
   }
@@ -188,6 +192,10 @@ pub fn Belt.release_all(edit self, table: Size) {
 // Makes the highest-numbered of a table's reserved plates of a dish ordinary.
 pub fn Belt.release_newest(edit self, table: Size, dish: Dish) {
   require @count_reserved(table, dish) > 0
+  claim @positions.size == (old @positions).size and every i, place in old @positions {
+    @positions[i]
+      == if is_newest_reserved(old self, place, table, dish) { released(place) } else { place }
+  }
 
   position = @positions.find_max_by(
     place => (is_reserved(place, table, dish, @now), place?.id else 0)
@@ -299,16 +307,37 @@ spec fn after_inspection(place: Plate?, now: Time, belt_size: Int) -> Plate? {
   if is_due { Plate { ..plate, flagged_at: now } } else { plate }
 }
 
+pub spec fn released(place: Plate?) -> Plate? { Plate { ..try place, reservation: none } }
+
+// The plate is of this dish, and is on this table's stand.
+pub spec fn is_held(place: Plate?, table: Int, dish: Dish, now: Int) -> Bool {
+  place is some(plate)
+    and plate.dish == dish
+    and plate.flagged_at is none
+    and plate.reservation is some(reservation)
+    and reservation.table == table
+    and now < reservation.ends_at
+}
+
+pub spec fn is_newest_reserved(belt: Belt, place: Plate?, table: Int, dish: Dish) -> Bool {
+  is_held(place, table, dish, belt.now) and every other in belt.positions {
+    if is_held(other, table, dish, belt.now) { (other?.id else 0) <= (place?.id else 0) }
+  }
+}
+
 spec fn only_differs_at(position: Int, before: [Plate?], after: [Plate?]) -> Bool {
   after.size == before.size and every i in 0..before.size { i == position or after[i] == before[i] }
 }
 
-// No time has passed. A plate may have been taken off, or a fresh one put in a gap in the kitchen.
+// No time has passed. A plate may have been taken off or released, or a fresh one put in a gap in
+// the kitchen.
 pub spec fn stands_still(before: Belt, after: Belt) -> Bool {
   after.now == before.now
     and after.positions.size == before.positions.size
     and every i, place in after.positions {
-      if place is some(plate) and place != before.positions[i] {
+      if place is some(plate)
+          and place != before.positions[i]
+          and place != released(before.positions[i]) {
         i < kitchen_size
           and before.positions[i] is none
           and plate.made_at == after.now

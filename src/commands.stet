@@ -144,7 +144,7 @@ pub fn run(edit state: State, command: Command) -> List<Text> fails Refusal {
       var lines = List<Text>()
       if plate.has_expired(day.belt.now) { lines.push("WARN plate {id} had expired") }
       if plate.reserved_for(day.belt.now) is some(table)
-          and not day.room.table(table).has_diner_in(seat) {
+          and table != day.room.table_with_diner_in(seat).number {
         lines.push("WARN plate {id} was for table {table}")
       }
 

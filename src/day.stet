@@ -2,6 +2,7 @@
 // so the caller has to drop the day, as a change to the store does.
 import server/store
 import ./belt { Belt, Plate, Reservation }
+import ./effects
 import ./layout { SeatCount, TableSizes, Time }
 import ./menu { Dish }
 import ./party { Party, Portions }
@@ -42,6 +43,12 @@ pub fn Day.seat(edit self, table: Size, diners: SeatCount) fails Refusal {
 }
 
 pub fn Day.leave(edit self, table: Size) -> Party fails Refusal {
+  claim if succeeds {
+    @room.tables.size == (old @room).tables.size and every index, each in (old @room).tables {
+      @room.tables[index].party == if index + 1 == table { none } else { each.party }
+    }
+  }
+
   party = @room.leave(table)
   @belt.release_all(table)
   party
@@ -57,6 +64,18 @@ pub fn Day.order(edit self, table: Size, dish: Dish, portions: Portions) -> Size
 
 // A flagged plate isn't refused, since the diner already has it.
 pub fn Day.take_plate(edit self, seat: Size, id: Int) -> Plate fails Refusal {
+  claim succeeds == effects.can_take(old self, seat, id)
+  claim if succeeds {
+    effects.dish_of(old @belt, id) == result.dish
+      and @room.tables.size == (old @room).tables.size
+      and every index, table in (old @room).tables {
+        every dish in Dish.all {
+          filled = if effects.has_seat(table, seat) and dish == result.dish { 1 } else { 0 }
+          @room.tables[index].requested(dish) == max(table.requested(dish) - filled, 0)
+        }
+      }
+  }
+
   table = @room.table_with_diner_in(seat)
   position = @belt.position_of(id)
   was_in_reach = @belt.trail(position, late_report_seconds).any(at => table.can_reach(at))

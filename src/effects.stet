@@ -1,6 +1,6 @@
 // What each accepted report does to a day that's under way, for the claims on commands.run. None of
 // this is built, and it calls none of the code that it describes.
-import ./belt { Belt }
+import ./belt { Belt, released }
 import ./day { Day, Phase }
 import ./menu { Dish }
 import ./protocol { Command }
@@ -47,7 +47,7 @@ pub spec fn removes_only(id: Int, before: Belt, after: Belt) -> Bool {
   dish_of(before, id) is not none
     and after.positions.size == before.positions.size
     and every i, place in before.positions {
-      after.positions[i] == if place?.id == id { none } else { place }
+      released(after.positions[i]) == if place?.id == id { none } else { released(place) }
     }
 }
 
@@ -73,7 +73,7 @@ spec fn waiting_for(table: Table, dish: Dish) -> Int {
   table.party?.requests[Int(dish)].count else 0
 }
 
-spec fn has_seat(table: Table, seat: Int) -> Bool { 0 <= seat - table.first_seat < table.seats }
+pub spec fn has_seat(table: Table, seat: Int) -> Bool { 0 <= seat - table.first_seat < table.seats }
 
 spec fn faces(table: Table, position: Int) -> Bool {
   position >= 10 and has_seat(table, (position - 10) / 2 + 1)

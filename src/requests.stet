@@ -26,6 +26,7 @@ pub const no_requests: Requests = Requests {}
 
 pub fn Requests.add(edit self, plates: Size, now: Time) {
   require @orders.last() is none or @orders[@orders.size - 1].at <= now
+  claim @count == old @count + plates
 
   if plates == 0 { return }
   if @orders.last()?.at == now { _ = @orders.pop() }
@@ -35,6 +36,8 @@ pub fn Requests.add(edit self, plates: Size, now: Time) {
 
 // Returns when the request that it fills was ordered, or none if there wasn't one.
 pub fn Requests.fill_oldest(edit self) -> Time? {
+  claim @count == max(old @count - 1, 0)
+
   oldest = try @orders.first()
   @count -= 1
   @filled += 1

@@ -104,6 +104,15 @@ pub fn Room.seat(edit self, number: Size, diners: SeatCount) fails Refusal {
 }
 
 pub fn Room.serve(edit self, number: Size, dish: Dish, now: Time) fails Refusal {
+  claim succeeds
+    == (1 <= number <= (old @tables).size and (old @tables)[number - 1].party is not none)
+  claim @tables.size == (old @tables).size and every index, table in old @tables {
+    every each in Dish.all {
+      filled = if index + 1 == number and each == dish { 1 } else { 0 }
+      @tables[index].requested(each) == max(table.requested(each) - filled, 0)
+    }
+  }
+
   ordered_at = @party_to_edit(number).eat(dish) else return
   @tables[number - 1].waits.add(now - ordered_at)
 }
