@@ -85,6 +85,11 @@ pub fn run(edit state: State, command: Command) -> List<Text> fails Refusal {
     state.day is some(after) and effects.tracks_requests(before, command, after)
   }
 
+  // A request keeps the time of its ORDER until it's filled or missed.
+  claim if succeeds and command is not :open(_) and (old state).day is some(before) {
+    state.day is some(after) and effects.keeps_times(before, command, after)
+  }
+
   match command {
     :open(sizes) => {
       state.open(sizes)

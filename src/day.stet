@@ -72,6 +72,9 @@ pub fn Day.take_plate(edit self, seat: Size, id: Int) -> Plate fails Refusal {
         every dish in Dish.all {
           filled = if effects.has_seat(table, seat) and dish == result.dish { 1 } else { 0 }
           @room.tables[index].requested(dish) == max(table.requested(dish) - filled, 0)
+            and every place in 0..@room.tables[index].requested(dish) {
+              @room.tables[index].time_at(dish, place) == table.time_at(dish, place + filled)
+            }
         }
       }
   }

@@ -69,6 +69,23 @@ pub spec fn tracks_requests(before: Day, command: Command, after: Day) -> Bool {
   }
 }
 
+// A new request has the clock's time, and goes behind the table's others. The one that a TAKE fills
+// is at the front, and every other request keeps its time.
+pub spec fn keeps_times(before: Day, command: Command, after: Day) -> Bool {
+  after.room.tables.size == before.room.tables.size and every index, table in before.room.tables {
+    every dish in Dish.all {
+      every place in 0..waiting_for(after.room.tables[index], dish) {
+        after.room.tables[index].time_at(dish, place) == match command {
+          :order(_, _, _) if place >= waiting_for(table, dish) => before.belt.now
+          :take_plate(seat, id) if has_seat(table, seat) and dish_of(before.belt, id) == dish =>
+            table.time_at(dish, place + 1)
+          else => table.time_at(dish, place)
+        }
+      }
+    }
+  }
+}
+
 spec fn waiting_for(table: Table, dish: Dish) -> Int {
   table.party?.requests[Int(dish)].count else 0
 }

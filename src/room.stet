@@ -48,9 +48,15 @@ pub fn Table.requested(self, dish: Dish) -> Size {
 // When the request at this place in the table's queue for the dish was ordered.
 pub fn Table.ordered_at(self, dish: Dish, place: Size) -> Time {
   require place < @requested(dish)
+  claim result == @time_at(dish, place)
 
   party = @party else panic("a request has a party")
   party.requests[Int(dish)].ordered_at(place)
+}
+
+// The same for claims.
+pub spec fn Table.time_at(self, dish: Dish, place: Int) -> Int {
+  if @party is some(party) { party.requests[Int(dish)].time_at(place) } else { 0 }
 }
 
 pub type Room {
@@ -110,6 +116,9 @@ pub fn Room.serve(edit self, number: Size, dish: Dish, now: Time) fails Refusal 
     every each in Dish.all {
       filled = if index + 1 == number and each == dish { 1 } else { 0 }
       @tables[index].requested(each) == max(table.requested(each) - filled, 0)
+        and every place in 0..@tables[index].requested(each) {
+          @tables[index].time_at(each, place) == table.time_at(each, place + filled)
+        }
     }
   }
 
