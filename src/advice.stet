@@ -5,7 +5,10 @@ import ./day { Day }
 import ./forecast { Forecast, Prospect }
 import ./layout { kitchen_size, Time }
 import ./menu { ByDish, Dish }
+import ./room
 import ./route
+
+part fairness
 
 const max_batch = 3  // plates of one dish
 
@@ -55,6 +58,9 @@ pub fn suggest(day: Day) -> List<Suggestion> {
   // No request is given a gap twice, or given one when a circling plate counts for it.
   claim fits_within(result.map(each => each.pick), unmet_requests(day))
 
+  // A request is never left waiting while a later one gets a gap, unless its dish has a full batch.
+  claim serves_oldest_first(result.map(each => each.pick), day)
+
   gaps = approaching_gaps(day.belt)
   picks = choose(day, gaps.size)
   in_batches = picks.sorted_by(
@@ -73,6 +79,8 @@ pub fn suggest(day: Day) -> List<Suggestion> {
     suggestions.push(Suggestion { position: gaps[i], pick })
   }
 
+  proof only_requests_matter(picks, in_batches, day)
+  prove suggestions.map(each => each.pick) == in_batches
   suggestions
 }
 
@@ -143,14 +151,18 @@ fn choose(day: Day, gaps: Size) -> List<Pick> {
   claim if day.phase is :last_orders { are_requested(result, day) }
   claim serves_requests(result, day, gaps)
   claim fits_within(result, unmet_requests(day))
+  claim serves_oldest_first(result, day)
 
   var picks = for_requests(day, gaps)
+  spec ordered = picks
   match day.phase {
     :opening => add_display(edit picks, day.belt, gaps)
     :service => add_for_appetites(edit picks, day, gaps)
     :last_orders | :closed => {}
   }
 
+  prove picks == ordered + picks[ordered.size..]
+  proof only_requests_matter(ordered, picks, day)
   picks
 }
 
@@ -161,6 +173,7 @@ fn for_requests(day: Day, gaps: Size) -> List<Pick> {
   claim are_requested(result, day)
   claim serves_requests(result, day, gaps)
   claim fits_within(result, unmet_requests(day))
+  claim serves_oldest_first(result, day)
 
   var picks = List<Pick>(), waiting = unmet_requests(day)
   spec unmet = waiting
@@ -185,9 +198,13 @@ fn for_requests(day: Day, gaps: Size) -> List<Pick> {
         == unmet.sum(each => each[Int(dish)]) - plates_of(picks, dish)
     }
 
+    invariant serves_oldest_first(picks, day)
+
     request = most_urgent(day, waiting, picks) else break
+    pick = Pick { dish: request.dish, reason: :requested(request.table, request.ordered_at) }
+    proof keeps_the_order(picks, pick, request, day, waiting)
     waiting[request.table - 1][Int(request.dish)] -= 1
-    picks.push(Pick { dish: request.dish, reason: :requested(request.table, request.ordered_at) })
+    picks.push(pick)
   }
 
   prove picks.count(pick => pick.reason is :requested(_, _)) == picks.size
@@ -212,14 +229,16 @@ data Request { ordered_at: Time, table: Size, dish: Dish }
 fn most_urgent(day: Day, waiting: [ByDish<Size>], picks: [Pick]) -> Request? {
   proved require waiting.size == day.room.tables.size
   claim if result is some(request) {
-    1 <= request.table <= waiting.size
-      and waiting[request.table - 1][Int(request.dish)] > 0
-      and plates_of(picks, request.dish) < max_batch
+    is_next(request, day, waiting) and plates_of(picks, request.dish) < max_batch
   }
 
-  claim every counts in waiting {
+  claim every index, table in day.room.tables {
     every dish in Dish.all {
-      if counts[Int(dish)] > 0 and plates_of(picks, dish) < max_batch { result is not none }
+      plates = waiting[index][Int(dish)]
+      if plates > 0 and plates_of(picks, dish) < max_batch {
+        result is some(request)
+          and request.ordered_at <= table.time_at(dish, table.requested(dish) - plates)
+      }
     }
   }
 

@@ -5,6 +5,7 @@ import ./layout { SeatCount, TableSizes, Time }
 import ./menu { Dish }
 import ./party { Party }
 import ./refusal { Refusal }
+import ./requests
 import ./variety { View }
 
 // The requests that have been filled at a table today, and the seconds from ORDER to TAKE.
@@ -57,6 +58,14 @@ pub fn Table.ordered_at(self, dish: Dish, place: Size) -> Time {
 // The same for claims.
 pub spec fn Table.time_at(self, dish: Dish, place: Int) -> Int {
   if @party is some(party) { party.requests[Int(dish)].time_at(place) } else { 0 }
+}
+
+pub proof fn oldest_is_first(table: Table, dish: Dish) {
+  claim every later in 0..table.requested(dish) {
+    every earlier in 0..=later { table.time_at(dish, earlier) <= table.time_at(dish, later) }
+  }
+
+  if table.party is some(party) { requests.oldest_is_first(party.requests[Int(dish)]) }
 }
 
 pub type Room {
