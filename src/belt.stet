@@ -101,6 +101,8 @@ pub fn Belt.count_on_offer(self, dish: Dish) -> Size {
 }
 
 pub fn Belt.count_reserved(self, table: Size, dish: Dish) -> Size {
+  claim result == @plates_held(table, dish)
+
   @positions.count(place => is_reserved(place, table, dish, @now))
 }
 
@@ -184,6 +186,8 @@ pub fn Belt.release_all(edit self, table: Size) {
     @positions[i] == if place?.reservation?.table == table { released(place) } else { place }
   }
 
+  claim holds_no_more(old self, self) and every dish in Dish.all { @plates_held(table, dish) == 0 }
+
   for edit place in @positions {
     if edit place is some(plate) and plate.reservation?.table == table { plate.reservation = none }
   }
@@ -192,6 +196,8 @@ pub fn Belt.release_all(edit self, table: Size) {
 // Makes the highest-numbered of a table's reserved plates of a dish ordinary.
 pub fn Belt.release_newest(edit self, table: Size, dish: Dish) {
   require @count_reserved(table, dish) > 0
+  claim holds_no_more(old self, self)
+  claim @plates_held(table, dish) == (old self).plates_held(table, dish) - 1
   claim @positions.size == (old @positions).size and every i, place in old @positions {
     @positions[i]
       == if is_newest_reserved(old self, place, table, dish) { released(place) } else { place }
@@ -257,6 +263,7 @@ pub fn Belt.tick(edit self) -> Bool {
   }
 
   claim result == (@positions[0]?.flagged_at == @now)
+  claim holds_no_more(old self, self)
 
   @now += 1
   if @now % step_seconds != 0 { return false }
@@ -317,6 +324,19 @@ pub spec fn is_held(place: Plate?, table: Int, dish: Dish, now: Int) -> Bool {
     and plate.reservation is some(reservation)
     and reservation.table == table
     and now < reservation.ends_at
+}
+
+pub spec fn Belt.plates_held(self, table: Int, dish: Dish) -> Int {
+  @positions.count(place => is_held(place, table, dish, @now))
+}
+
+// No table has more plates of any dish reserved than it had.
+spec fn holds_no_more(before: Belt, after: Belt) -> Bool {
+  every table: Size {
+    every dish in Dish.all {
+      after.plates_held(table, dish) <= before.plates_held(table, dish)
+    }
+  }
 }
 
 pub spec fn is_newest_reserved(belt: Belt, place: Plate?, table: Int, dish: Dish) -> Bool {

@@ -24,6 +24,12 @@ pub type Day {
   pub readonly phase: Phase = :opening,
   pub readonly left_at_closing: Size = 0,  // plates
 }
+  // A table never has more plates of a dish reserved than it has open requests for that dish.
+  // allow(slow-guard): there are 200 tables at most, and a few hundred positions.
+  claim every index, table in @room.tables {
+    every dish in Dish.all { @belt.plates_held(index + 1, dish) <= table.requested(dish) }
+  }
+
   // There's no way back from last orders, and no request is added after them.
   claim every method {
     if old @phase is :last_orders | :closed {
