@@ -90,6 +90,17 @@ pub fn run(edit state: State, command: Command) -> List<Text> fails Refusal {
     state.day is some(after) and effects.keeps_times(before, command, after)
   }
 
+  // Only MAKE ... FOR reserves a plate, and apart from time, only LEAVE and TAKE release one.
+  claim if succeeds
+      and command is :make(dish, positions, table)
+      and (old state).day is some(before) {
+    state.day is some(after) and effects.reserves(before, dish, positions.size, table, after)
+  }
+
+  claim if succeeds and command is not :time(_) | :open(_) and (old state).day is some(before) {
+    state.day is some(after) and effects.tracks_reservations(before, command, after)
+  }
+
   match command {
     :open(sizes) => {
       state.open(sizes)
@@ -111,6 +122,7 @@ pub fn run(edit state: State, command: Command) -> List<Text> fails Refusal {
             and now.discarded == was.discarded
         }
 
+        invariant effects.reserves(before, dish, done, table, day)
         invariant stands_still(before.belt, day.belt)
         invariant every i, place in before.belt.positions {
           place is none or day.belt.positions[i] == place

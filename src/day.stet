@@ -1,7 +1,7 @@
 // One day's business, from opening to closing. A method that fails may have done part of its work,
 // so the caller has to drop the day, as a change to the store does.
 import server/store
-import ./belt { Belt, Plate, Reservation }
+import ./belt { Belt, is_newest_reserved, Plate, released, Reservation }
 import ./effects
 import ./layout { SeatCount, TableSizes, Time }
 import ./menu { Dish }
@@ -85,13 +85,36 @@ pub fn Day.take_plate(edit self, seat: Size, id: Int) -> Plate fails Refusal {
       }
   }
 
+  claim if succeeds {
+    @belt.positions.size == (old @belt).positions.size and every i, place in (old @belt).positions {
+      @belt.positions[i]
+        == if place?.id == id {
+          none
+        } else if effects.is_surplus(old self, place, seat, id) {
+          released(place)
+        } else {
+          place
+        }
+    }
+  }
+
   table = @room.table_with_diner_in(seat)
   position = @belt.position_of(id)
   was_in_reach = @belt.trail(position, late_report_seconds).any(at => table.can_reach(at))
   if not (table.can_reach(position) or was_in_reach) { fail Refusal.out_of_reach }
+  spec before = self
+  prove @room.tables.first_where(each => effects.has_seat(each, seat)) == table
+  prove @belt.positions.first_where(each => each?.id == id) == some(@belt.positions[position])
   plate = @belt.hand_over(position)
   @room.serve(table.number, plate.dish, @belt.now)
   still_requested = @room.table(table.number).requested(plate.dish)
+  spec is_over = @belt.plates_held(table.number, plate.dish) > still_requested
+  prove every i, place in before.belt.positions {
+    i == position
+      or effects.is_surplus(before, place, seat, id)
+        == (is_over and is_newest_reserved(@belt, place, table.number, plate.dish))
+  }
+
   if @belt.count_reserved(table.number, plate.dish) > still_requested {
     @belt.release_newest(table.number, plate.dish)
   }
@@ -100,6 +123,8 @@ pub fn Day.take_plate(edit self, seat: Size, id: Int) -> Plate fails Refusal {
 }
 
 pub fn Day.make(edit self, dish: Dish, position: Size, table: Size? = none) -> Plate fails Refusal {
+  claim if succeeds { effects.reserves(old self, dish, 1, table, self) }
+
   reservation = if table is some(number) { @reservation(number, dish, position) } else { none }
   @belt.make(dish, position, reservation)
 }

@@ -1,6 +1,6 @@
 // What each accepted report does to a day that's under way, for the claims on commands.run. None of
 // this is built, and it calls none of the code that it describes.
-import ./belt { Belt, released }
+import ./belt { Belt, is_held, is_newest_reserved, Plate, released }
 import ./day { Day, Phase }
 import ./menu { Dish }
 import ./protocol { Command }
@@ -49,6 +49,47 @@ pub spec fn removes_only(id: Int, before: Belt, after: Belt) -> Bool {
     and every i, place in before.positions {
       released(after.positions[i]) == if place?.id == id { none } else { released(place) }
     }
+}
+
+// A plate that stays on the belt is never reserved anew. It's released just when its party leaves,
+// or its table takes another plate and it's the highest-numbered of too many.
+pub spec fn tracks_reservations(before: Day, command: Command, after: Day) -> Bool {
+  after.belt.positions.size == before.belt.positions.size
+    and every i, place in before.belt.positions {
+      is_released = match command {
+        :leave(number) => place?.reservation?.table == number
+        :take_plate(seat, id) => is_surplus(before, place, seat, id)
+        else => false
+      }
+
+      place is none
+        or after.belt.positions[i] is none
+        or after.belt.positions[i] == if is_released { released(place) } else { place }
+    }
+}
+
+pub spec fn is_surplus(day: Day, place: Plate?, seat: Int, id: Int) -> Bool {
+  taken = day.belt.positions.first_where(each => each?.id == id) else return false
+  dish = taken?.dish else return false
+  table = day.room.tables.first_where(each => has_seat(each, seat)) else return false
+  not is_held(taken, table.number, dish, day.belt.now)
+    and day.belt.plates_held(table.number, dish) == waiting_for(table, dish)
+    and is_newest_reserved(day.belt, place, table.number, dish)
+}
+
+// MAKE ... FOR reserves its plates until the table has one for each request. It reserves no others.
+pub spec fn reserves(before: Day, dish: Dish, plates: Int, number: Size?, after: Day) -> Bool {
+  every index, table in before.room.tables {
+    every each in Dish.all {
+      was = before.belt.plates_held(index + 1, each)
+      after.belt.plates_held(index + 1, each)
+        == if number == index + 1 and each == dish {
+          min(was + plates, waiting_for(table, dish))
+        } else {
+          was
+        }
+    }
+  }
 }
 
 // ORDER adds to its table's requests. TAKE fills one of its table's, if there's one for that dish.
