@@ -116,12 +116,6 @@ pub fn left_waiting(day: Day, suggestions: [Suggestion]) -> List<ByDish<Size>> {
       }
     }
 
-    invariant every dish in Dish.all {
-      waiting.sum(counts => counts[Int(dish)])
-        == unmet.sum(counts => counts[Int(dish)])
-          - picks[..done].count(pick => pick.dish == dish and pick.reason is :requested(_, _))
-    }
-
     if each.pick.reason is :requested(table, _) { waiting[table - 1][Int(each.pick.dish)] -= 1 }
   }
 
@@ -161,7 +155,6 @@ fn choose(day: Day, gaps: Size) -> List<Pick> {
     :last_orders | :closed => {}
   }
 
-  prove picks == ordered + picks[ordered.size..]
   proof only_requests_matter(ordered, picks, day)
   picks
 }

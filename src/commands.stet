@@ -128,7 +128,9 @@ pub fn run(edit state: State, command: Command) -> List<Text> fails Refusal {
           place is none or day.belt.positions[i] == place
         }
 
+        spec so_far = day
         plate = day.make(dish, position, table)
+        prove day.room == before.room and effects.reserves(so_far, dish, 1, table, day)
         if plate.reserved_for(day.belt.now) != table {
           warnings.push("WARN plate {plate.id} is not reserved")
         }

@@ -69,6 +69,8 @@ proof fn keeps_the_order(
 
   own = day.room.tables[request.table - 1]
   place = served(picks, day, request.table - 1, request.dish)
+
+  // The table's next request is no older than this one.
   room.oldest_is_first(own, request.dish)
   prove place < own.requested(request.dish)
     and request.ordered_at == own.time_at(request.dish, place)
@@ -101,8 +103,6 @@ proof fn keeps_the_order(
     prove keeps_its_place(picks, day, index, dish)
     prove waiting[index][Int(dish)]
       == max(day.room.tables[index].requested(dish) - served(picks, day, index, dish), 0)
-    cases index + 1 == request.table and dish == request.dish
-    cases has_full_batch(picks, dish)
   }
 }
 

@@ -69,8 +69,6 @@ pub proof fn oldest_is_first(requests: Requests) {
   claim every later in 0..requests.count {
     every earlier in 0..=later { requests.time_at(earlier) <= requests.time_at(later) }
   }
-
-  in_order(requests, requests.orders.size)
 }
 
 // The type's claim only compares neighbors, so that a saved day is quick to check.
