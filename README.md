@@ -3,15 +3,15 @@
 A TCP console that tells a sushi chef what to put on the belt next. The chef's terminal reports
 seatings, plates and time. The server tracks the loop, estimates each table's appetite, and
 recommends small batches for the gaps coming through the kitchen, allowing for the plates already
-circling and the tables that get first pick. At closing it reports the waste, the tables that waited
-longest, and the seats that saw the least variety.
+circling and the tables that get first pick. At closing it reports the waste, the tables that
+waited longest, and the seats that saw the least variety.
 
     stet build
     tmp/main --listen 127.0.0.1:7311 --data data
 
 Connect with any line client, such as `nc 127.0.0.1 7311`. There's no sign-in, so listen only where
 the restaurant's own terminals can reach. They all share one restaurant, which is saved in the data
-folder.
+folder. A build from before reservations can't open what this one has saved.
 
 ## A short day
 The lines after `>` are the terminal's.
@@ -156,8 +156,17 @@ The proofs start from a request that has been parsed, and from a day as the stor
 **Requests and last orders**
 - `ORDER` adds to its table's requests. `TAKE` fills one request of that table for that dish, if it has
   one, and nobody else's. Otherwise a request ends only when its party leaves, or at closing.
+- A request has the clock's time at its `ORDER`, and keeps it while it's open. `TAKE` fills the oldest.
 - `LAST` is accepted at any time in the opening or service, and begins last orders. Then `SEAT` and
   `ORDER` are refused, and the only way on is `CLOSE`. `OPEN` can't replace a day that hasn't closed.
+
+**Reservations**
+- A table never has more plates of a dish reserved than it has open requests for that dish.
+- `MAKE ... FOR` reserves its plates until that table has one for each request, and reserves no others.
+- Leaving `TIME` aside, no report reserves a plate that's already on the belt. One is released just when
+  its party leaves, or its table takes some other plate and it's the highest-numbered of too many.
+
+It's only tested which of a batch's plates are the reserved ones, and when time releases them.
 
 **Advice**
 - Advice gives each plate a gap of its own in the kitchen, and has at most three plates of a dish.
@@ -167,29 +176,32 @@ The proofs start from a request that has been parsed, and from a day as the stor
 - After last orders, the open requests for a dish never grow, and advice has no more plates of it than
   those requests.
 - Each plate that a table has ordered is advised, left waiting, or counted as coming, and just one of
-  those. No more are counted as coming than will reach that table, or for all the tables than are on
-  the belt unflagged.
-- A table's order is advised or left waiting only if the requests that are counted as coming are
-  enough to use up every plate of the dish that's coming its way.
+  those. A table's requests count as coming up to the number of plates that are reserved for it, or
+  are ordinary and unflagged and get to it before any other party. For all the tables, that's no more
+  than are on the belt unflagged.
+- No request is left waiting while a later one for its dish gets a gap. A later one for another dish
+  gets a gap only if three requests for the waiting one's dish have gaps.
 - The reply to `NEXT` has a `WAITING` line, with the count, for each table and dish that's left waiting.
 
 Apart from the last, these are about the advice as it's worked out. It's only tested that a batch
-adds up what several tables lack, which table a circling plate counts for when several want it, that
-the advice is written rightly as `MAKE` lines, that the lines are in order, and that there are no other
+adds up what several tables lack, how a tie in waits is broken, that the advice is written rightly as
+`MAKE` lines with their tables and waits, that the lines are in order, and that there are no other
 `WAITING` lines.
 
 ## What's only tested
 - Parsing, which other reports are accepted, that `MAKE` takes any gaps in the kitchen and fills those
   that it names, and the rest of each reply. They're compared with a plain model (src/model.tests) over
   several days, with wide and part-filled tables and laps of up to 27 minutes. That covers the
-  appetites, the waste, the variety, the size of the opening display, exactly which requests get a gap
-  and in what order, and which are left waiting.
+  appetites, the waste, the variety, the warnings, `SLOWEST`, the size of the opening display, exactly
+  which requests get a gap and in what order, and which are left waiting.
 - That the forecast is useful. The model doesn't have one. On simulated evenings with 40 seats, the
   advice wastes under two thirds as much as keeping the belt full when trade is slow, with a mean wait
-  of under 45 seconds, and keeps up when it's busy.
+  of under 45 seconds, and keeps up when it's busy. On five busy evenings with 120 seats, where diners
+  leave other tables' stands alone, every order is filled within 20 minutes.
 - That a refused report changes nothing, and that a confirmed one survives a crash. Every kind of report
   is tried with a crash, a power loss or a failing disk at each write.
+- That a day saved before requests had times still opens, with its open requests at time 0.
 - That after `ERR down` or a lost reply, a query shows whether that report counted, even on a slow disk.
 - That reports from several terminals at once act as if they came one at a time.
 - That no request panics. Indexes and sums that the compiler couldn't prove are checked at run time,
-  and so is a saved day, against the rules on plates and tables, when it's read back.
+  and so is a saved day, against the rules on plates, tables and reservations, when it's read back.
