@@ -1,11 +1,10 @@
 // Decides what the chef should make next. Requests come first, whatever the time of day.
-import arrays
 import ./belt { Belt }
 import ./day { Day }
 import ./forecast { Forecast, Prospect }
 import ./layout { kitchen_size, Time }
-import ./menu { ByDish, Dish }
-import ./room
+import ./menu { ByDish, Dish, dish_count }
+import ./room { Table }
 import ./route
 
 part fairness
@@ -267,8 +266,7 @@ fn unmet_requests(day: Day) -> List<ByDish<Size>> {
       <= route.plates_on_offer(day.belt, dish)
   }
 
-  var unmet: List<ByDish<Size>> =
-    day.room.tables.map(table => arrays.map(Dish.all, dish => table.requested(dish)))
+  var unmet = day.room.tables.map(table => requests_by_dish(table))
   for position, place in day.belt.positions {
     invariant every at, table in day.room.tables {
       every dish in Dish.all {
@@ -292,6 +290,14 @@ fn unmet_requests(day: Day) -> List<ByDish<Size>> {
   }
 
   unmet
+}
+
+fn requests_by_dish(table: Table) -> ByDish<Size> {
+  claim every dish in Dish.all { result[Int(dish)] == table.requested(dish) }
+
+  var counts: ByDish<Size> = [0; dish_count]
+  for dish in Dish.all { counts[Int(dish)] = table.requested(dish) }
+  counts
 }
 
 // Before anyone comes, a quarter of the belt is stocked: one of each dish, and then more of the

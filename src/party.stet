@@ -1,5 +1,4 @@
 // The people at one table, and an estimate of how much more they'll eat.
-import arrays
 import server/store
 import ./layout { SeatCount, Time }
 import ./menu { ByDish, Dish, dish_count }
@@ -25,8 +24,9 @@ pub Party is store.Row {
   version = 2
 
   fn upgrade(take old: PartyV1) -> Party {
-    requests = arrays.map(old.requests, plates => ordered_at_opening(plates))
-    Party { diners: old.diners, eaten: old.eaten, requests, passed_up: old.passed_up }
+    var party = Party { diners: old.diners, eaten: old.eaten, passed_up: old.passed_up }
+    for index, plates in old.requests { party.requests[index] = ordered_at_opening(plates) }
+    party
   }
 }
 
