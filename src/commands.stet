@@ -159,11 +159,11 @@ pub fn run(edit state: State, command: Command) -> List<Text> fails Refusal {
     ]
     :take_plate(seat, id) => {
       edit day = state.today_to_edit()
+      taker = day.room.table_with_diner_in(seat).number
       plate = day.take_plate(seat, id)
       var lines = List<Text>()
       if plate.has_expired(day.belt.now) { lines.push("WARN plate {id} had expired") }
-      if plate.reserved_for(day.belt.now) is some(table)
-          and table != day.room.table_with_diner_in(seat).number {
+      if plate.reserved_for(day.belt.now) is some(table) and table != taker {
         lines.push("WARN plate {id} was for table {table}")
       }
 
