@@ -10,15 +10,18 @@ None.
    kitchen, provided that my terminal reports the time as README.md says.
 4. After last orders, I'm only told to make dishes that were already requested.
 5. A report that's refused changes nothing, and one that's confirmed survives a crash.
-6. A request stays open until its table takes that dish or leaves. If no plate is coming for it, I'm
-   told to make that dish, unless the kitchen has no gap or other requests fill them all.
+6. A request stays open until its table takes that dish, cancels it or leaves. If no plate is coming
+   for it, I'm told to make that dish, unless the kitchen has no gap or other requests fill them all.
 7. No table is ever credited with a plate that hasn't been in front of it within the last minute.
 8. In every reply to `NEXT`, each requested plate is accounted for just once: it's coming on the belt,
    it's advised, or it's listed as waiting.
 9. A table never has more plates of a dish reserved than it has open requests for that dish.
-10. A request never loses its place. It keeps its time until it's filled or missed, and `NEXT` never
-    leaves it waiting while giving a gap to a later one, unless three requests for its dish that are
-    at least as old have gaps.
+10. A request never loses its place. It keeps its time until it's filled, missed or cancelled, and
+    `NEXT` never leaves it waiting while giving a gap to a later one, unless three requests for its
+    dish that are at least as old have gaps.
+11. An accepted `CANCEL` ends just the number of requests that it names, for that table and dish alone.
+    Every other request stays open, and keeps its time.
+12. Every plate ordered in a day is open, filled, missed or cancelled, and just one of those.
 
 ## Other rules
 - The menu, each dish's life and cost, and the belt's speed are fixed in the program.
@@ -33,8 +36,9 @@ None.
   of the dish. Ordinary plates on their way don't lower that number, and a free table gets none. An
   unknown table is refused before any position is looked at.
 - A plate becomes ordinary for good when its party leaves, when it's flagged, or 60 seconds after it
-  first moved on from its table, even if it has come round again. So does a table's highest-numbered
-  plate of a dish, when it takes some other plate and then has more reserved than requested.
+  first moved on from its table, even if it has come round again. So do a table's highest-numbered
+  plates of a dish, when it takes some other plate or cancels, until it has no more reserved than
+  requested. Ordering again doesn't reserve them again.
 - A reserved plate doesn't count toward other tables' variety or supply, or as one that they let go by.
   Nor does the forecast offer them a plate that it's advising for a request. They can still take it,
   with a `WARN` line, and the request that it was made for stays open.
@@ -42,6 +46,8 @@ None.
   takes, reserved or not, fills its oldest request.
 - An order is for 1 to 1,000 plates, and adds to the table's earlier ones. Requests that are open when
   a party leaves, or at closing, are reported as missed.
+- `CANCEL` ends a table's newest requests for the dish, even if plates have been made for them. It takes
+  no plate off the belt, and doesn't reset the count of plates that the party has let go by.
 - The approaching gaps, which the advice fills, are those that are moving through the kitchen.
 - A reserved plate is coming for its own table, even once it has gone past. An ordinary, unflagged plate
   is coming only for the first party that it's in front of, or has yet to pass on this lap, whether or
@@ -58,8 +64,9 @@ None.
   makes nothing.
 - A diner is expected to eat eight plates, and then one more while they keep taking them. A party's
   appetite fades to nothing as 150 plates go by untaken, but is never less than its open requests.
-- After last orders, `SEAT` and `ORDER` are refused. `MAKE` takes any dish, as it reports a fact.
-  "Already requested" covers the requests that are still open, from parties still seated.
+- After last orders, `SEAT` and `ORDER` are refused, so a `CANCEL` then can't be undone. `MAKE` takes
+  any dish, as it reports a fact. "Already requested" covers the requests that are still open, from
+  parties still seated.
 - A late `TAKE` needs someone in the seat now, whenever they sat down. It counts at the time of the
   report, for `WARN` and the wait too, and variety that has been counted stays counted. Until it's
   reported, the plate is treated as still on the belt.
@@ -68,15 +75,15 @@ None.
 - Any plate can be discarded, wherever it is, and all are waste. `CLOSE` discards those that are left.
 - The report lists five seats at most, farthest first in a tie, and leaves out unused seats. It can be
   read until the next `OPEN`, which erases it.
-- `SLOWEST` covers all of a table's parties that day. Open and missed requests aren't in it, however
-  long they waited.
+- `SLOWEST` covers all of a table's parties that day. Open, missed and cancelled requests aren't in it,
+  however long they waited.
 - In a day that was saved before waits were kept, the open requests count as ordered at time 0, and
-  those already filled aren't in `SLOWEST`.
+  those already filled aren't in `SLOWEST`. One that was saved before `CANCEL` has none cancelled.
 - A line that's blank, or has only a comment, gets no reply. A comment may be in any encoding.
 - The server closes a connection after an unknown command, a line of over 1,024 bytes, 30 silent
   minutes, or `ERR down`.
-- After `ERR down` or a lost reply, the report may have been saved. Reports have no id, so `ORDER`
-  would count twice if it were repeated. Check `TABLES` first.
+- After `ERR down` or a lost reply, the report may have been saved. Reports have no id, so `ORDER` or
+  `CANCEL` would count twice if it were repeated. Check `TABLES` first.
 - A query waits for any report that's being saved, but not for one that's still on the network, or
   queued behind another on a lost connection. While the disk is failing, it shows the day as it was
   last saved.
