@@ -170,6 +170,13 @@ test "over a month of busy evenings, little is wasted and the worst seat still h
   expect month.sum(each => each.worst_variety) / 30.0 > 7.0
 }
 
+// The marks are the closest whole numbers. At worst, the waste is 3.2% and the variety is 5.5.
+test "on each of those evenings, the waste is under 4% and the worst seat sees over five dishes" {
+  advised = play(:advised, forty_seats, 120, u64(each(1..=30)))
+  expect advised.wasted * 25 < advised.eaten
+  expect advised.worst_variety > 5.0
+}
+
 // A plate takes 16 minutes to get to the last seat.
 test "on a busy evening with 120 seats, every order is filled within 20 minutes" {
   sizes: TableSizes = forty_seats + forty_seats + forty_seats
