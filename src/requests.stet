@@ -52,6 +52,18 @@ pub fn Requests.fill_oldest(edit self) -> Time? {
   oldest.at
 }
 
+pub fn Requests.cancel_newest(edit self, plates: Size) {
+  require plates <= @count
+
+  @count -= plates
+  if @count == 0 { return @orders.clear() }
+  end = @filled + @count
+  last =
+    @orders.find_where(order => order.end >= end) else panic("the orders cover every open request")
+  @orders.truncate(last + 1)
+  @orders[last].end = end
+}
+
 pub fn Requests.ordered_at(self, place: Size) -> Time {
   require place < @count
   claim result == @time_at(place)

@@ -1,6 +1,6 @@
 type Plates = Int where 1 <= it <= 4
 type Pause = Int where 0 <= it <= 9
-type Step = order(Plates) | fill | pause(Pause)
+type Step = order(Plates) | fill | cancel(Plates) | pause(Pause)
 type Steps = List<Step> where it.size <= 60
 
 test "requests keep their times, as in a plain list with one for each plate" (steps: Steps) {
@@ -14,6 +14,11 @@ test "requests keep their times, as in a plain list with one for each plate" (st
       :fill => {
         expect requests.fill_oldest().map(at => Int(at)) == times.first()
         if not times.is_empty() { _ = times.remove(0) }
+      }
+      :cancel(plates) => {
+        if plates > times.size { continue }
+        requests.cancel_newest(plates)
+        times.truncate(times.size - plates)
       }
       :pause(seconds) => now += seconds
     }
