@@ -93,6 +93,7 @@ can be sent back as it is. A reply's last line begins with `OK`, or is `ERR word
 | `TIME seconds` | It's this long since opening (86,400 at most). If the reply says `short of`, a plate has just been flagged: deal with it, and send the same line again |
 | `SEAT table diners`, `LEAVE table` | A party sits down or goes. The first party starts the service |
 | `ORDER table dish [plates]` | A table asks for a dish |
+| `CANCEL table dish [plates]` | A table takes back its newest open requests for a dish, even after last orders. If it has too few, the reply is `ERR not_requested`, and none is cancelled |
 | `TAKE seat plate` | A diner took a plate that's in front of their table, or moved on from it less than 60 seconds ago by the server's clock. Report the time first |
 | `NEXT` | What to make, for which gaps, and what's still owed. It changes nothing |
 | `MAKE dish position ... [FOR table]` | The chef filled these gaps in the kitchen. The reply has the plates' numbers. `FOR` reserves them for that table |
@@ -116,8 +117,8 @@ of, or has yet to pass on this lap.
 Any others are ordinary, and get `WARN plate N is not reserved`. `BELT` ends a reserved plate's line
 with `for table T`. Another table can still take it, which gets `WARN plate N was for table T` and
 leaves T's request open. A plate becomes ordinary for good when its party leaves, when it's flagged, or
-60 seconds after it first moved on from its table. If a table takes some other plate, and so has more
-reserved than requested, the highest-numbered one is released.
+60 seconds after it first moved on from its table. If a table takes some other plate or cancels, and so
+has more reserved than requested, the highest-numbered ones are released. They stay on the belt.
 
 A plate is in the kitchen for 40 seconds, and the real belt doesn't stop when the server's clock does.
 So send `TIME` every few seconds, and from the chef's terminal alone. Wait for each reply before you

@@ -201,3 +201,15 @@ test "a table has one line for a dish, and a coming plate counts for its oldest 
   chef.run("MAKE eel 0 FOR 2")
   expect chef.send("NEXT").starts_with("MAKE eel 9 FOR 1 # waited 2\nMAKE eel 8 FOR 2 # waited 1\n")
 }
+
+test "a dish that's cancelled and ordered again starts a new wait" {
+  var chef = Terminal.after([
+    "OPEN 2 2", "SEAT 1 2", "SEAT 2 2", "ORDER 1 eel 3", "TIME 10", "ORDER 2 eel", "TIME 20",
+    "CANCEL 1 eel 3", "ORDER 1 eel", "LAST",
+  ])
+  expect chef.send("NEXT") == """
+    MAKE eel 9 FOR 2 # waited 10
+    MAKE eel 8 FOR 1 # waited 0
+    OK last_orders plates 2
+    """
+}

@@ -119,3 +119,31 @@ test "a plate is ordinary once it's flagged, even if it has only just left its t
   chef.run("TIME 1644")
   expect chef.send("TAKE 1 1") == "OK taken tuna"
 }
+
+test "a table that cancels gives up its highest-numbered plates, and they stay on the belt" {
+  var chef = Terminal.after([
+    "OPEN 2 2",
+    "SEAT 1 2",
+    "SEAT 2 2",
+    "ORDER 2 eel 4",
+    "ORDER 2 tuna",
+    "ORDER 1 eel",
+    "MAKE eel 8 9 7 FOR 2",
+    "MAKE tuna 6 FOR 2",
+    "MAKE eel 5 FOR 1",
+  ])
+  before = chef.send("BELT")
+  expect chef.send("CANCEL 2 eel") == "OK requested 3"
+  expect chef.send("BELT") == before
+
+  expect chef.send("CANCEL 2 eel 2") == "OK requested 1"
+  chef.run("ORDER 2 eel 2")  // This doesn't reserve them again.
+  expect chef.send("BELT") == """
+    PLATE 5 eel at 5 expires 2700 for table 1
+    PLATE 4 tuna at 6 expires 1800 for table 2
+    PLATE 3 eel at 7 expires 2700
+    PLATE 1 eel at 8 expires 2700 for table 2
+    PLATE 2 eel at 9 expires 2700
+    OK time 0 plates 5
+    """
+}

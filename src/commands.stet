@@ -157,6 +157,9 @@ pub fn run(edit state: State, command: Command) -> List<Text> fails Refusal {
     :order(table, dish, portions) => [
       "OK requested {state.today_to_edit().order(table, dish, portions)}",
     ]
+    :cancel(table, dish, portions) => [
+      "OK requested {state.today_to_edit().cancel(table, dish, portions)}",
+    ]
     :take_plate(seat, id) => {
       edit day = state.today_to_edit()
       taker = day.room.table_with_diner_in(seat).number

@@ -122,6 +122,7 @@ const few_items: List<Item> = [:tuna, :eel, :inari]
 type Choice = Int where 0 <= it < 3
 type Seat = Int where 1 <= it <= 3
 type Position = Int where 0 <= it < 16
+type Portions = Int where 1 <= it <= 5
 type Pause = Int where 0 <= it <= 70
 
 type Step =
@@ -132,6 +133,7 @@ type Step =
   | arrive(Seat)
   | leave(Seat)
   | order(Seat, Choice)
+  | cancel(Seat, Choice, Portions)
   | pause(Pause)
   | long_pause(Pause)
   | last_orders
@@ -147,6 +149,7 @@ fn Step.report(self, model: Model) -> Report {
     :arrive(seat) => :arrive(seat, 1)
     :leave(seat) => :leave(seat)
     :order(seat, choice) => :order(seat, few_items[choice], 1)
+    :cancel(seat, choice, plates) => :cancel(seat, few_items[choice], plates)
     :pause(seconds) => :time(model.now + seconds)
     :long_pause(seconds) => :time(model.now + 1_700 + seconds)
     :last_orders => :last_orders
@@ -194,6 +197,7 @@ test "the server agrees with a plain model through a long day in each room" {
     "was for table",
     "ERR out_of_reach",
     "ERR empty_seat",
+    "ERR not_requested",
     "ERR too_many_diners",
     "ERR table_in_use",
     "ERR last_orders",
@@ -267,6 +271,18 @@ test "the server agrees with a plain model once plates have been reserved" (
   compare_steps(start + [Step.pause(pause)] + steps)
 }
 
+// Nor do they often cancel the requests that those plates were made for.
+test "the server agrees with a plain model once reserved plates have been cancelled" (
+  gaps: [Gap; 5],
+  pause: Pause,
+  cancelled: Portions,
+  steps: Steps,
+) {
+  var start: List<Step> = [:arrive(1), :arrive(2), :order(1, 1), :make_for(1, 1, 9)]
+  for gap in gaps { start += [Step.order(2, 1), :make_for(2, 1, gap), :pause(2)] }
+  compare_steps(start + [Step.pause(pause), :cancel(2, 1, cancelled)] + steps)
+}
+
 test "at every second of a reserved plate's first laps, BELT says rightly whether it still is" (
   room: SmallRoom,
   gap: Gap,
@@ -286,7 +302,6 @@ test "at every second of a reserved plate's first laps, BELT says rightly whethe
   }
 }
 
-type Portions = Int where 1 <= it <= 5
 type Orders = List<(Seat, Choice, Portions)> where it.size <= 8
 
 // Each table takes every plate that isn't on another table's stand.

@@ -68,6 +68,14 @@ pub fn Day.order(edit self, table: Size, dish: Dish, portions: Portions) -> Size
   party.requested(dish)
 }
 
+// Returns how many plates of the dish the table is still waiting for. Any that are reserved beyond
+// that become ordinary.
+pub fn Day.cancel(edit self, table: Size, dish: Dish, portions: Portions) -> Size fails Refusal {
+  still_requested = @room.cancel(table, dish, portions)
+  while @belt.count_reserved(table, dish) > still_requested { @belt.release_newest(table, dish) }
+  still_requested
+}
+
 // A flagged plate isn't refused, since the diner already has it.
 pub fn Day.take_plate(edit self, seat: Size, id: Int) -> Plate fails Refusal {
   claim succeeds == effects.can_take(old self, seat, id)

@@ -12,8 +12,8 @@ pub spec fn phase_after(phase: Phase, command: Command) -> Phase {
     :seat(_, _) => :service
     :last_orders => :last_orders
     :close => :closed
-    :make(_, _, _) | :discard(_) | :time(_) | :leave(_) | :order(_, _, _) | :take_plate(_, _) =>
-      phase
+    :make(_, _, _) | :discard(_) | :time(_) | :leave(_) | :take_plate(_, _) => phase
+    :order(_, _, _) | :cancel(_, _, _) => phase
   }
 }
 

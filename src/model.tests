@@ -24,6 +24,7 @@ pub type Report =
   | arrive(table: Int, diners: Int)
   | leave(table: Int)
   | order(table: Int, item: Item, plates: Int)
+  | cancel(table: Int, item: Item, plates: Int)
   | time(Int)
   | last_orders
   | close
@@ -38,6 +39,7 @@ pub fn Report.line(self) -> Text {
     :arrive(table, diners) => "SEAT {table} {diners}"
     :leave(table) => "LEAVE {table}"
     :order(table, item, plates) => "ORDER {table} {item.name} {plates}"
+    :cancel(table, item, plates) => "CANCEL {table} {item.name} {plates}"
     :time(time) => "TIME {time}"
     :last_orders => "LAST"
     :close => "CLOSE"
@@ -184,6 +186,7 @@ fn Model.carry_out(edit self, report: Report) -> Text {
       party.plates_ignored = 0
       "OK requested {party.requested(item)}"
     }
+    :cancel(table, item, plates) => @cancel(table, item, plates)
     :time(time) => {
       refuse_if(time < @now, "past")
       @wait_until(time)
@@ -246,6 +249,21 @@ pub fn Model.reserved(self, table: Int, item: Item) -> List<Int> {
 
 pub fn Model.requested(self, table: Int, item: Item) -> Int {
   @parties.first_where(party => party.table == table)?.requested(item) else 0
+}
+
+fn Model.cancel(edit self, table: Int, item: Item, plates: Int) -> Text {
+  edit party = @parties[@find_party(table)]
+  for _ in 0..plates {
+    newest = party.requests.find_last_where(request => request.item == item)
+      else fail Refused { word: "not_requested" }
+    party.requests.remove(newest)
+  }
+
+  for rank, id in @reserved(table, item).sorted() {
+    if rank >= @requested(table, item) { @plates[id - 1].reserved_for = none }
+  }
+
+  "OK requested {@requested(table, item)}"
 }
 
 fn Model.pick_up(edit self, seat: Int, id: Int) -> Text {

@@ -33,3 +33,12 @@ test "a party has room for what it has ordered" {
   requests = [ordered_at_opening(2); dish_count]
   expect Party { diners: 1, requests, passed_up: 999 }.appetite() == 20.0
 }
+
+test "CANCEL doesn't reset the count of plates that were passed up" {
+  var chef =
+    Terminal.after(["OPEN 1 1", "SEAT 1 1", "ORDER 1 salmon 20", "MAKE inari 9 8 7", "TIME 12"])
+  expect chef.send("TABLES")
+    .starts_with("TABLE 1 seats 1 to 1 diners 1 eaten 0 appetite 20.0 requests salmon 20\n")
+  chef.run("CANCEL 1 salmon 20")
+  expect chef.send("TABLES").starts_with("TABLE 1 seats 1 to 1 diners 1 eaten 0 appetite 7.8\n")
+}

@@ -18,6 +18,7 @@ pub type Command =
   | seat(table: Size, diners: SeatCount)
   | leave(table: Size)
   | order(table: Size, dish: Dish, portions: Portions)
+  | cancel(table: Size, dish: Dish, portions: Portions)
   | take_plate(seat: Size, plate: Size)
   | last_orders
   | close
@@ -27,6 +28,7 @@ pub const usages: List<Text> = [
   "TIME seconds-since-opening",
   "SEAT table diners",
   "ORDER table dish [plates]",
+  "CANCEL table dish [plates]",
   "TAKE seat plate",
   "LEAVE table",
   "MAKE dish position ... [FOR table]",
@@ -67,8 +69,13 @@ fn parse_command(words: [Str]) -> Command fails Refusal {
     ["leave", table] => :leave(parse_number(table))
     ["order", table, dish] => :order(parse_number(table), parse_dish(dish), 1)
     ["order", table, dish, count] => {
-      portions = Portions.of(parse_number(count)) else fail Refusal.usage
+      portions = parse_portions(count)
       :order(parse_number(table), parse_dish(dish), portions)
+    }
+    ["cancel", table, dish] => :cancel(parse_number(table), parse_dish(dish), 1)
+    ["cancel", table, dish, count] => {
+      portions = parse_portions(count)
+      :cancel(parse_number(table), parse_dish(dish), portions)
     }
     ["take", seat, plate] => :take_plate(parse_number(seat), parse_number(plate))
     ["last"] => :last_orders
@@ -94,6 +101,10 @@ fn parse_sizes(words: [Str]) -> TableSizes fails Refusal {
 
 fn parse_seat_count(word: Str) -> SeatCount fails Refusal {
   SeatCount.of(parse_number(word)) else fail Refusal.usage
+}
+
+fn parse_portions(word: Str) -> Portions fails Refusal {
+  Portions.of(parse_number(word)) else fail Refusal.usage
 }
 
 fn parse_dish(word: Str) -> Dish fails Refusal {

@@ -40,10 +40,10 @@ test "no bytes in an argument make a known command unknown" (argument: List<u8>)
   }
 }
 
-test "HELP lists all sixteen requests, and each is known" {
+test "HELP lists all seventeen requests, and each is known" {
   var chef = Terminal {}
   usages = chef.send("HELP").lines().filter_map(line => Text(try line.strip_prefix("USAGE ")))
-  expect usages.size == 16
+  expect usages.size == 17
   for usage in usages {
     expect parse("{usage.cut(' ').0} tuna tuna tuna tuna tuna") fails :usage
   }
@@ -52,6 +52,24 @@ test "HELP lists all sixteen requests, and each is known" {
 test "an order is for 1 to 1,000 plates" {
   expect parse("ORDER 1 eel 1000") == :command(:order(1, :eel, 1_000))
   expect parse(each("ORDER 1 eel 0", "ORDER 1 eel 1001", "ORDER 1 eel -1")) fails :usage
+}
+
+test "CANCEL has the form of ORDER" {
+  expect parse("cancel 2 EEL") == :command(:cancel(2, :eel, 1))
+  expect parse("CANCEL 2 eel 1000") == :command(:cancel(2, :eel, 1_000))
+  var chef = Terminal {}
+  expect chef.send("HELP").contains("USAGE CANCEL table dish [plates]\n")
+}
+
+test "CANCEL is refused as ORDER is, whichever arguments are wrong" {
+  table = each("", "0", "1", "2", "3", "x")
+  arguments = "{table} {each("", "eel", "pizza")} {each("", "0", "1001", "-1", "x", "1 1")}"
+  var chef =
+    each(Terminal {}, Terminal.after(["OPEN 2 2"]), Terminal.after(["OPEN 2 2", "SEAT 2 2"]))
+  var other = copy chef
+  ordered = other.send("ORDER {arguments}")
+  expect chef.send("CANCEL {arguments}")
+    == if ordered.starts_with("OK") { "ERR not_requested" } else { ordered }
 }
 
 test "a number that's too large to be a plate is refused" {

@@ -14,6 +14,7 @@ pub table Refusal | explanation: Str {
   too_many_diners | "that table hasn't enough seats"
   empty_table     | "nobody is at that table"
   empty_seat      | "nobody is in that seat"
+  not_requested   | "that table hasn't that many open requests for that dish"
   out_of_reach    | "that plate isn't in front of that seat's table"
   last_orders     | "last orders have been called"
   too_early       | "call last orders before closing"

@@ -135,6 +135,14 @@ pub fn Room.serve(edit self, number: Size, dish: Dish, now: Time) fails Refusal 
   @tables[number - 1].waits.add(now - ordered_at)
 }
 
+// Returns how many plates of the dish the table is still waiting for.
+pub fn Room.cancel(edit self, number: Size, dish: Dish, plates: Size) -> Size fails Refusal {
+  edit queue = @party_to_edit(number).requests[Int(dish)]
+  if plates > queue.count { fail Refusal.not_requested }
+  queue.cancel_newest(plates)
+  queue.count
+}
+
 // The party's open requests go with it.
 pub fn Room.leave(edit self, number: Size) -> Party fails Refusal {
   party = @table_to_edit(number).party.take() else fail Refusal.empty_table

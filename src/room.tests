@@ -101,3 +101,27 @@ test "a late report leaves the variety that has been counted" {
   for request in ["SEAT 2 1", "TIME 20", "TAKE 1 1"] { chef.run(request) }
   expect chef.send("REPORT").contains("LEAST_VARIETY seat 2 table 2 dishes 1.0\n")
 }
+
+test "CANCEL ends the newest requests, even after last orders, or none if there are too few" {
+  var chef =
+    Terminal.after(["OPEN 2 2", "SEAT 2 2", "ORDER 2 eel 2", "TIME 10", "ORDER 2 eel 2", "TIME 30"])
+  expect chef.send("CANCEL 2 eel") == "OK requested 3"
+  expect chef.send("LAST") == "OK requests 3"
+  expect chef.send("CANCEL 2 eel 2") == "OK requested 1"
+  expect chef.send("NEXT") == "MAKE eel 9 FOR 2 # waited 30\nOK last_orders plates 1"
+
+  expect chef.send("CANCEL 2 eel 2") == "ERR not_requested"
+  expect chef.send("CANCEL 2 tuna") == "ERR not_requested"
+  expect chef.send("CANCEL 1 eel") == "ERR empty_table"
+  expect chef.send("CANCEL 3 eel") == "ERR no_such_table"
+  expect chef.send("CANCEL 2 pizza") == "ERR no_such_dish"
+  expect chef.send("CANCEL 2 eel 0") == "ERR usage"
+  expect chef.send("TABLES")
+    .contains("TABLE 2 seats 3 to 4 diners 2 eaten 0 appetite 16.0 requests eel 1\n")
+
+  expect chef.send("CANCEL 2 eel") == "OK requested 0"
+  expect chef.send("NEXT") == "OK last_orders plates 0"
+  report = chef.send("CLOSE")
+  expect report.contains("MISSED requests 0\n") and not report.contains("SLOWEST")
+  expect chef.send("CANCEL 2 eel") == "ERR not_open"
+}

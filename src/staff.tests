@@ -24,7 +24,7 @@ pub fn report_at(index: Int, length: Int, sizes: [Int], model: Model, edit rng: 
 }
 
 fn some_report(model: Model, edit rng: Rng) -> Report {
-  match rng.below(100) {
+  match rng.below(105) {
     0..=11 => :make(some_item(edit rng), some_positions(edit rng))
     12..=21 => make_for(model, edit rng)
     22..=43 => pick_up(model, edit rng)
@@ -32,6 +32,7 @@ fn some_report(model: Model, edit rng: Rng) -> Report {
     48..=57 => :arrive(rng.below(model.sizes.size + 2), 1 + rng.below(4))
     58..=60 => :leave(rng.below(model.sizes.size + 2))
     61..=72 => :order(rng.below(model.sizes.size + 2), some_item(edit rng), 1 + rng.below(3))
+    73..=77 => cancel(model, edit rng)
     else => :time(max(some_time(model, edit rng), 0))
   }
 }
@@ -48,6 +49,16 @@ fn make_for(model: Model, edit rng: Rng) -> Report {
   }
 
   :make_for(rng.below(model.sizes.size + 2), some_item(edit rng), some_positions(edit rng))
+}
+
+// Most of these are too, though some are for more plates than it's waiting for.
+fn cancel(model: Model, edit rng: Rng) -> Report {
+  requests = model.parties.flat_map(party => party.requests)
+  if rng.below(4) > 0 and rng.choice(requests) is some(request) {
+    return :cancel(request.table, request.item, 1 + rng.below(3))
+  }
+
+  :cancel(rng.below(model.sizes.size + 2), some_item(edit rng), 1)
 }
 
 // Two dishes come up often, so that requests and plates meet.
