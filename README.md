@@ -124,6 +124,9 @@ A plate is in the kitchen for 40 seconds, and the real belt doesn't stop when th
 So send `TIME` every few seconds, and from the chef's terminal alone. Wait for each reply before you
 send the next request. If a reply is lost, ask `NEXT` and `TABLES` before you repeat anything.
 
+If any request has been cancelled that day, the report has `CANCELLED requests N` just after `MISSED`,
+where N counts plates at all tables. Those are neither missed nor in `SLOWEST`.
+
 `SLOWEST` lists up to five tables, by their longest wait and then farthest first. It has the number of
 requests filled there all day, and the mean (rounded down) and longest seconds from `ORDER` to `TAKE`.
 

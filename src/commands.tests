@@ -205,6 +205,7 @@ test "the server agrees with a plain model through a long day in each room" {
     "ERR already_open",
     "ERR too_early",
     "ERR not_open",
+    "CANCELLED",
     "SLOWEST",
     "LEAST_VARIETY",
   ].filter(words => not replies.contains(words))

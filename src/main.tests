@@ -245,6 +245,32 @@ test "reservations and waits survive a power failure" {
   })
 }
 
+test "a cancellation survives a power failure, and is neither filled nor missed" {
+  with_server(() => {
+    _ = set_up([
+      :open([2, 2]),
+      :arrive(1, 2),
+      :order(1, :tuna, 1),
+      :time(8),
+      :order(1, :tuna, 2),
+      :make(:tuna, [9]),
+    ])
+    expect ask("chef", "CANCEL 1 tuna") == "OK requested 2"
+    power_loss()
+    start([])
+    for request in ["TIME 12", "TAKE 1 1", "LEAVE 1"] {
+      expect ask("after", request).starts_with("OK")
+    }
+
+    expect ask("after", "REPORT").contains("""
+      MISSED requests 1
+      CANCELLED requests 1
+      SLOWEST table 1 filled 1 mean 12 longest 12
+
+      """)
+  })
+}
+
 // Two days with every kind of report, each of which changes what the terminals can see.
 const every_report: List<Report> = [
   :open([2, 1]),

@@ -95,6 +95,7 @@ pub data Model {
   samples: Map<Int, List<Int>> = Map(),      // each seat's variety, at each step that it was in use
   waits: Map<Int, List<Int>> = Map(),        // each table's, for the requests that were filled
   missed: Int = 0,
+  cancelled: Int = 0,
   left_at_closing: Int = 0,
 }
 
@@ -257,6 +258,7 @@ fn Model.cancel(edit self, table: Int, item: Item, plates: Int) -> Text {
     newest = party.requests.find_last_where(request => request.item == item)
       else fail Refused { word: "not_requested" }
     party.requests.remove(newest)
+    @cancelled += 1
   }
 
   for rank, id in @reserved(table, item).sorted() {
@@ -406,6 +408,7 @@ pub fn Model.report_reply(self) -> Text {
   reply.add("TOTAL {fates(@plates)} on_belt {@belt().size}\n")
   reply.add("WASTE percent {percent} yen {yen} left_at_closing {@left_at_closing}\n")
   reply.add("MISSED requests {@missed}\n")
+  if @cancelled > 0 { reply.add("CANCELLED requests {@cancelled}\n") }
   reply + @slowest_lines() + @variety_lines() + "OK {@phase.name}"
 }
 

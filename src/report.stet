@@ -10,6 +10,7 @@ const seats_listed = 5
 pub fn lines(day: Day) -> List<Text> {
   dish_lines(day)
     + total_lines(day)
+    + cancelled_lines(day)
     + slowest_lines(day)
     + variety_lines(day)
     + ["OK {day.phase.name}"]
@@ -39,6 +40,11 @@ fn total_lines(day: Day) -> List<Text> {
     "WASTE percent {percent.to_fixed(1)} yen {yen} left_at_closing {day.left_at_closing}",
     "MISSED requests {day.room.missed_requests}",
   ]
+}
+
+fn cancelled_lines(day: Day) -> List<Text> {
+  plates = day.room.cancelled_requests
+  if plates == 0 { [] } else { ["CANCELLED requests {plates}"] }
 }
 
 fn slowest_lines(day: Day) -> List<Text> {

@@ -28,3 +28,11 @@ test "five tables are listed, by their longest wait, and the farthest come first
       .map(((table, wait)) => "table {table} filled 1 mean {wait} longest {wait}")
       .list()
 }
+
+test "CANCELLED counts plates at all tables, including those of parties that have left" {
+  var chef = Terminal.after(["OPEN 1 1", "SEAT 1 1", "SEAT 2 1", "ORDER 1 eel 3", "ORDER 2 tuna 2"])
+  expect chef.send("CANCEL 1 eel 4") == "ERR not_requested"
+  expect not chef.send("REPORT").contains("CANCELLED")
+  for request in ["CANCEL 1 eel 2", "CANCEL 2 tuna", "LEAVE 1"] { chef.run(request) }
+  expect chef.send("REPORT").ends_with("MISSED requests 1\nCANCELLED requests 3\nOK service")
+}

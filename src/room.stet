@@ -70,8 +70,9 @@ pub proof fn oldest_is_first(table: Table, dish: Dish) {
 
 pub type Room {
   pub readonly tables: List<Table>,
-  pub readonly views: List<View>,          // one for each seat
-  pub readonly missed_requests: Size = 0,  // plates that parties ordered, and left without
+  pub readonly views: List<View>,             // one for each seat
+  pub readonly missed_requests: Size = 0,     // plates that parties ordered, and left without
+  pub readonly cancelled_requests: Size = 0,  // plates too
 }
   // The tables are in order, and no seat is at two of them.
   // allow(slow-guard): a room has 200 tables at most.
@@ -140,7 +141,9 @@ pub fn Room.cancel(edit self, number: Size, dish: Dish, plates: Size) -> Size fa
   edit queue = @party_to_edit(number).requests[Int(dish)]
   if plates > queue.count { fail Refusal.not_requested }
   queue.cancel_newest(plates)
-  queue.count
+  still_requested = queue.count
+  @cancelled_requests += plates
+  still_requested
 }
 
 // The party's open requests go with it.

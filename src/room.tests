@@ -122,6 +122,9 @@ test "CANCEL ends the newest requests, even after last orders, or none if there 
   expect chef.send("CANCEL 2 eel") == "OK requested 0"
   expect chef.send("NEXT") == "OK last_orders plates 0"
   report = chef.send("CLOSE")
-  expect report.contains("MISSED requests 0\n") and not report.contains("SLOWEST")
+  expect report.contains("MISSED requests 0\nCANCELLED requests 4\n")
+    and not report.contains("SLOWEST")
   expect chef.send("CANCEL 2 eel") == "ERR not_open"
+  chef.run("OPEN 2")
+  expect not chef.send("REPORT").contains("CANCELLED")
 }
