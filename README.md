@@ -11,7 +11,7 @@ waited longest, and the seats that saw the least variety.
 
 Connect with any line client, such as `nc 127.0.0.1 7311`. There's no sign-in, so listen only where
 the restaurant's own terminals can reach. They all share one restaurant, which is saved in the data
-folder. A build from before reservations can't open what this one has saved.
+folder. A build from before `CANCEL` can't open what this one has saved.
 
 ## A short day
 The lines after `>` are the terminal's.
@@ -204,7 +204,8 @@ adds up what several tables lack, how a tie in waits is broken, that the advice 
   leave other tables' stands alone, every order is filled within 20 minutes.
 - That a refused report changes nothing, and that a confirmed one survives a crash. Every kind of report
   is tried with a crash, a power loss or a failing disk at each write.
-- That a day saved before requests had times still opens, with its open requests at time 0.
+- That a day saved before requests had times still opens, with its open requests at time 0, and
+  that one saved before `CANCEL` opens with none cancelled.
 - That after `ERR down` or a lost reply, a query shows whether that report counted, even on a slow disk.
 - That reports from several terminals at once act as if they came one at a time.
 - That no request panics. Indexes and sums that the compiler couldn't prove are checked at run time,

@@ -281,6 +281,9 @@ const every_report: List<Report> = [
   :make_for(1, :tuna, [6, 5, 4]),
   :time(8),
   :pick_up(2, 1),
+  :order(1, :tuna, 2),
+  :make_for(1, :tuna, [1, 0]),
+  :cancel(1, :tuna, 2),
   :discard(2),
   :leave(2),
   :time(1_800),
@@ -381,6 +384,10 @@ const races: List<List<Report>> = [
   [:order(1, :tuna, 1), :make_for(1, :tuna, [5]), :pick_up(1, 1)],
   [:order(1, :eel, 1), :make_for(1, :eel, [5]), :make_for(1, :eel, [4])],
   [:order(1, :eel, 1), :make_for(1, :eel, [5]), :leave(1)],
+  [:order(1, :eel, 3), :cancel(1, :eel, 2), :cancel(1, :eel, 2)],
+  [:order(1, :tuna, 1), :cancel(1, :tuna, 1), :pick_up(1, 1)],
+  [:order(1, :eel, 1), :cancel(1, :eel, 1), :make_for(1, :eel, [5])],
+  [:order(1, :eel, 2), :cancel(1, :eel, 1), :leave(1)],
 ]
 
 test "reports from three terminals at once act as if they came one at a time" {

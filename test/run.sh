@@ -1,7 +1,8 @@
 #!/bin/bash
 # Runs the built server at its largest: 200 tables, a full belt and a whole day in one report. It's
-# killed partway, and has to remember everything. A second day has the longest reply to NEXT, and a
-# third was saved by an earlier build. The test runner sets PROGRAM and PORT.
+# killed partway, and has to remember everything. A second day has the longest reply to NEXT, a third
+# has the largest CANCEL, and two more were saved by earlier builds.
+# The test runner sets PROGRAM and PORT.
 set -e
 trap 'kill "$pid" 2> /dev/null || true' EXIT
 
@@ -16,6 +17,14 @@ start_server() {
     sleep 0.1
   done
   connect
+}
+
+# Starts the server on the day in saved/$1.tar.gz.
+start_from() {
+  rm -r data
+  mkdir -m 700 data
+  tar -xzf "$(dirname "$0")/saved/$1.tar.gz" -C data
+  start_server
 }
 
 die() { echo "$1"; exit 1; }
@@ -98,15 +107,28 @@ ask 'TIME 1663'
 expect_last 'TAKE 200 1' 'OK taken inari'
 expect_line REPORT 'SLOWEST table 200 filled 1 mean 1663 longest 1663'
 
+# The last table cancels 1,000 plates from 41 orders, when the whole belt is reserved for it.
+for request in LAST CLOSE "OPEN$(printf ' 1%.0s' $(seq 200))" 'SEAT 200 1'; do ask "$request"; done
+for time in $(seq 0 40 1600); do
+  for request in "TIME $time" 'ORDER 200 eel 25' 'MAKE eel 9 8 7 6 5 4 3 2 1 0 FOR 200'; do
+    ask "$request"
+  done
+done
+expect_last 'CANCEL 200 eel 1000' 'OK requested 25'
+kill -9 "$pid"
+wait "$pid" 2> /dev/null || true
+start_server
+expect_last BELT 'OK time 1600 plates 410'
+reserved=$(printf '%s\n' "${lines[@]}" | grep 'for table 200' | cut -d ' ' -f 2)
+[ "$reserved" = "$(seq 25 -1 1)" ] || die "plates $reserved were reserved"
+expect_line REPORT 'CANCELLED requests 1000'
+
 kill "$pid"
 wait "$pid"
 
 # This was saved before requests had times, after OPEN 2 2, SEAT 1 2, SEAT 2 2, MAKE tuna 9 8, TIME 8,
 # ORDER 1 tuna, TAKE 1 1, ORDER 2 eel 2, ORDER 1 inari and TIME 20.
-rm -r data
-mkdir -m 700 data
-tar -xzf "$(dirname "$0")/saved/before-waits.tar.gz" -C data
-start_server
+start_from before-waits
 expect_line BELT 'PLATE 2 tuna at 13 expires 1800'
 expect_line TABLES 'TABLE 1 seats 1 to 2 diners 2 eaten 1 appetite 15.0 requests inari 1'
 expect_last 'ORDER 2 eel' 'OK requested 3'
@@ -114,6 +136,21 @@ expect_line NEXT 'MAKE inari 9 FOR 1 # waited 20'
 expect_line NEXT 'MAKE eel 8 7 6 FOR 2 # waited 20'
 for request in 'MAKE eel 9 FOR 2' 'TIME 40' 'TAKE 3 3'; do ask "$request"; done
 expect_line REPORT 'SLOWEST table 2 filled 1 mean 40 longest 40'
+
+kill "$pid"
+wait "$pid"
+
+# This was saved before CANCEL, after OPEN 2 2, SEAT 1 2, SEAT 2 2, ORDER 1 tuna 2, ORDER 2 eel 2,
+# MAKE tuna 9 FOR 1, TIME 8, TAKE 1 1, LEAVE 1, ORDER 2 eel, MAKE eel 9 8 7 FOR 2 and TIME 12.
+start_from before-cancel
+expect_line REPORT 'MISSED requests 1'
+[[ ${lines[*]} != *CANCELLED* ]] || die "${lines[*]}"
+expect_line BELT 'PLATE 3 eel at 9 expires 2708 for table 2'
+expect_last 'CANCEL 2 eel 2' 'OK requested 1'
+expect_line BELT 'PLATE 3 eel at 9 expires 2708'
+for request in 'TIME 28' 'TAKE 3 2'; do ask "$request"; done
+expect_line REPORT 'CANCELLED requests 2'
+expect_line REPORT 'SLOWEST table 2 filled 1 mean 28 longest 28'
 
 kill "$pid"
 wait "$pid"
