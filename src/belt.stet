@@ -209,6 +209,28 @@ pub fn Belt.release_newest(edit self, table: Size, dish: Dish) {
   if edit @positions[position] is some(plate) { plate.reservation = none }
 }
 
+// Does that until the table has at most `keep` of them.
+pub fn Belt.release_beyond(edit self, table: Size, dish: Dish, keep: Size) {
+  claim holds_no_more(old self, self)
+  claim @tallies == old @tallies
+  claim @plates_held(table, dish) == min((old self).plates_held(table, dish), keep)
+  claim @positions.size == (old @positions).size and every i, place in old @positions {
+    @positions[i]
+      == if is_above_those_held(place, table, dish, self) { released(place) } else { place }
+  }
+
+  while @count_reserved(table, dish) > keep {
+    invariant holds_no_more(old self, self)
+    invariant min((old self).plates_held(table, dish), keep) <= @plates_held(table, dish)
+    invariant @positions.size == (old @positions).size and every i, place in old @positions {
+      @positions[i]
+        == if is_above_those_held(place, table, dish, self) { released(place) } else { place }
+    }
+
+    @release_newest(table, dish)
+  }
+}
+
 pub fn Belt.hand_over(edit self, position: Size) -> Plate {
   require position < @positions.size and @positions[position] is not none
   claim (old @positions)[position] == result and @positions[position] is none
@@ -342,6 +364,13 @@ spec fn holds_no_more(before: Belt, after: Belt) -> Bool {
 pub spec fn is_newest_reserved(belt: Belt, place: Plate?, table: Int, dish: Dish) -> Bool {
   is_held(place, table, dish, belt.now) and every other in belt.positions {
     if is_held(other, table, dish, belt.now) { (other?.id else 0) <= (place?.id else 0) }
+  }
+}
+
+// This plate was reserved for the table, and those that still are have lower numbers.
+pub spec fn is_above_those_held(place: Plate?, table: Int, dish: Dish, after: Belt) -> Bool {
+  is_held(place, table, dish, after.now) and every other in after.positions {
+    if is_held(other, table, dish, after.now) { (other?.id else 0) < (place?.id else 0) }
   }
 }
 

@@ -85,12 +85,19 @@ pub fn run(edit state: State, command: Command) -> List<Text> fails Refusal {
     state.day is some(after) and effects.tracks_requests(before, command, after)
   }
 
-  // A request keeps the time of its ORDER until it's filled or missed.
+  // CANCEL is accepted just when the table has that many open requests, even after last orders.
+  claim if command is :cancel(table, dish, portions) and (old state).day is some(before) {
+    succeeds
+      == (before.phase is not :closed and portions <= effects.requested_at(before, table, dish))
+  }
+
+  // A request keeps the time of its ORDER until it's filled, missed or cancelled.
   claim if succeeds and command is not :open(_) and (old state).day is some(before) {
     state.day is some(after) and effects.keeps_times(before, command, after)
   }
 
-  // Only MAKE ... FOR reserves a plate, and apart from time, only LEAVE and TAKE release one.
+  // Only MAKE ... FOR reserves a plate, and apart from time, only LEAVE, TAKE and CANCEL release
+  // one.
   claim if succeeds
       and command is :make(dish, positions, table)
       and (old state).day is some(before) {
@@ -99,6 +106,10 @@ pub fn run(edit state: State, command: Command) -> List<Text> fails Refusal {
 
   claim if succeeds and command is not :time(_) | :open(_) and (old state).day is some(before) {
     state.day is some(after) and effects.tracks_reservations(before, command, after)
+  }
+
+  claim if succeeds and command is :cancel(table, dish, _) and (old state).day is some(before) {
+    state.day is some(after) and effects.releases_surplus(before, table, dish, after)
   }
 
   match command {

@@ -72,7 +72,7 @@ pub fn Day.order(edit self, table: Size, dish: Dish, portions: Portions) -> Size
 // that become ordinary.
 pub fn Day.cancel(edit self, table: Size, dish: Dish, portions: Portions) -> Size fails Refusal {
   still_requested = @room.cancel(table, dish, portions)
-  while @belt.count_reserved(table, dish) > still_requested { @belt.release_newest(table, dish) }
+  @belt.release_beyond(table, dish, still_requested)
   still_requested
 }
 
@@ -91,6 +91,10 @@ pub fn Day.take_plate(edit self, seat: Size, id: Int) -> Plate fails Refusal {
             }
         }
       }
+  }
+
+  claim if succeeds {
+    effects.counts_plates(old @belt, :take_plate(seat, id), @belt)
   }
 
   claim if succeeds {

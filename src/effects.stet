@@ -1,6 +1,6 @@
 // What each accepted report does to a day that's under way, for the claims on commands.run. None of
 // this is built, and it calls none of the code that it describes.
-import ./belt { Belt, is_held, is_newest_reserved, Plate, released }
+import ./belt { Belt, is_above_those_held, is_held, is_newest_reserved, Plate, released }
 import ./day { Day, Phase }
 import ./menu { Dish }
 import ./protocol { Command }
@@ -52,13 +52,14 @@ pub spec fn removes_only(id: Int, before: Belt, after: Belt) -> Bool {
 }
 
 // A plate that stays on the belt is never reserved anew. It's released just when its party leaves,
-// or its table takes another plate and it's the highest-numbered of too many.
+// or its table takes another plate or cancels, and it's among the highest-numbered of too many.
 pub spec fn tracks_reservations(before: Day, command: Command, after: Day) -> Bool {
   after.belt.positions.size == before.belt.positions.size
     and every i, place in before.belt.positions {
       is_released = match command {
         :leave(number) => place?.reservation?.table == number
         :take_plate(seat, id) => is_surplus(before, place, seat, id)
+        :cancel(number, dish, _) => is_above_those_held(place, number, dish, after.belt)
         else => false
       }
 
@@ -77,6 +78,16 @@ pub spec fn is_surplus(day: Day, place: Plate?, seat: Int, id: Int) -> Bool {
     and is_newest_reserved(day.belt, place, table.number, dish)
 }
 
+// CANCEL takes no plate off the belt, and leaves as many reserved as the table still has use for.
+pub spec fn releases_surplus(before: Day, number: Int, dish: Dish, after: Day) -> Bool {
+  after.belt.plates_held(number, dish)
+      == min(before.belt.plates_held(number, dish), requested_at(after, number, dish))
+    and after.belt.positions.size == before.belt.positions.size
+    and every i, place in before.belt.positions {
+      released(after.belt.positions[i]) == released(place)
+    }
+}
+
 // MAKE ... FOR reserves its plates until the table has one for each request. It reserves no others.
 pub spec fn reserves(before: Day, dish: Dish, plates: Int, number: Size?, after: Day) -> Bool {
   every index, table in before.room.tables {
@@ -93,13 +104,14 @@ pub spec fn reserves(before: Day, dish: Dish, plates: Int, number: Size?, after:
 }
 
 // ORDER adds to its table's requests. TAKE fills one of its table's, if there's one for that dish.
-// The only other way for a request to end is for its party to go.
+// CANCEL ends as many as it names. The only other way for a request to end is for its party to go.
 pub spec fn tracks_requests(before: Day, command: Command, after: Day) -> Bool {
   after.room.tables.size == before.room.tables.size and every index, table in before.room.tables {
     every dish in Dish.all {
       was = waiting_for(table, dish)
       waiting_for(after.room.tables[index], dish) == match command {
         :order(number, each, portions) if number == index + 1 and each == dish => was + portions
+        :cancel(number, each, portions) if number == index + 1 and each == dish => was - portions
         :take_plate(seat, id) if has_seat(table, seat) and dish_of(before.belt, id) == dish =>
           max(was - 1, 0)
         :leave(number) if number == index + 1 => 0
@@ -111,7 +123,8 @@ pub spec fn tracks_requests(before: Day, command: Command, after: Day) -> Bool {
 }
 
 // A new request has the clock's time, and goes behind the table's others. The one that a TAKE fills
-// is at the front, and every other request keeps its time.
+// is at the front, those that a CANCEL ends are at the back, and every other request keeps its
+// time.
 pub spec fn keeps_times(before: Day, command: Command, after: Day) -> Bool {
   after.room.tables.size == before.room.tables.size and every index, table in before.room.tables {
     every dish in Dish.all {
@@ -129,6 +142,12 @@ pub spec fn keeps_times(before: Day, command: Command, after: Day) -> Bool {
 
 spec fn waiting_for(table: Table, dish: Dish) -> Int {
   table.party?.requests[Int(dish)].count else 0
+}
+
+// This is 0 if there's no such table.
+pub spec fn requested_at(day: Day, number: Int, dish: Dish) -> Int {
+  table = day.room.tables.get(number - 1) else return 0
+  waiting_for(table, dish)
 }
 
 pub spec fn has_seat(table: Table, seat: Int) -> Bool { 0 <= seat - table.first_seat < table.seats }

@@ -54,7 +54,10 @@ pub fn Requests.fill_oldest(edit self) -> Time? {
 
 pub fn Requests.cancel_newest(edit self, plates: Size) {
   require plates <= @count
+  claim @count == old @count - plates
+  claim every place in 0..@count { @time_at(place) == (old self).time_at(place) }
 
+  proof in_order(self, @orders.size)
   @count -= plates
   if @count == 0 { return @orders.clear() }
   end = @filled + @count
