@@ -96,6 +96,20 @@ pub fn run(edit state: State, command: Command) -> List<Text> fails Refusal {
     state.day is some(after) and effects.keeps_times(before, command, after)
   }
 
+  // Every plate ordered in a day is open, filled, missed or cancelled, and just one of those.
+  claim if succeeds and command is :open(_) {
+    state.day is some(after) and after.room.accounted_for() == 0
+  }
+
+  claim if succeeds and command is not :open(_) and (old state).day is some(before) {
+    ordered = if command is :order(_, _, portions) { portions } else { 0 }
+    state.day is some(after) and after.room.accounted_for() == before.room.accounted_for() + ordered
+  }
+
+  claim if succeeds and command is not :open(_) and (old state).day is some(before) {
+    state.day is some(after) and effects.counts_requests(before.room, command, after.room)
+  }
+
   // Only MAKE ... FOR reserves a plate, and apart from time, only LEAVE, TAKE and CANCEL release
   // one.
   claim if succeeds

@@ -7,7 +7,7 @@ import ./layout { SeatCount, TableSizes, Time }
 import ./menu { Dish }
 import ./party { Party, Portions }
 import ./refusal { Refusal }
-import ./room { has_same_requests, Room }
+import ./room { has_same_requests, has_same_totals, Room }
 
 // Nobody can report every plate while it's still in front of the table.
 const late_report_seconds = 60
@@ -55,6 +55,8 @@ pub fn Day.leave(edit self, table: Size) -> Party fails Refusal {
     }
   }
 
+  claim if succeeds { effects.counts_requests(old @room, :leave(table), @room) }
+
   party = @room.leave(table)
   @belt.release_all(table)
   party
@@ -62,6 +64,10 @@ pub fn Day.leave(edit self, table: Size) -> Party fails Refusal {
 
 // Returns how many plates of the dish the table is now waiting for.
 pub fn Day.order(edit self, table: Size, dish: Dish, portions: Portions) -> Size fails Refusal {
+  claim if succeeds {
+    @room.accounted_for() == (old @room).accounted_for() + portions
+  }
+
   @check_before_last_orders()
   edit party = @room.party_to_edit(table)
   party.order(dish, portions, @belt.now)
@@ -71,6 +77,23 @@ pub fn Day.order(edit self, table: Size, dish: Dish, portions: Portions) -> Size
 // Returns how many plates of the dish the table is still waiting for. Any that are reserved beyond
 // that become ordinary.
 pub fn Day.cancel(edit self, table: Size, dish: Dish, portions: Portions) -> Size fails Refusal {
+  claim succeeds == (portions <= effects.requested_at(old self, table, dish))
+  claim if succeeds {
+    effects.tracks_requests(old self, :cancel(table, dish, portions), self)
+  }
+
+  claim if succeeds {
+    effects.keeps_times(old self, :cancel(table, dish, portions), self)
+  }
+
+  claim if succeeds {
+    effects.tracks_reservations(old self, :cancel(table, dish, portions), self)
+  }
+
+  claim if succeeds { effects.releases_surplus(old self, table, dish, self) }
+  claim @room.accounted_for() == (old @room).accounted_for()
+    and @belt.tallies == (old @belt).tallies
+
   still_requested = @room.cancel(table, dish, portions)
   @belt.release_beyond(table, dish, still_requested)
   still_requested
@@ -79,6 +102,7 @@ pub fn Day.cancel(edit self, table: Size, dish: Dish, portions: Portions) -> Siz
 // A flagged plate isn't refused, since the diner already has it.
 pub fn Day.take_plate(edit self, seat: Size, id: Int) -> Plate fails Refusal {
   claim succeeds == effects.can_take(old self, seat, id)
+  claim has_same_totals(old @room, @room)
   claim if succeeds {
     effects.dish_of(old @belt, id) == result.dish
       and @room.tables.size == (old @room).tables.size
@@ -151,6 +175,8 @@ fn Day.reservation(self, number: Size, dish: Dish, position: Size) -> Reservatio
 }
 
 pub fn Day.discard(edit self, id: Int) -> Plate fails Refusal {
+  claim if succeeds { effects.counts_plates(old @belt, :discard(id), @belt) }
+
   @belt.discard(@belt.position_of(id))
 }
 
@@ -171,7 +197,7 @@ pub fn Day.advance(edit self, time: Time) fails Refusal {
 
   claim only_flags_at_entrance(old @belt, @belt)
   claim @belt.tallies == (old @belt).tallies and @phase == old @phase
-  claim has_same_requests(old @room, @room)
+  claim has_same_requests(old @room, @room) and has_same_totals(old @room, @room)
 
   if time < @belt.now { fail Refusal.past }
   while @belt.now < time {
@@ -195,6 +221,9 @@ pub fn Day.close(edit self) fails Refusal {
   claim if succeeds {
     every place in @belt.positions { place is none }
   }
+
+  claim if succeeds { effects.counts_plates(old @belt, :close, @belt) }
+  claim if succeeds { effects.counts_requests(old @room, :close, @room) }
 
   if @phase is not :last_orders { fail Refusal.too_early }
   @room.clear()

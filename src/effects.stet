@@ -4,7 +4,7 @@ import ./belt { Belt, is_above_those_held, is_held, is_newest_reserved, Plate, r
 import ./day { Day, Phase }
 import ./menu { Dish }
 import ./protocol { Command }
-import ./room { Table }
+import ./room { Room, Table }
 
 pub spec fn phase_after(phase: Phase, command: Command) -> Phase {
   match command {
@@ -138,6 +138,19 @@ pub spec fn keeps_times(before: Day, command: Command, after: Day) -> Bool {
       }
     }
   }
+}
+
+// A request is counted as cancelled only by CANCEL, and as missed only when its party goes.
+pub spec fn counts_requests(before: Room, command: Command, after: Room) -> Bool {
+  cancelled = if command is :cancel(_, _, portions) { portions } else { 0 }
+  missed = match command {
+    :leave(number) if before.tables.get(number - 1) is some(table) => table.all_open()
+    :close => before.tables.sum(table => table.all_open())
+    else => 0
+  }
+
+  after.cancelled_requests == before.cancelled_requests + cancelled
+    and after.missed_requests == before.missed_requests + missed
 }
 
 spec fn waiting_for(table: Table, dish: Dish) -> Int {

@@ -60,6 +60,10 @@ pub spec fn Table.time_at(self, dish: Dish, place: Int) -> Int {
   if @party is some(party) { party.requests[Int(dish)].time_at(place) } else { 0 }
 }
 
+pub spec fn Table.all_open(self) -> Int {
+  if @party is some(party) { party.requests.sum(each => each.count) } else { 0 }
+}
+
 pub proof fn oldest_is_first(table: Table, dish: Dish) {
   claim every later in 0..table.requested(dish) {
     every earlier in 0..=later { table.time_at(dish, earlier) <= table.time_at(dish, later) }
@@ -88,6 +92,8 @@ pub type Room {
 pub Room is store.Row
 
 pub fn Room.new(sizes: TableSizes) -> Room {
+  claim result.accounted_for() == 0
+
   var tables = List<Table>()
   for index, seats in sizes {
     tables.push(Table { number: index + 1, first_seat: sizes[..index].sum() + 1, seats })
@@ -102,6 +108,13 @@ pub fn Room.requested(self, dish: Dish) -> Int { @tables.sum(table => table.requ
 // The same for claims, where a sum can't overflow.
 pub spec fn Room.open_requests(self, dish: Dish) -> Int {
   @tables.sum(table => table.requested(dish))
+}
+
+// The day's requests that are open, filled, missed or cancelled.
+pub spec fn Room.accounted_for(self) -> Int {
+  @tables.sum(table => table.all_open() + table.waits.filled)
+    + @missed_requests
+    + @cancelled_requests
 }
 
 pub fn Room.table(self, number: Size) -> read Table fails Refusal {
@@ -132,12 +145,16 @@ pub fn Room.serve(edit self, number: Size, dish: Dish, now: Time) fails Refusal 
     }
   }
 
+  claim has_same_totals(old self, self)
+
   ordered_at = @party_to_edit(number).eat(dish) else return
   @tables[number - 1].waits.add(now - ordered_at)
 }
 
 // Returns how many plates of the dish the table is still waiting for.
 pub fn Room.cancel(edit self, number: Size, dish: Dish, plates: Size) -> Size fails Refusal {
+  claim @accounted_for() == (old self).accounted_for()
+
   edit queue = @party_to_edit(number).requests[Int(dish)]
   if plates > queue.count { fail Refusal.not_requested }
   queue.cancel_newest(plates)
@@ -148,6 +165,8 @@ pub fn Room.cancel(edit self, number: Size, dish: Dish, plates: Size) -> Size fa
 
 // The party's open requests go with it.
 pub fn Room.leave(edit self, number: Size) -> Party fails Refusal {
+  claim @accounted_for() == (old self).accounted_for()
+
   party = @table_to_edit(number).party.take() else fail Refusal.empty_table
   @missed_requests += party.all_requested()
   party
@@ -155,6 +174,8 @@ pub fn Room.leave(edit self, number: Size) -> Party fails Refusal {
 
 pub fn Room.clear(edit self) {
   claim @tables.size == (old @tables).size and every table in @tables { table.party is none }
+  claim @accounted_for() == (old self).accounted_for()
+  claim @missed_requests == old @missed_requests + (old @tables).sum(table => table.all_open())
 
   for edit table in @tables {
     if table.party.take() is some(party) { @missed_requests += party.all_requested() }
@@ -165,6 +186,7 @@ pub fn Room.clear(edit self) {
 pub fn Room.watch(edit self, belt: Belt) {
   claim every dish in Dish.all { @open_requests(dish) == (old self).open_requests(dish) }
   claim has_same_requests(old self, self)
+  claim has_same_totals(old self, self)
 
   for edit table in @tables {
     has_new_plate = belt.on_offer_to(table.number, table.first_position()) is not none
@@ -193,4 +215,10 @@ fn Room.table_to_edit(edit self, number: Size) -> edit Table fails Refusal {
 pub spec fn has_same_requests(before: Room, after: Room) -> Bool {
   after.tables.size == before.tables.size
     and every i, table in before.tables { after.tables[i].party?.requests == table.party?.requests }
+}
+
+pub spec fn has_same_totals(before: Room, after: Room) -> Bool {
+  after.accounted_for() == before.accounted_for()
+    and after.missed_requests == before.missed_requests
+    and after.cancelled_requests == before.cancelled_requests
 }
