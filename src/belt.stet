@@ -219,16 +219,7 @@ pub fn Belt.release_beyond(edit self, table: Size, dish: Dish, keep: Size) {
       == if is_above_those_held(place, table, dish, self) { released(place) } else { place }
   }
 
-  while @count_reserved(table, dish) > keep {
-    invariant holds_no_more(old self, self)
-    invariant min((old self).plates_held(table, dish), keep) <= @plates_held(table, dish)
-    invariant @positions.size == (old @positions).size and every i, place in old @positions {
-      @positions[i]
-        == if is_above_those_held(place, table, dish, self) { released(place) } else { place }
-    }
-
-    @release_newest(table, dish)
-  }
+  while @count_reserved(table, dish) > keep { @release_newest(table, dish) }
 }
 
 pub fn Belt.hand_over(edit self, position: Size) -> Plate {

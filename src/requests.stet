@@ -44,7 +44,6 @@ pub fn Requests.fill_oldest(edit self) -> Time? {
   claim every place in 0..@count { @time_at(place) == (old self).time_at(place + 1) }
   claim if result is some(time) { time == (old self).time_at(0) } else { old @count == 0 }
 
-  proof in_order(self, @orders.size)
   oldest = try @orders.first()
   @count -= 1
   @filled += 1
@@ -57,7 +56,6 @@ pub fn Requests.cancel_newest(edit self, plates: Size) {
   claim @count == old @count - plates
   claim every place in 0..@count { @time_at(place) == (old self).time_at(place) }
 
-  proof in_order(self, @orders.size)
   @count -= plates
   if @count == 0 { return @orders.clear() }
   end = @filled + @count
