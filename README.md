@@ -159,8 +159,14 @@ The proofs start from a request that has been parsed, and from a day as the stor
 
 **Requests and last orders**
 - `ORDER` adds to its table's requests. `TAKE` fills one request of that table for that dish, if it has
-  one, and nobody else's. Otherwise a request ends only when its party leaves, or at closing.
+  one, and nobody else's. Otherwise a request ends only by `CANCEL`, when its party leaves, or at
+  closing.
+- While the restaurant is open, `CANCEL` is accepted just when the table has that many open requests for
+  the dish. It ends just that many, the newest, and nobody else's. It takes no plate off the belt.
 - A request has the clock's time at its `ORDER`, and keeps it while it's open. `TAKE` fills the oldest.
+- Every plate ordered in a day is open, filled, missed or cancelled, and just one of those. Only `CANCEL`
+  counts any as cancelled, and only `LEAVE` and `CLOSE` as missed. That's about the day's counts, and
+  it's only tested that the report shows them.
 - `LAST` is accepted at any time in the opening or service, and begins last orders. Then `SEAT` and
   `ORDER` are refused, and the only way on is `CLOSE`. `OPEN` can't replace a day that hasn't closed.
 
@@ -168,7 +174,8 @@ The proofs start from a request that has been parsed, and from a day as the stor
 - A table never has more plates of a dish reserved than it has open requests for that dish.
 - `MAKE ... FOR` reserves its plates until that table has one for each request, and reserves no others.
 - Leaving `TIME` aside, no report reserves a plate that's already on the belt. One is released just when
-  its party leaves, or its table takes some other plate and it's the highest-numbered of too many.
+  its party leaves, or its table takes some other plate or cancels, and it's among the highest-numbered
+  of too many. `CANCEL` releases no more than it has to.
 
 It's only tested which of a batch's plates are the reserved ones, and when time releases them.
 
@@ -196,12 +203,14 @@ adds up what several tables lack, how a tie in waits is broken, that the advice 
 - Parsing, which other reports are accepted, that `MAKE` takes any gaps in the kitchen and fills those
   that it names, and the rest of each reply. They're compared with a plain model (src/model.tests) over
   several days, with wide and part-filled tables and laps of up to 27 minutes. That covers the
-  appetites, the waste, the variety, the warnings, `SLOWEST`, the size of the opening display, exactly
-  which requests get a gap and in what order, and which are left waiting.
+  appetites, the waste, the variety, the warnings, `CANCELLED`, `SLOWEST`, the size of the opening
+  display, exactly which requests get a gap and in what order, and which are left waiting.
 - That the forecast is useful. The model doesn't have one. On simulated evenings with 40 seats, the
   advice wastes under two thirds as much as keeping the belt full when trade is slow, with a mean wait
-  of under 45 seconds, and keeps up when it's busy. On five busy evenings with 120 seats, where diners
-  leave other tables' stands alone, every order is filled within 20 minutes.
+  of under 45 seconds, and keeps up when it's busy. Over 30 busy evenings, the waste is under 2% of what's
+  eaten, and the worst seat's variety averages over 7. On each of them, those are under 4% and over 5.
+  On five busy evenings with 120 seats, where diners leave other tables' stands alone, every order is
+  filled within 20 minutes.
 - That a refused report changes nothing, and that a confirmed one survives a crash. Every kind of report
   is tried with a crash, a power loss or a failing disk at each write.
 - That a day saved before requests had times still opens, with its open requests at time 0, and
