@@ -134,7 +134,10 @@ A seat's variety is the number of different dishes that passed it in five minute
 time that someone sat there. Plates that were flagged, or reserved for another table, don't count.
 
 ## What's proved
-The proofs start from a request that has been parsed, and from a day as the store hands it over.
+These rules are about the server's picture of the restaurant, by its own clock. The steps around them
+are only tested: reading a line, laying out the tables at `OPEN`, keeping track of who sits where,
+saving the day and getting the reply back from the store, and dropping a refused report. A report
+that's called accepted here can still get `ERR down` if the disk fails.
 
 **Plates**
 - For each dish, the plates made are exactly those on the belt, taken or discarded. No plate is in two
@@ -147,15 +150,15 @@ The proofs start from a request that has been parsed, and from a day as the stor
   in front of their table, or that very plate has been within the last minute.
 
 **Flags**
-- No plate is past its life without a flag. Passing time flags a plate only if it wouldn't last
-  another lap, and the clock stops while that plate is at the kitchen's entrance.
-- In a day, only `TIME` moves the clock or the belt, or flags a plate. It's accepted unless it's for an
-  earlier time, and stops short only if a plate has just come in and been flagged.
-  Repeating it then always moves the clock on.
+- No plate is past its life without a flag. A flagged plate still circles until someone takes it off.
+- A plate is flagged only if it wouldn't last another lap, and the clock stops with that plate at the
+  kitchen's entrance.
+- In a day, only `TIME` moves the clock or the belt, or flags a plate.
+- While the restaurant is open, `TIME` is accepted unless it's for an earlier time. It stops short only
+  if a plate has just come in and been flagged, and repeating it then always moves the clock on.
 - The replies to `TIME` and `NEXT` list every flagged plate, with its number, dish, position and expiry.
   `NEXT` is never refused while the restaurant is open.
-- Each reply is handed to the connection whole. That supposes that the store gives back a change's
-  result as it is, and doesn't show that the terminal receives it.
+- Each reply that ends in `OK` is sent whole, though it may still be lost on the way to the terminal.
 
 **Requests and last orders**
 - `ORDER` adds to its table's requests. `TAKE` fills one request of that table for that dish, if it has
@@ -168,36 +171,41 @@ The proofs start from a request that has been parsed, and from a day as the stor
   counts any as cancelled, and only `LEAVE` and `CLOSE` as missed. That's about the day's counts, and
   it's only tested that the report shows them.
 - `LAST` is accepted at any time in the opening or service, and begins last orders. Then `SEAT` and
-  `ORDER` are refused, and the only way on is `CLOSE`. `OPEN` can't replace a day that hasn't closed.
+  `ORDER` are refused, so the open requests never grow, and the only way on is `CLOSE`.
+- `OPEN` can't replace a day that hasn't closed.
 
 **Reservations**
 - A table never has more plates of a dish reserved than it has open requests for that dish.
-- `MAKE ... FOR` reserves its plates until that table has one for each request, and reserves no others.
-- Leaving `TIME` aside, no report reserves a plate that's already on the belt. One is released just when
-  its party leaves, or its table takes some other plate or cancels, and it's among the highest-numbered
-  of too many. `CANCEL` releases no more than it has to.
+- `MAKE ... FOR` reserves its new plates until that table has one for each request.
+- When a party leaves, its plates are released. If a table takes some other plate or cancels, and so has
+  too many reserved, just the extra ones are released, highest-numbered first.
+- Apart from time passing, nothing else reserves or releases a plate.
 
-It's only tested which of a batch's plates are the reserved ones, and when time releases them.
+It's only tested which of a batch's plates are the reserved ones, and what time does to a reservation,
+such as ending it 60 seconds after the plate has gone past its table.
 
 **Advice**
-- Advice gives each plate a gap of its own in the kitchen, and has at most three plates of a dish.
-- If a table has ordered a dish and too few plates are coming, that dish is advised, unless the kitchen
-  has no gap or other requests fill them all. Up to three plates, it gets at least what any one table
-  lacks, and at least enough for the belt to hold a plate for every request.
-- After last orders, the open requests for a dish never grow, and advice has no more plates of it than
-  those requests.
-- Each plate that a table has ordered is advised, left waiting, or counted as coming, and just one of
-  those. A table's requests count as coming up to the number of plates that are reserved for it, or
-  are ordinary and unflagged and get to it before any other party. For all the tables, that's no more
-  than are on the belt unflagged.
-- No request is left waiting while a later one for its dish gets a gap. A later one for another dish
-  gets a gap only if three requests for the waiting one's dish have gaps.
-- The reply to `NEXT` has a `WAITING` line, with the count, for each table and dish that's left waiting.
 
-Apart from the last, these are about the advice as it's worked out. It's only tested that a batch
-adds up what several tables lack, how a tie in waits is broken, that the advice is written rightly as
-`MAKE` lines with their tables and waits, that the lines are in order, and that there are no other
-`WAITING` lines.
+Each rule is about a single `NEXT`. None promises that an order is filled, or limits the plates that are
+made for it over time: if a table lets its plate go by, another is advised.
+
+- Each advised plate has a gap of its own in the kitchen, and a dish gets three plates at most.
+- Each open request is advised, left waiting, or has a plate coming, and just one of those.
+- A plate is coming for one request at most, and never if it's flagged. A reserved plate is coming for
+  its own table, even once it has gone past. An ordinary one is coming for the first party that it's in
+  front of, or has yet to pass on this lap.
+- If a request has no plate coming, its dish is advised, unless the kitchen has no gap or other
+  requests fill them all.
+- Unless requests fill every gap, a dish gets a full batch of three, or else enough to cover what any one
+  table lacks and to put a plate on the belt for every request. That it covers what several tables lack
+  together is only tested.
+- After last orders, `NEXT` advises no more plates of a dish than there are open requests for it.
+- A waiting request never loses a gap to a later request for the same dish. It loses one to a later
+  request for another dish only if three requests for its own dish have gaps.
+- The reply has a `WAITING` line, with the count, for each table and dish that's left waiting.
+
+It's only tested that the reply's `MAKE` lines say what was worked out, that it has no extra `WAITING`
+lines, that its lines are in order, and how a tie in waits is broken.
 
 ## What's only tested
 - Parsing, which other reports are accepted, that `MAKE` takes any gaps in the kitchen and fills those
