@@ -147,3 +147,33 @@ test "a table that cancels gives up its highest-numbered plates, and they stay o
     OK time 0 plates 5
     """
 }
+
+test "a plate can be reported where it is, just after its gap has left the kitchen" {
+  var chef = Terminal.after(["OPEN 2", "SEAT 1 2", "ORDER 1 eel", "TIME 12"])
+  expect chef.send("MAKE eel 13") == "ERR not_in_kitchen"  // That gap hasn't been in the kitchen.
+  expect chef.send("MAKE eel 12 FOR 1") == "OK plates 1"
+  expect chef.send("BELT").starts_with("PLATE 1 eel at 12 expires 2704 for table 1\n")
+  expect chef.send("MAKE tuna 12") == "ERR occupied"
+  expect chef.send("TAKE 1 1") == "OK taken eel"
+  chef.run("TIME 100")
+  expect chef.send("MAKE tuna 14") == "ERR not_in_kitchen"  // The belt ends at 13.
+}
+
+test "a plate that's reported late counts as made when its gap left the kitchen" {
+  var chef = Terminal.after(["OPEN 2 20", "SEAT 1 2", "ORDER 1 eel", "TIME 103"])
+  expect chef.send("MAKE eel 9 25") == "ERR not_in_kitchen"
+  expect chef.send("MAKE eel 24 FOR 1") == "OK plates 1"  // It moved on from table 1 at 60.
+
+  var later = copy chef
+  chef.run("TIME 119")
+  expect chef.send("BELT").starts_with("PLATE 1 eel at 28 expires 2744 for table 1\n")
+  expect chef.send("TAKE 1 1") == "OK taken eel"
+  later.run("TIME 120")
+  expect later.send("BELT").starts_with("PLATE 1 eel at 29 expires 2744\n")
+  expect later.send("TAKE 1 1") == "ERR out_of_reach"
+}
+
+test "a plate that's reported late on the longest belt is still flagged before it expires" {
+  var chef = Terminal.after(["OPEN 200", "TIME 63", "MAKE tuna 24"])
+  expect chef.send("TIME 1804") == "FLAG 1 tuna at 0 expires 1804\nOK time 1604 short of 1804"
+}
