@@ -160,9 +160,9 @@ pub fn Belt.position_of(self, id: Int) -> Size fails Refusal {
 pub fn Belt.make(edit self, dish: Dish, position: Size, reservation: Reservation?) -> Plate
     fails Refusal {
   // A position never gets a second plate, and no other plate is disturbed.
-  claim succeeds == (position < kitchen_size and (old @positions)[position] is none)
+  claim succeeds == (old self).can_be_filled(position)
   claim if succeeds { @positions[position] == result and result.dish == dish }
-  claim if succeeds { result.made_at == @now and result.flagged_at is none }
+  claim if succeeds { @is_new_at(position, result) }
   claim only_differs_at(position, old @positions, @positions)
   claim every i in 0..dish_count {
     @tallies[i].taken == (old @tallies)[i].taken
@@ -298,6 +298,22 @@ pub spec fn Belt.traced_back(self, position: Int, then: Int) -> Int {
   (position - (@now / 4 - then / 4)).floor_mod(@positions.size)
 }
 
+// There's a gap here, and it's in the kitchen or was at some second of the day's last minute.
+spec fn Belt.can_be_filled(self, position: Int) -> Bool {
+  @positions.get(position) is some(none)
+    and any then in max(@now - 60, 0)..@now + 1 { position - (@now / 4 - then / 4) < 10 }
+}
+
+// In the kitchen a plate is made now. Past it, it was made as its gap reached position 10.
+spec fn Belt.is_new_at(self, position: Int, plate: Plate) -> Bool {
+  plate.flagged_at is none
+    and if position < 10 {
+      plate.made_at == @now
+    } else {
+      plate.made_at % 4 == 0 and position - (@now / 4 - plate.made_at / 4) == 10
+    }
+}
+
 // Tracing a plate back gives where it really was: that starts as where it is, and passing time
 // never changes it.
 pub proof fn tracing_back_is_true(before: Belt, position: Size, then: Time) {
@@ -369,8 +385,8 @@ spec fn only_differs_at(position: Int, before: [Plate?], after: [Plate?]) -> Boo
   after.size == before.size and every i in 0..before.size { i == position or after[i] == before[i] }
 }
 
-// No time has passed. A plate may have been taken off or released, or a fresh one put in a gap in
-// the kitchen.
+// No time has passed. A plate may have been taken off or released, or a new one put in a gap that's
+// in the kitchen or has just left it.
 pub spec fn stands_still(before: Belt, after: Belt) -> Bool {
   after.now == before.now
     and after.positions.size == before.positions.size
@@ -378,10 +394,7 @@ pub spec fn stands_still(before: Belt, after: Belt) -> Bool {
       if place is some(plate)
           and place != before.positions[i]
           and place != released(before.positions[i]) {
-        i < kitchen_size
-          and before.positions[i] is none
-          and plate.made_at == after.now
-          and plate.flagged_at is none
+        before.can_be_filled(i) and after.is_new_at(i, plate)
       }
     }
 }

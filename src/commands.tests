@@ -303,6 +303,35 @@ test "at every second of a reserved plate's first laps, BELT says rightly whethe
   }
 }
 
+type NearKitchen = Int where 0 <= it < 28
+
+// These rooms have belts of 12 to 58 positions, so on some a gap is back within the minute.
+test "wherever and whenever a plate is reported, it goes on as if it had been reported in time" (
+  room: SmallRoom,
+  position: NearKitchen,
+  reported_at: Pause,
+) {
+  sizes = room.map(size => Int(size))
+  tables = List.filled_by(sizes.size, index => index + 1)
+  owner = each(1, sizes.size)
+  var chef = Terminal {}, model = Model {}
+  seatings = tables.map(table => Report.arrive(table, 1))
+  ending: List<Report> = [
+    :order(owner, :eel, 1),
+    :time(reported_at),
+    :make_for(owner, :eel, [position]),
+  ]
+  for report in [Report.open(sizes)] + seatings + ending { play(edit model, edit chef, report) }
+  for time in reported_at..reported_at + 130 {
+    play(edit model, edit chef, :time(time))
+    check_listings(model, edit chef)
+    for table in tables {
+      var trial = copy chef, expected = copy model
+      play(edit expected, edit trial, :pick_up(model.first_seat(table), 1))
+    }
+  }
+}
+
 type Orders = List<(Seat, Choice, Portions)> where it.size <= 8
 
 // Each table takes every plate that isn't on another table's stand.

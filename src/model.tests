@@ -91,6 +91,7 @@ pub data Model {
   now: Int = 0,
   plates: List<Plate> = [],
   parties: List<Party> = [],
+  left_kitchen_at: Map<Int, Int> = Map(),    // when each slat last did
   sightings: Map<(Int, Item), Int> = Map(),  // when each dish last came to each position
   samples: Map<Int, List<Int>> = Map(),      // each seat's variety, at each step that it was in use
   waits: Map<Int, List<Int>> = Map(),        // each table's, for the requests that were filled
@@ -121,6 +122,9 @@ pub fn Model.table_facing(self, position: Int) -> Int {
 pub fn Model.position(self, plate: Plate) -> Int {
   (plate.start + @now / 4 - plate.made_at / 4) % @belt_size()
 }
+
+// The belt is made of slats, each numbered by where it was at opening.
+fn Model.slat_at(self, position: Int) -> Int { (position - @now / 4).floor_mod(@belt_size()) }
 
 // The plates on the belt, in order from the kitchen's entrance.
 pub fn Model.belt(self) -> List<Plate> {
@@ -222,10 +226,21 @@ fn Model.find_party(self, table: Int) -> Int {
 }
 
 fn Model.make(edit self, item: Item, position: Int) -> Int {
-  refuse_if(position >= 10, "not_in_kitchen")
+  refuse_if(position >= @belt_size(), "not_in_kitchen")
+  var plate = Plate { id: @plates.size + 1, item, made_at: @now, start: position }
+  if position >= 10 {
+    plate.start = 10
+    plate.made_at = @left_kitchen_at.get(@slat_at(position))
+      else fail Refused { word: "not_in_kitchen" }
+    refuse_if(@now - plate.made_at >= 60, "not_in_kitchen")
+    for table in 1..@table_facing(position) {
+      plate.moved_on_at[table] = plate.made_at + 8 * @sizes[..table].sum()
+    }
+  }
+
   refuse_if(@id_at(position) != 0, "occupied")
-  @plates.push(Plate { id: @plates.size + 1, item, made_at: @now, start: position })
-  @plates.size
+  @plates.push(plate)
+  plate.id
 }
 
 fn Model.make_for(edit self, table: Int, item: Item, positions: [Int]) -> Text {
@@ -234,7 +249,9 @@ fn Model.make_for(edit self, table: Int, item: Item, positions: [Int]) -> Text {
   var warnings = ""
   for id in ids {
     if @reserved(table, item).size < @requested(table, item) {
-      @plates[id - 1].reserved_for = table
+      edit plate = @plates[id - 1]
+      plate.reserved_for = table
+      if plate.moved_on_at.get(table) is some(at) { plate.seconds_past_its_table = @now - at }
     } else {
       warnings.add("WARN plate {id} is not reserved\n")
     }
@@ -317,6 +334,7 @@ fn Model.age_reservations(edit self) {
 }
 
 fn Model.note_departures(edit self) {
+  @left_kitchen_at[@slat_at(10)] = @now
   for table in 1..=@sizes.size {
     id = @id_at((10 + 2 * @sizes[..table].sum()) % @belt_size())
     if id == 0 { continue }

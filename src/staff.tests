@@ -37,8 +37,13 @@ fn some_report(model: Model, edit rng: Rng) -> Report {
   }
 }
 
+// Most of these are in the kitchen. The others left it up to 68 seconds ago.
 fn some_positions(edit rng: Rng) -> List<Int> {
-  List.filled_by(1 + rng.below(3), _ => rng.below(11))
+  List.filled_by(1 + rng.below(3), _ => if rng.below(5) > 0 {
+    rng.below(10)
+  } else {
+    10 + rng.below(17)
+  })
 }
 
 // Most of these are for a dish that the table has ordered.
