@@ -22,6 +22,8 @@ None.
 11. An accepted `CANCEL` ends just the number of requests that it names, for that table and dish alone.
     Every other request stays open, and keeps its time.
 12. Every plate ordered in a day is open, filled, missed or cancelled, and just one of those.
+13. A new plate only goes in a gap that's in the kitchen or left it within the last minute, and it's
+    still flagged before it expires.
 
 ## Other rules
 - The menu, each dish's life and cost, and the belt's speed are fixed in the program.
@@ -32,6 +34,9 @@ None.
   lost reply to `TIME`, ask `NEXT` before repeating it. There's no warning before a plate comes in.
 - A flagged plate keeps its place and its flag until it's reported as discarded or taken.
 - Diners sit from a table's first seat on. A table has one party at a time.
+- A gap that has left the kitchen need only be empty when `MAKE` is reported. Variety and appetites count
+  its plate only as the belt moves after that. On a short belt, a gap that's back in the kitchen is like
+  any other there, so its plate counts as made now.
 - `MAKE ... FOR` reserves its plates in the order named, until the table has one for each open request
   of the dish. Ordinary plates on their way don't lower that number, and a free table gets none. An
   unknown table is refused before any position is looked at.

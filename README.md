@@ -96,7 +96,7 @@ can be sent back as it is. A reply's last line begins with `OK`, or is `ERR word
 | `CANCEL table dish [plates]` | A table takes back its newest open requests for a dish, even after last orders. If it has too few, the reply is `ERR not_requested`, and none is cancelled |
 | `TAKE seat plate` | A diner took a plate that's in front of their table, or moved on from it less than 60 seconds ago by the server's clock. Report the time first |
 | `NEXT` | What to make, for which gaps, and what's still owed. It changes nothing |
-| `MAKE dish position ... [FOR table]` | The chef filled these gaps in the kitchen. The reply has the plates' numbers. `FOR` reserves them for that table |
+| `MAKE dish position ... [FOR table]` | The chef filled these gaps, which are in the kitchen or left it less than 60 seconds ago by the server's clock. The reply has the plates' numbers. `FOR` reserves them for that table |
 | `DISCARD plate` | A plate was thrown away. `TIME` and `NEXT` list the ones to throw away as `FLAG` |
 | `LAST`, `CLOSE` | Call last orders, and then close and get the report |
 | `BELT`, `TABLES`, `REPORT`, `MENU`, `HELP` | Look at the plates, the appetites and requests, the day so far, the dishes or this list |
@@ -112,6 +112,11 @@ three plates of a dish at most. A dish's lines come together: one for each table
 plates that nobody ordered. A request needs no gap if a plate is coming for it. A reserved plate is
 coming for its own table, and an ordinary, unflagged one only for the first party that it's in front
 of, or has yet to pass on this lap.
+
+In `MAKE`, name the position that the plate has now, even if `NEXT` advised another before the belt moved.
+Past the kitchen, that can be 10 to 24, if the belt has it and the gap has come from the kitchen since
+`OPEN`. Any other gets `ERR not_in_kitchen`. Such a plate counts as made when its gap reached position 10,
+for its expiry, a late `TAKE` and the end of its reservation. `NEXT` advises only gaps in the kitchen.
 
 `FOR` reserves plates in the order named, until the table has one for each open request of the dish.
 Any others are ordinary, and get `WARN plate N is not reserved`. `BELT` ends a reserved plate's line
@@ -142,7 +147,8 @@ that's called accepted here can still get `ERR down` if the disk fails.
 **Plates**
 - For each dish, the plates made are exactly those on the belt, taken or discarded. No plate is in two
   places, and moving the belt loses none.
-- A new plate only ever goes in a gap in the kitchen, and never where there's one already.
+- A new plate only ever goes in a gap that's in the kitchen or left it within the last minute, and never
+  where there's one already. Past the kitchen, it counts as made when its gap reached position 10.
 - `MAKE` counts its plates as made. `TAKE` and `DISCARD` remove just the plate that they name, and count
   it as taken or discarded. `CLOSE` counts what's left as discarded, and no other report in a day
   changes a count.
@@ -208,7 +214,7 @@ It's only tested that the reply's `MAKE` lines say what was worked out, that it 
 lines, that its lines are in order, and how a tie in waits is broken.
 
 ## What's only tested
-- Parsing, which other reports are accepted, that `MAKE` takes any gaps in the kitchen and fills those
+- Parsing, which other reports are accepted, that `MAKE` takes any gaps that are allowed and fills those
   that it names, and the rest of each reply. They're compared with a plain model (src/model.tests) over
   several days, with wide and part-filled tables and laps of up to 27 minutes. That covers the
   appetites, the waste, the variety, the warnings, `CANCELLED`, `SLOWEST`, the size of the opening

@@ -4,6 +4,9 @@ import ./layout { kitchen_size, SeatCount, step_seconds, Time }
 import ./menu { ByDish, Dish, dish_count }
 import ./refusal { Refusal }
 
+// A plate can be reported until this long after its gap has left the kitchen.
+const late_make_seconds = 60
+
 pub data Reservation { table: Size, ends_at: Size }
 
 // A flag tells the chef to take the plate off. It's never removed.
@@ -110,7 +113,7 @@ fn is_reserved(place: Plate?, table: Size, dish: Dish, now: Time) -> Bool {
   place is some(plate) and plate.dish == dish and plate.reserved_for(now) == table
 }
 
-// When the belt will have moved on by this many positions.
+// When the belt will have moved on by this many positions. They may be negative.
 pub fn Belt.time_after(self, steps: Int) -> Int { (@now / step_seconds + steps) * step_seconds }
 
 // Whether the plate here will get through its next visit to the kitchen without a flag.
@@ -156,7 +159,16 @@ pub fn Belt.position_of(self, id: Int) -> Size fails Refusal {
   @positions.find_where(place => place?.id == id) else fail Refusal.no_such_plate
 }
 
-// Puts a new plate in a gap in the kitchen.
+// When a plate that's reported here counts as made. Past the kitchen, that's when its gap left.
+pub fn Belt.time_made(self, position: Size) -> Time fails Refusal {
+  if position < kitchen_size { return @now }
+  if position >= @positions.size { fail Refusal.not_in_kitchen }
+  left_at = @time_after(kitchen_size - position)
+  if left_at <= 0 or @now - left_at >= late_make_seconds { fail Refusal.not_in_kitchen }
+  left_at
+}
+
+// Puts a new plate in a gap that's in the kitchen, or has just left it.
 pub fn Belt.make(edit self, dish: Dish, position: Size, reservation: Reservation?) -> Plate
     fails Refusal {
   // A position never gets a second plate, and no other plate is disturbed.
@@ -171,10 +183,10 @@ pub fn Belt.make(edit self, dish: Dish, position: Size, reservation: Reservation
 
   claim if fails { identical(self, old self) }
 
-  if position >= kitchen_size { fail Refusal.not_in_kitchen }
+  made_at = @time_made(position)
   if @positions[position] is not none { fail Refusal.occupied }
   @last_id += 1
-  plate = Plate { id: @last_id, dish, made_at: @now, reservation }
+  plate = Plate { id: @last_id, dish, made_at, reservation }
   @positions[position] = plate
   @tallies[Int(dish)].made += 1
   plate

@@ -168,7 +168,7 @@ pub fn Day.make(edit self, dish: Dish, position: Size, table: Size? = none) -> P
 // Returns none if the table already has a plate reserved for each of its requests.
 fn Day.reservation(self, number: Size, dish: Dish, position: Size) -> Reservation? fails Refusal {
   table = @room.table(number)
-  if position >= layout.kitchen_size { fail Refusal.not_in_kitchen }
+  _ = @belt.time_made(position)  // This refuses a position that's too large to work with.
   if @belt.count_reserved(number, dish) >= table.requested(dish) { return none }
   moves_on_at = @belt.time_after(table.end_position() - position)
   Reservation { table: number, ends_at: moves_on_at + hold_seconds }
