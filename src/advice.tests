@@ -213,3 +213,65 @@ test "a dish that's cancelled and ordered again starts a new wait" {
     OK last_orders plates 2
     """
 }
+
+// Table 1's two eels move on from it at 20 and 24, and the lap takes 376 seconds.
+fn after_eels_go_by(time: Int) -> Terminal {
+  Terminal.after([
+    "OPEN 2 40",
+    "SEAT 1 2",
+    "ORDER 1 eel 2",
+    "LAST",
+    "MAKE eel 9 8 FOR 1",
+    "TIME {time}",
+  ])
+}
+
+test "NEXT warns of each reserved plate that a table has let go by, once its minute is up" {
+  var chef = after_eels_go_by(79)
+  expect chef.send("NEXT") == "OK last_orders plates 0"
+  chef.run("TIME 80")
+  expect chef.send("NEXT")
+    == "MAKE eel 9 FOR 1 # waited 80\nWARN table 1 let 1 eel go by\nOK last_orders plates 1"
+  chef.run("TIME 84")
+  expect chef.send("NEXT")
+    == "MAKE eel 9 8 FOR 1 # waited 84\nWARN table 1 let 2 eel go by\nOK last_orders plates 2"
+}
+
+test "the warning ends when the table has no open request for the dish" {
+  var chef = after_eels_go_by(84)
+  for request in ["CANCEL 1 eel", "MAKE eel 9 FOR 1"] { chef.run(request) }
+  expect chef.send("NEXT") == "WARN table 1 let 2 eel go by\nOK last_orders plates 0"
+  chef.run("CANCEL 1 eel")
+  expect chef.send("NEXT") == "OK last_orders plates 0"
+}
+
+test "the warning ends when the table takes the dish" {
+  var chef = after_eels_go_by(84)
+  for request in ["MAKE eel 9 FOR 1", "TIME 88", "TAKE 1 3"] { chef.run(request) }
+  expect chef.send("NEXT") == "MAKE eel 9 FOR 1 # waited 88\nOK last_orders plates 1"
+}
+
+test "a reserved plate that's flagged within its minute is counted as gone by, once" {
+  var chef = Terminal.after([
+    "OPEN 199 1", "SEAT 2 1", "ORDER 2 tuna", "LAST", "MAKE tuna 9 FOR 2", "TIME 1604",
+  ])
+  ending = "\nWARN table 2 let 1 tuna go by\nOK last_orders plates 1"
+  expect chef.send("NEXT").ends_with(ending)
+  chef.run("TIME 1700")
+  expect chef.send("NEXT").ends_with(ending)
+}
+
+test "an order that's remade again and again is warned of from the second plate on" {
+  var chef = Terminal.after(["OPEN 1 1 1 1 2 2 4 4 4 4 6 6 2 2", "SEAT 1 1", "ORDER 1 eel", "LAST"])
+  var made = 0
+  for time in 0..1_800 by 4 {
+    chef.run("TIME {time}")
+    reply = chef.send("NEXT")
+    if not reply.starts_with("MAKE") { continue }
+    expect reply.contains("\nWARN table 1 let {made} eel go by\n") == (made > 0)
+    chef.run(reply.lines()[0])
+    made += 1
+  }
+
+  expect made == 15
+}

@@ -245,6 +245,23 @@ test "reservations and waits survive a power failure" {
   })
 }
 
+test "the count of plates that a table has let go by survives a power failure" {
+  with_server(() => {
+    _ = set_up([
+      :open([2, 40]),
+      :arrive(1, 2),
+      :order(1, :eel, 2),
+      :last_orders,
+      :make_for(1, :eel, [9, 8]),
+      :time(84),
+    ])
+    power_loss()
+    start([])
+    expect ask("after", "NEXT")
+      == "MAKE eel 9 8 FOR 1 # waited 84\nWARN table 1 let 2 eel go by\nOK last_orders plates 2"
+  })
+}
+
 test "a cancellation survives a power failure, and is neither filled nor missed" {
   with_server(() => {
     _ = set_up([
