@@ -73,8 +73,9 @@ fn check_dish(batches: [Batch], requests: [Request], now: Int) {
   }
 }
 
-// The model says exactly what's made for requests, which are left waiting, and how much is made for
-// the opening display. It has no forecast, so it leaves open what else is made in service.
+// The model says exactly what's made for requests, which are left waiting or warned of, and how
+// much is made for the opening display. It has no forecast, so it leaves open what else is made in
+// service.
 fn check_batches(model: Model, edit chef: Terminal) {
   if model.phase is :closed { return }
   reply = chef.send("NEXT")
@@ -85,6 +86,7 @@ fn check_batches(model: Model, edit chef: Terminal) {
     == model.flag_lines()
       + make_lines.map(line => "{line}\n").join("")
       + model.waiting_lines()
+      + model.warning_lines()
       + "OK {model.phase.name} plates {positions.size}"
   expect positions == model.gaps().first_items(positions.size)
 
@@ -284,7 +286,22 @@ test "the server agrees with a plain model once reserved plates have been cancel
   compare_steps(start + [Step.pause(pause), :cancel(2, 1, cancelled)] + steps)
 }
 
-test "at every second of a reserved plate's first laps, BELT says rightly whether it still is" (
+type Rounds = List<(Seat, Choice, Gap, Pause)> where it.size <= 10
+
+// Nor do they often let several tables' plates go by.
+test "the server agrees with a plain model once reserved plates have gone by" (
+  rounds: Rounds,
+  steps: Steps,
+) {
+  var start: List<Step> = [:arrive(3), :arrive(2), :arrive(1)]
+  for (table, choice, gap, pause) in rounds {
+    start += [Step.order(table, choice), :make_for(table, choice, gap), :pause(pause)]
+  }
+
+  compare_steps(start + steps)
+}
+
+test "at every second of a reserved plate's first laps, BELT and NEXT say whether it still is" (
   room: SmallRoom,
   gap: Gap,
   made_at: Pause,
@@ -300,7 +317,33 @@ test "at every second of a reserved plate's first laps, BELT says rightly whethe
   for time in made_at..made_at + 4 * model.belt_size() + 70 {
     play(edit model, edit chef, :time(time))
     expect chef.send("BELT") == model.belt_reply()
+    check_batches(model, edit chef)
   }
+}
+
+type LastSeats = Int where 1 <= it <= 10
+
+// Only a lap this long has a plate flagged on its first. That's 8 to 80 seconds after it has moved
+// on from table 2, and just as it moves on from table 3.
+test "a reserved plate is counted once, whether its flag or the end of its minute comes first" (
+  seats: LastSeats,
+  pauses: [Pause; 4],
+) {
+  table = each(2, 3)
+  var chef = Terminal {}, model = Model {}
+  start: List<Report> = [
+    :open([150, 1, seats]),
+    :arrive(table, 1),
+    :order(table, :tuna, 3),
+    :make_for(table, :tuna, [9, 8]),
+    :time(1_200),
+  ]
+  for report in start { play(edit model, edit chef, report) }
+  for pause in pauses.list() + [70, 70, 70] {
+    _ = compare(edit model, edit chef, :time(model.now + pause))
+  }
+
+  expect chef.send("NEXT").contains("WARN table {table} let 2 tuna go by\n")
 }
 
 type NearKitchen = Int where 0 <= it < 28
