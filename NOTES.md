@@ -52,7 +52,7 @@ None.
 - An order is for 1 to 1,000 plates, and adds to the table's earlier ones. Requests that are open when
   a party leaves, or at closing, are reported as missed.
 - `CANCEL` ends a table's newest requests for the dish, even if plates have been made for them. It takes
-  no plate off the belt, and doesn't reset the count of plates that the party has let go by.
+  no plate off the belt, and doesn't reset the count of passing plates by which appetite fades.
 - The approaching gaps, which the advice fills, are those that are moving through the kitchen.
 - A reserved plate is coming for its own table, even once it has gone past. An ordinary, unflagged plate
   is coming only for the first party that it's in front of, or has yet to pass on this lap, whether or
@@ -84,6 +84,7 @@ None.
   however long they waited.
 - In a day that was saved before waits were kept, the open requests count as ordered at time 0, and
   those already filled aren't in `SLOWEST`. One that was saved before `CANCEL` has none cancelled.
+  One that was saved before `NEXT` had `WARN` lines counts only the reservations that end from then on.
 - A line that's blank, or has only a comment, gets no reply. A comment may be in any encoding.
 - The server closes a connection after an unknown command, a line of over 1,024 bytes, 30 silent
   minutes, or `ERR down`.

@@ -11,7 +11,7 @@ waited longest, and the seats that saw the least variety.
 
 Connect with any line client, such as `nc 127.0.0.1 7311`. There's no sign-in, so listen only where
 the restaurant's own terminals can reach. They all share one restaurant, which is saved in the data
-folder. A build from before `CANCEL` can't open what this one has saved.
+folder. A build whose `NEXT` has no `WARN` lines can't open what this one has saved.
 
 ## A short day
 The lines after `>` are the terminal's.
@@ -105,6 +105,11 @@ can be sent back as it is. A reply's last line begins with `OK`, or is `ERR word
 ordered plates that aren't coming on the belt and got no gap in this advice. Those are by table, and
 then in the menu's order. `plates` in the last line counts only what's to be made, so `plates 0`
 doesn't mean that everyone has been served. To make a gap, discard a plate in the kitchen.
+
+Just before its `OK`, `NEXT` has a line such as `WARN table 1 let 2 eel go by`, by table and then in the
+menu's order, so that someone can ask the table. It counts the party's reserved plates of that dish
+that became ordinary because their 60 seconds ran out, or by a flag. The count returns to zero when the
+party takes that dish, or has no open request for it. It doesn't change the advice.
 
 Ordered plates get gaps first, by longest wait, then lowest table number, then the menu's order, with
 three plates of a dish at most. A dish's lines come together: one for each table, such as
@@ -228,7 +233,8 @@ lines, that its lines are in order, and how a tie in waits is broken.
 - That a refused report changes nothing, and that a confirmed one survives a crash. Every kind of report
   is tried with a crash, a power loss or a failing disk at each write.
 - That a day saved before requests had times still opens, with its open requests at time 0, and
-  that one saved before `CANCEL` opens with none cancelled.
+  that one saved before `CANCEL` opens with none cancelled. One saved before `NEXT` had `WARN` lines
+  opens with no plate counted as gone by.
 - That after `ERR down` or a lost reply, a query shows whether that report counted, even on a slow disk.
 - That reports from several terminals at once act as if they came one at a time.
 - That no request panics. Indexes and sums that the compiler couldn't prove are checked at run time,

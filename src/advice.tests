@@ -67,7 +67,8 @@ test "a reserved plate is coming for its table until it's released, even once it
     Terminal.after(["OPEN 2 2 8", "SEAT 2 2", "ORDER 2 eel", "MAKE eel 9 FOR 2", "LAST", "TIME 95"])
   expect chef.send("NEXT") == "OK last_orders plates 0"
   chef.run("TIME 96")
-  expect chef.send("NEXT") == "MAKE eel 9 FOR 2 # waited 96\nOK last_orders plates 1"
+  expect chef.send("NEXT")
+    == "MAKE eel 9 FOR 2 # waited 96\nWARN table 2 let 1 eel go by\nOK last_orders plates 1"
 }
 
 test "a plate that's flagged, or will be before it's back, doesn't count for a request" {

@@ -30,6 +30,14 @@ pub fn Plate.reserved_for(self, now: Time) -> Size? {
   if @is_flagged() or now >= reservation.ends_at { none } else { reservation.table }
 }
 
+// The table that the plate was reserved for at `then`, if time or a flag has made it ordinary
+// since.
+pub fn Plate.lapsed_since(self, then: Time, now: Time) -> Size? {
+  reservation = try @reservation
+  ended_at = min(reservation.ends_at, @flagged_at else reservation.ends_at)
+  if then < ended_at <= now { reservation.table } else { none }
+}
+
 // What has become of one dish's plates.
 pub data Tally { made: Size = 0, taken: Size = 0, discarded: Size = 0 }
 

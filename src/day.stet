@@ -200,6 +200,7 @@ pub fn Day.advance(edit self, time: Time) fails Refusal {
   claim has_same_requests(old @room, @room) and has_same_totals(old @room, @room)
 
   if time < @belt.now { fail Refusal.past }
+  started_at = @belt.now
   while @belt.now < time {
     invariant every place in @belt.positions {
       if place is some(plate) { (old @belt).positions.has(plate) }
@@ -207,8 +208,10 @@ pub fn Day.advance(edit self, time: Time) fails Refusal {
 
     has_flagged = @belt.tick()
     if @belt.now % layout.step_seconds == 0 { @room.watch(@belt) }
-    if has_flagged { return }
+    if has_flagged { break }
   }
+
+  @room.note_lapses(@belt, started_at)
 }
 
 pub fn Day.call_last_orders(edit self) fails Refusal {

@@ -241,7 +241,8 @@ test "reservations and waits survive a power failure" {
       expect listings("after") == model.listings()
     }
 
-    expect ask("after", "NEXT") == "MAKE eel 9 8 FOR 2 # waited 101\nOK last_orders plates 2"
+    expect ask("after", "NEXT")
+      == "MAKE eel 9 8 FOR 2 # waited 101\nWARN table 2 let 1 eel go by\nOK last_orders plates 2"
   })
 }
 

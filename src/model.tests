@@ -542,7 +542,9 @@ pub fn Model.warning_lines(self) -> Text {
   for party in @parties.sorted_by(party => party.table) {
     for item in Item.all {
       plates = party.gone_by.count(each => each == item)
-      if plates > 0 { lines.add("WARN table {party.table} let {plates} {item.name} go by\n") }
+      if plates > 0 {
+        lines.add("WARN table {party.table} let {plates} {item.name} go by\n")
+      }
     }
   }
 

@@ -18,6 +18,8 @@ pub data Party {
   eaten: ByDish<Size> = [0; dish_count],
   requests: ByDish<Requests> = [no_requests; dish_count],  // ordered, and not yet taken
   passed_up: Size = 0,  // plates that have come by since they last took or ordered one
+  // Their reserved plates that lapsed, since they last took the dish or had no request for it.
+  let_go_by: ByDish<Size> = [0; dish_count],
 }
 
 pub Party is store.Row {
@@ -58,6 +60,7 @@ pub fn Party.order(edit self, dish: Dish, portions: Portions, now: Time) {
 // Any plate of a dish fills the oldest request for it. Returns when that was ordered.
 pub fn Party.eat(edit self, dish: Dish) -> Time? {
   @eaten[Int(dish)] += 1
+  @let_go_by[Int(dish)] = 0
   @passed_up = 0
   @requests[Int(dish)].fill_oldest()
 }

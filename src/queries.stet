@@ -38,7 +38,23 @@ fn advice_lines(day: Day) -> List<Text> fails Refusal {
   batches =
     suggestions.chunks_by(each => each.pick.line()).map(batch => batch_line(batch, day.belt.now))
   waiting = waiting_lines(advice.left_waiting(day, suggestions))
-  flag_lines(day.belt) + batches + waiting + ["OK {day.phase.name} plates {suggestions.size}"]
+  ending = "OK {day.phase.name} plates {suggestions.size}"
+  flag_lines(day.belt) + batches + waiting + warning_lines(day.room.tables) + [ending]
+}
+
+fn warning_lines(tables: [Table]) -> List<Text> {
+  var lines = List<Text>()
+  for table in tables {
+    party = table.party else continue
+    for dish in Dish.all {
+      plates = party.let_go_by[Int(dish)]
+      if plates > 0 {
+        lines.push("WARN table {table.number} let {plates} {dish.name} go by")
+      }
+    }
+  }
+
+  lines
 }
 
 fn waiting_lines(waiting: [ByDish<Size>]) -> List<Text> {

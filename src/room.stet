@@ -155,10 +155,12 @@ pub fn Room.serve(edit self, number: Size, dish: Dish, now: Time) fails Refusal 
 pub fn Room.cancel(edit self, number: Size, dish: Dish, plates: Size) -> Size fails Refusal {
   claim @accounted_for() == (old self).accounted_for()
 
-  edit queue = @party_to_edit(number).requests[Int(dish)]
+  edit party = @party_to_edit(number)
+  edit queue = party.requests[Int(dish)]
   if plates > queue.count { fail Refusal.not_requested }
   queue.cancel_newest(plates)
   still_requested = queue.count
+  if still_requested == 0 { party.let_go_by[Int(dish)] = 0 }
   @cancelled_requests += plates
   still_requested
 }
@@ -199,6 +201,16 @@ pub fn Room.watch(edit self, belt: Belt) {
 
       if table.has_diner_in(seat) { view.sample(belt.now) }
     }
+  }
+}
+
+// Counts each reservation that has lapsed since `then` against its party.
+pub fn Room.note_lapses(edit self, belt: Belt, then: Time) {
+  for place in belt.positions {
+    plate = place else continue
+    number = plate.lapsed_since(then, belt.now) else continue
+    edit party = @tables[number - 1].party else panic("a reserved plate has a party")
+    party.let_go_by[Int(plate.dish)] += 1
   }
 }
 

@@ -1,7 +1,7 @@
 #!/bin/bash
 # Runs the built server at its largest: 200 tables, a full belt and a whole day in one report. It's
 # killed partway, and has to remember everything. A second day has the longest reply to NEXT, a third
-# has the largest CANCEL, and two more were saved by earlier builds.
+# has the largest CANCEL, and three more were saved by earlier builds.
 # The test runner sets PROGRAM and PORT.
 set -e
 trap 'kill "$pid" 2> /dev/null || true' EXIT
@@ -151,6 +151,18 @@ expect_line BELT 'PLATE 3 eel at 9 expires 2708'
 for request in 'TIME 28' 'TAKE 3 2'; do ask "$request"; done
 expect_line REPORT 'CANCELLED requests 2'
 expect_line REPORT 'SLOWEST table 2 filled 1 mean 28 longest 28'
+
+kill "$pid"
+wait "$pid"
+
+# This was saved before NEXT had warnings, after OPEN 2 40, SEAT 1 2, ORDER 1 eel 2, LAST,
+# MAKE eel 9 8 FOR 1 and TIME 80. Plate 1 had just become ordinary, and plate 2 hadn't yet.
+start_from before-warnings
+expect_last 'TIME 83' 'OK time 83'
+ask NEXT
+[ "${lines[*]}" = 'MAKE eel 9 FOR 1 # waited 83 OK last_orders plates 1' ] || die "${lines[*]}"
+ask 'TIME 84'
+expect_line NEXT 'WARN table 1 let 1 eel go by'
 
 kill "$pid"
 wait "$pid"
