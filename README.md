@@ -191,6 +191,9 @@ that's called accepted here can still get `ERR down` if the disk fails.
 - When a party leaves, its plates are released. If a table takes some other plate or cancels, and so has
   too many reserved, just the extra ones are released, highest-numbered first.
 - Apart from time passing, nothing else reserves or releases a plate.
+- A party's count of a dish's plates that have gone by grows by just the reservations that it loses as
+  time passes. It's cleared when they take that dish, cancel their last request for it or go, and nothing
+  else changes it. `NEXT` has a `WARN` line for each count above zero.
 
 It's only tested which of a batch's plates are the reserved ones, and what time does to a reservation,
 such as ending it 60 seconds after the plate has gone past its table.
@@ -216,7 +219,7 @@ made for it over time: if a table lets its plate go by, another is advised.
 - The reply has a `WAITING` line, with the count, for each table and dish that's left waiting.
 
 It's only tested that the reply's `MAKE` lines say what was worked out, that it has no extra `WAITING`
-lines, that its lines are in order, and how a tie in waits is broken.
+or `WARN` lines, that its lines are in order, and how a tie in waits is broken.
 
 ## What's only tested
 - Parsing, which other reports are accepted, that `MAKE` takes any gaps that are allowed and fills those

@@ -297,6 +297,15 @@ pub fn Belt.tick(edit self) -> Bool {
 
   claim result == (@positions[0]?.flagged_at == @now)
   claim holds_no_more(old self, self)
+  claim every then: Time {
+    every table: Size {
+      every dish in Dish.all {
+        if then < @now {
+          @plates_held_at(table, dish, then) == (old self).plates_held_at(table, dish, then)
+        }
+      }
+    }
+  }
 
   @now += 1
   if @now % step_seconds != 0 { return false }
@@ -377,6 +386,40 @@ pub spec fn is_held(place: Plate?, table: Int, dish: Dish, now: Int) -> Bool {
 
 pub spec fn Belt.plates_held(self, table: Int, dish: Dish) -> Int {
   @positions.count(place => is_held(place, table, dish, @now))
+}
+
+// Of the plates that are on the belt now, those whose reservation hadn't lapsed by `then`.
+pub spec fn Belt.plates_held_at(self, table: Int, dish: Dish, then: Int) -> Int {
+  @positions.count(place => was_held(place, table, dish, then))
+}
+
+spec fn was_held(place: Plate?, table: Int, dish: Dish, then: Int) -> Bool {
+  place is some(plate)
+    and plate.dish == dish
+    and (plate.flagged_at else then + 1) > then
+    and plate.reservation is some(reservation)
+    and reservation.table == table
+    and then < reservation.ends_at
+}
+
+// Each of those is still reserved, or has lapsed, and not both.
+pub proof fn held_or_lapsed(belt: Belt, then: Time) {
+  require then <= belt.now
+  claim every table: Size {
+    every dish in Dish.all {
+      belt.plates_held_at(table, dish, then)
+          == belt.plates_held(table, dish) + belt.plates_lapsed(table, dish, then)
+        and belt.plates_held_at(table, dish, belt.now) == belt.plates_held(table, dish)
+    }
+  }
+}
+
+pub spec fn has_lapsed(place: Plate?, table: Int, dish: Dish, then: Time, now: Time) -> Bool {
+  place is some(plate) and plate.dish == dish and plate.lapsed_since(then, now) == table
+}
+
+pub spec fn Belt.plates_lapsed(self, table: Int, dish: Dish, then: Time) -> Int {
+  @positions.count(place => has_lapsed(place, table, dish, then, @now))
 }
 
 // No table has more plates of any dish reserved than it had.

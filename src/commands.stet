@@ -126,6 +126,11 @@ pub fn run(edit state: State, command: Command) -> List<Text> fails Refusal {
     state.day is some(after) and effects.releases_surplus(before, table, dish, after)
   }
 
+  // Each reservation that time ends is counted once, until its table takes or gives up the dish.
+  claim if succeeds and command is not :open(_) and (old state).day is some(before) {
+    state.day is some(after) and effects.counts_lapses(before, command, after)
+  }
+
   match command {
     :open(sizes) => {
       state.open(sizes)

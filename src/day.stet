@@ -1,7 +1,7 @@
 // One day's business, from opening to closing. A method that fails may have done part of its work,
 // so the caller has to drop the day, as a change to the store does.
 import server/store
-import ./belt { Belt, is_newest_reserved, Plate, released, Reservation }
+import ./belt { Belt, held_or_lapsed, is_newest_reserved, Plate, released, Reservation }
 import ./effects
 import ./layout { SeatCount, TableSizes, Time }
 import ./menu { Dish }
@@ -198,12 +198,25 @@ pub fn Day.advance(edit self, time: Time) fails Refusal {
   claim only_flags_at_entrance(old @belt, @belt)
   claim @belt.tallies == (old @belt).tallies and @phase == old @phase
   claim has_same_requests(old @room, @room) and has_same_totals(old @room, @room)
+  claim if succeeds { effects.counts_lapses(old self, :time(time), self) }
 
   if time < @belt.now { fail Refusal.past }
   started_at = @belt.now
+  proof held_or_lapsed(@belt, started_at)
   while @belt.now < time {
     invariant every place in @belt.positions {
       if place is some(plate) { (old @belt).positions.has(plate) }
+    }
+
+    invariant every index in 0..@room.tables.size {
+      every dish in Dish.all {
+        @belt.plates_held_at(index + 1, dish, started_at)
+          == (old @belt).plates_held(index + 1, dish)
+      }
+    }
+
+    invariant every index, table in (old @room).tables {
+      @room.tables[index].party?.let_go_by == table.party?.let_go_by
     }
 
     has_flagged = @belt.tick()
@@ -211,6 +224,7 @@ pub fn Day.advance(edit self, time: Time) fails Refusal {
     if has_flagged { break }
   }
 
+  proof held_or_lapsed(@belt, started_at)
   @room.note_lapses(@belt, started_at)
 }
 

@@ -103,6 +103,26 @@ pub spec fn reserves(before: Day, dish: Dish, plates: Int, number: Size?, after:
   }
 }
 
+// A party's count of plates gone by grows by the reservations that it loses as time passes. It's
+// cleared when the party takes that dish or cancels its last request for it, and goes when they do.
+pub spec fn counts_lapses(before: Day, command: Command, after: Day) -> Bool {
+  after.room.tables.size == before.room.tables.size and every index, table in before.room.tables {
+    every dish in Dish.all {
+      was = table.gone_by(dish)
+      after.room.tables[index].gone_by(dish) == match command {
+        :time(_) =>
+          was + before.belt.plates_held(index + 1, dish) - after.belt.plates_held(index + 1, dish)
+        :take_plate(seat, id) if has_seat(table, seat) and dish_of(before.belt, id) == dish => 0
+        :cancel(number, each, portions)
+          if number == index + 1 and each == dish and portions == waiting_for(table, dish) => 0
+        :leave(number) if number == index + 1 => 0
+        :close => 0
+        else => was
+      }
+    }
+  }
+}
+
 // ORDER adds to its table's requests. TAKE fills one of its table's, if there's one for that dish.
 // CANCEL ends as many as it names. The only other way for a request to end is for its party to go.
 pub spec fn tracks_requests(before: Day, command: Command, after: Day) -> Bool {

@@ -22,6 +22,11 @@ pub fn run(state: State, query: Query) -> List<Text> fails Refusal {
     lists_all_waiting(result, advice.left_waiting(day, advice.suggest(day)))
   }
 
+  // And it warns of each dish that a table has let go by, with the count.
+  claim if succeeds and query is :next and state.day is some(day) {
+    lists_every_warning(result, day.room.tables)
+  }
+
   match query {
     :next => advice_lines(state.today())
     :help => help_lines()
@@ -43,6 +48,8 @@ fn advice_lines(day: Day) -> List<Text> fails Refusal {
 }
 
 fn warning_lines(tables: [Table]) -> List<Text> {
+  claim lists_every_warning(result, tables)
+
   var lines = List<Text>()
   for table in tables {
     party = table.party else continue
@@ -160,6 +167,15 @@ spec fn lists_all_waiting(lines: [Text], waiting: [ByDish<Size>]) -> Bool {
     every dish in Dish.all {
       plates = counts[Int(dish)]
       plates == 0 or lines.has("WAITING table {index + 1} {dish.name} {plates}")
+    }
+  }
+}
+
+spec fn lists_every_warning(lines: [Text], tables: [Table]) -> Bool {
+  every table in tables {
+    every dish in Dish.all {
+      plates = table.party?.let_go_by[Int(dish)] else 0
+      plates == 0 or lines.has("WARN table {table.number} let {plates} {dish.name} go by")
     }
   }
 }

@@ -1,6 +1,6 @@
 // The tables, and who is at them. Tables and seats are numbered from 1, in the belt's direction.
 import server/store
-import ./belt { Belt }
+import ./belt { Belt, has_lapsed }
 import ./layout { SeatCount, TableSizes, Time }
 import ./menu { Dish }
 import ./party { Party }
@@ -63,6 +63,8 @@ pub spec fn Table.time_at(self, dish: Dish, place: Int) -> Int {
 pub spec fn Table.all_open(self) -> Int {
   if @party is some(party) { party.requests.sum(each => each.count) } else { 0 }
 }
+
+pub spec fn Table.gone_by(self, dish: Dish) -> Int { @party?.let_go_by[Int(dish)] else 0 }
 
 pub proof fn oldest_is_first(table: Table, dish: Dish) {
   claim every later in 0..table.requested(dish) {
@@ -189,6 +191,7 @@ pub fn Room.watch(edit self, belt: Belt) {
   claim every dish in Dish.all { @open_requests(dish) == (old self).open_requests(dish) }
   claim has_same_requests(old self, self)
   claim has_same_totals(old self, self)
+  claim every i, table in old @tables { @tables[i].party?.let_go_by == table.party?.let_go_by }
 
   for edit table in @tables {
     has_new_plate = belt.on_offer_to(table.number, table.first_position()) is not none
@@ -206,7 +209,25 @@ pub fn Room.watch(edit self, belt: Belt) {
 
 // Counts each reservation that has lapsed since `then` against its party.
 pub fn Room.note_lapses(edit self, belt: Belt, then: Time) {
-  for place in belt.positions {
+  claim every dish in Dish.all { @open_requests(dish) == (old self).open_requests(dish) }
+  claim has_same_requests(old self, self)
+  claim has_same_totals(old self, self)
+  claim every index, table in old @tables {
+    every dish in Dish.all {
+      @tables[index].gone_by(dish)
+        == table.gone_by(dish) + belt.plates_lapsed(index + 1, dish, then)
+    }
+  }
+
+  for done, place in belt.positions {
+    invariant every index, table in old @tables {
+      every dish in Dish.all {
+        lapsed =
+          belt.positions[..done].count(each => has_lapsed(each, index + 1, dish, then, belt.now))
+        @tables[index].gone_by(dish) == table.gone_by(dish) + lapsed
+      }
+    }
+
     plate = place else continue
     number = plate.lapsed_since(then, belt.now) else continue
     edit party = @tables[number - 1].party else panic("a reserved plate has a party")
