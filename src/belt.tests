@@ -177,3 +177,39 @@ test "a plate that's reported late on the longest belt is still flagged before i
   var chef = Terminal.after(["OPEN 200", "TIME 63", "MAKE tuna 24"])
   expect chef.send("TIME 1804") == "FLAG 1 tuna at 0 expires 1804\nOK time 1604 short of 1804"
 }
+
+// Plate 1 has just moved on from table 2, and plate 2 is on its way there.
+fn with_one_eel_past() -> Terminal {
+  Terminal.after([
+    "OPEN 2 2 20", "SEAT 1 2", "SEAT 2 2", "ORDER 2 eel 2", "MAKE eel 9 FOR 2", "TIME 36",
+    "MAKE eel 9 FOR 2",
+  ])
+}
+
+test "after CANCEL or TAKE, a plate that has gone past is released before one that's on its way" {
+  var chef = with_one_eel_past()
+  for request in each<List<Text>>(["CANCEL 2 eel"], ["MAKE eel 14", "TAKE 3 3"]) {
+    chef.run(request)
+  }
+
+  expect chef.send("BELT") == """
+    PLATE 2 eel at 9 expires 2736 for table 2
+    PLATE 1 eel at 18 expires 2700
+    OK time 36 plates 2
+    """
+
+  chef.run("TIME 44")
+  expect chef.send("TAKE 1 2") == "WARN plate 2 was for table 2\nOK taken eel"
+}
+
+test "a plate that has gone past is released first even when it has come round again" {
+  var chef = Terminal.after([
+    "OPEN 1", "SEAT 1 1", "ORDER 1 eel 2", "MAKE eel 9 FOR 1", "TIME 52", "MAKE eel 0 FOR 1",
+    "CANCEL 1 eel",
+  ])
+  expect chef.send("BELT") == """
+    PLATE 2 eel at 0 expires 2752 for table 1
+    PLATE 1 eel at 10 expires 2700
+    OK time 52 plates 2
+    """
+}
