@@ -384,6 +384,11 @@ pub spec fn is_held(place: Plate?, table: Int, dish: Dish, now: Int) -> Bool {
     and now < reservation.ends_at
 }
 
+// A reservation ends 60 seconds after its plate first moves on from the table.
+pub spec fn has_gone_past(place: Plate?, now: Int) -> Bool {
+  place?.reservation is some(reservation) and now >= reservation.ends_at - 60
+}
+
 pub spec fn Belt.plates_held(self, table: Int, dish: Dish) -> Int {
   @positions.count(place => is_held(place, table, dish, @now))
 }

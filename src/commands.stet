@@ -126,6 +126,12 @@ pub fn run(edit state: State, command: Command) -> List<Text> fails Refusal {
     state.day is some(after) and effects.releases_surplus(before, table, dish, after)
   }
 
+  // No report releases a plate that has yet to pass its table, while one of that dish that has gone
+  // past stays reserved for it.
+  claim if succeeds and command is not :time(_) | :open(_) and (old state).day is some(before) {
+    state.day is some(after) and effects.spares_those_on_the_way(before.belt, after.belt)
+  }
+
   // Each reservation that time ends is counted once, until its table takes or gives up the dish.
   claim if succeeds and command is not :open(_) and (old state).day is some(before) {
     state.day is some(after) and effects.counts_lapses(before, command, after)

@@ -286,9 +286,31 @@ test "the server agrees with a plain model once reserved plates have been cancel
   compare_steps(start + [Step.pause(pause), :cancel(2, 1, cancelled)] + steps)
 }
 
+type ShortPause = Int where 0 <= it <= 20
+
+// Or leave a table with too many when some have gone past, some are on their way, and some are
+// back.
+test "the server agrees with a plain model on which plates are surplus, wherever they are" (
+  stands: [(Position, ShortPause); 5],
+  cancelled: Portions,
+) {
+  table = each(1, 3)
+  var start: List<Step> = [:arrive(table), :pause(24)]
+  for (position, pause) in stands {
+    start += [Step.order(table, 1), :make_for(table, 1, position), :pause(pause)]
+  }
+
+  at_table = 8 + 2 * table
+  ending = each<List<Step>>(
+    [:cancel(table, 1, cancelled)],
+    [:make(1, at_table), :pick_up(table, at_table)],
+  )
+  compare_steps(start + ending + ending)
+}
+
 type Rounds = List<(Seat, Choice, Gap, Pause)> where it.size <= 10
 
-// Nor do they often let several tables' plates go by.
+// Or let several tables' plates go by.
 test "the server agrees with a plain model once reserved plates have gone by" (
   rounds: Rounds,
   steps: Steps,

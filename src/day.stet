@@ -160,6 +160,7 @@ pub fn Day.take_plate(edit self, seat: Size, id: Int) -> Plate fails Refusal {
 
 pub fn Day.make(edit self, dish: Dish, position: Size, table: Size? = none) -> Plate fails Refusal {
   claim if succeeds { effects.reserves(old self, dish, 1, table, self) }
+  claim if succeeds { effects.is_held_for_a_minute(result, position, self) }
 
   reservation = if table is some(number) { @reservation(number, dish, position) } else { none }
   @belt.make(dish, position, reservation)

@@ -1,6 +1,6 @@
 // What each accepted report does to a day that's under way, for the claims on commands.run. None of
 // this is built, and it calls none of the code that it describes.
-import ./belt { Belt, is_above_those_held, is_held, is_newest_reserved, Plate, released }
+import ./belt { Belt, has_gone_past, is_above_those_held, is_held, is_newest_reserved, Plate, released }
 import ./day { Day, Phase }
 import ./menu { Dish }
 import ./protocol { Command }
@@ -78,6 +78,21 @@ pub spec fn is_surplus(day: Day, place: Plate?, seat: Int, id: Int) -> Bool {
     and is_newest_reserved(day.belt, place, table.number, dish)
 }
 
+pub spec fn spares_those_on_the_way(before: Belt, after: Belt) -> Bool {
+  after.positions.size == before.positions.size and every i, place in before.positions {
+    if place is some(plate)
+        and plate.reservation is some(reservation)
+        and is_held(place, reservation.table, plate.dish, before.now)
+        and not has_gone_past(place, before.now)
+        and after.positions[i] == released(place) {
+      every other in after.positions {
+        not (is_held(other, reservation.table, plate.dish, after.now)
+          and has_gone_past(other, after.now))
+      }
+    }
+  }
+}
+
 // CANCEL takes no plate off the belt, and leaves as many reserved as the table still has use for.
 pub spec fn releases_surplus(before: Day, number: Int, dish: Dish, after: Day) -> Bool {
   after.belt.plates_held(number, dish)
@@ -101,6 +116,14 @@ pub spec fn reserves(before: Day, dish: Dish, plates: Int, number: Size?, after:
         }
     }
   }
+}
+
+// A new plate's reservation ends 60 seconds after the step that takes it past its table's last seat.
+pub spec fn is_held_for_a_minute(plate: Plate, position: Int, day: Day) -> Bool {
+  reservation = plate.reservation else return true
+  table = day.room.tables.get(reservation.table - 1) else return false
+  steps = 10 + 2 * (table.first_seat - 1 + table.seats) - position
+  reservation.ends_at == (day.belt.now / 4 + steps) * 4 + 60
 }
 
 // A party's count of plates gone by grows by the reservations that it loses as time passes. It's

@@ -283,11 +283,17 @@ fn Model.cancel(edit self, table: Int, item: Item, plates: Int) -> Text {
     @cancelled += 1
   }
 
-  for rank, id in @reserved(table, item).sorted() {
+  @release_surplus(table, item)
+  "OK requested {@requested(table, item)}"
+}
+
+fn Model.release_surplus(edit self, table: Int, item: Item) {
+  stands = @reserved(table, item).sorted()
+  on_the_way = stands.filter(id => not @plates[id - 1].moved_on_at.has(table))
+  gone_past = stands.filter(id => not on_the_way.has(id))
+  for rank, id in on_the_way + gone_past {
     if rank >= @requested(table, item) { @plates[id - 1].reserved_for = none }
   }
-
-  "OK requested {@requested(table, item)}"
 }
 
 fn Model.pick_up(edit self, seat: Int, id: Int) -> Text {
@@ -306,11 +312,7 @@ fn Model.pick_up(edit self, seat: Int, id: Int) -> Text {
     @waits.get_or_insert(table, []).push(@now - party.requests.remove(oldest).at)
   }
 
-  stands = @reserved(table, plate.item)
-  if stands.size > @requested(table, plate.item) and stands.max() is some(highest) {
-    @plates[highest - 1].reserved_for = none
-  }
-
+  @release_surplus(table, plate.item)
   var warnings = if @now >= plate.expires_at() { "WARN plate {id} had expired\n" } else { "" }
   if plate.reserved_for is some(owner) and owner != table {
     warnings.add("WARN plate {id} was for table {owner}\n")
