@@ -24,6 +24,8 @@ None.
 12. Every plate ordered in a day is open, filled, missed or cancelled, and just one of those.
 13. A new plate only goes in a gap that's in the kitchen or left it within the last minute, and it's
     still flagged before it expires.
+14. A plate that has yet to pass its table is never released as surplus while one of that dish that has
+    gone past stays reserved for it.
 
 ## Other rules
 - The menu, each dish's life and cost, and the belt's speed are fixed in the program.
@@ -41,9 +43,8 @@ None.
   of the dish. Ordinary plates on their way don't lower that number, and a free table gets none. An
   unknown table is refused before any position is looked at.
 - A plate becomes ordinary for good when its party leaves, when it's flagged, or 60 seconds after it
-  first moved on from its table, even if it has come round again. So do a table's highest-numbered
-  plates of a dish, when it takes some other plate or cancels, until it has no more reserved than
-  requested. Ordering again doesn't reserve them again.
+  first moved on from its table, even if it has come round again. So do a table's surplus plates of a dish,
+  when it takes some other plate or cancels. Ordering again doesn't reserve them again.
 - A reserved plate doesn't count toward other tables' variety or supply, or as one that they let go by.
   Nor does the forecast offer them a plate that it's advising for a request. They can still take it,
   with a `WARN` line, and the request that it was made for stays open.

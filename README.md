@@ -128,7 +128,9 @@ Any others are ordinary, and get `WARN plate N is not reserved`. `BELT` ends a r
 with `for table T`. Another table can still take it, which gets `WARN plate N was for table T` and
 leaves T's request open. A plate becomes ordinary for good when its party leaves, when it's flagged, or
 60 seconds after it first moved on from its table. If a table takes some other plate or cancels, and so
-has more reserved than requested, the highest-numbered ones are released. They stay on the belt.
+has more reserved than requested, the extra ones are released, and stay on the belt. Plates that have
+already moved on from the table go first, even if they've come round again, and within each group the
+highest-numbered goes first.
 
 A plate is in the kitchen for 40 seconds, and the real belt doesn't stop when the server's clock does.
 So send `TIME` every few seconds, and from the chef's terminal alone. Wait for each reply before you
@@ -189,7 +191,9 @@ that's called accepted here can still get `ERR down` if the disk fails.
 - A table never has more plates of a dish reserved than it has open requests for that dish.
 - `MAKE ... FOR` reserves its new plates until that table has one for each request.
 - When a party leaves, its plates are released. If a table takes some other plate or cancels, and so has
-  too many reserved, just the extra ones are released, highest-numbered first.
+  too many reserved, just the extra ones are released: first those that have gone past it, and within
+  each group the highest-numbered. So no plate that has yet to pass its table is released while one of
+  that dish that has gone past stays reserved for it.
 - Apart from time passing, nothing else reserves or releases a plate.
 - A party's count of a dish's plates that have gone by grows by just the reservations that it loses as
   time passes. It's cleared when they take that dish, cancel their last request for it or go, and nothing

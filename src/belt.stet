@@ -7,6 +7,9 @@ import ./refusal { Refusal }
 // A plate can be reported until this long after its gap has left the kitchen.
 const late_make_seconds = 60
 
+// How long a plate stays reserved after it first moves on from its table.
+pub const hold_seconds = 60
+
 pub data Reservation { table: Size, ends_at: Size }
 
 // A flag tells the chef to take the plate off. It's never removed.
@@ -28,6 +31,13 @@ pub fn Plate.is_flagged(self) -> Bool { @flagged_at is not none }
 pub fn Plate.reserved_for(self, now: Time) -> Size? {
   reservation = try @reservation
   if @is_flagged() or now >= reservation.ends_at { none } else { reservation.table }
+}
+
+// Of the plates that are reserved for a table, the one for which this is greatest is released
+// first: any that has moved on from the table, and then the highest-numbered.
+fn Plate.release_rank(self, now: Time) -> (Bool, Size) {
+  has_moved_on = @reservation is some(reservation) and now >= reservation.ends_at - hold_seconds
+  (has_moved_on, @id)
 }
 
 // The table that the plate was reserved for at `then`, if time or a flag has made it ordinary
@@ -213,18 +223,18 @@ pub fn Belt.release_all(edit self, table: Size) {
   }
 }
 
-// Makes the highest-numbered of a table's reserved plates of a dish ordinary.
-pub fn Belt.release_newest(edit self, table: Size, dish: Dish) {
+// Makes one of a table's reserved plates of a dish ordinary.
+pub fn Belt.release_one(edit self, table: Size, dish: Dish) {
   require @count_reserved(table, dish) > 0
   claim holds_no_more(old self, self)
   claim @plates_held(table, dish) == (old self).plates_held(table, dish) - 1
   claim @positions.size == (old @positions).size and every i, place in old @positions {
     @positions[i]
-      == if is_newest_reserved(old self, place, table, dish) { released(place) } else { place }
+      == if is_first_to_go(old self, place, table, dish) { released(place) } else { place }
   }
 
   position = @positions.find_max_by(
-    place => (is_reserved(place, table, dish, @now), place?.id else 0)
+    place => (is_reserved(place, table, dish, @now), place?.release_rank(@now) else (false, 0))
   ) else panic("a belt has positions")
   if edit @positions[position] is some(plate) { plate.reservation = none }
 }
@@ -236,10 +246,10 @@ pub fn Belt.release_beyond(edit self, table: Size, dish: Dish, keep: Size) {
   claim @plates_held(table, dish) == min((old self).plates_held(table, dish), keep)
   claim @positions.size == (old @positions).size and every i, place in old @positions {
     @positions[i]
-      == if is_above_those_held(place, table, dish, self) { released(place) } else { place }
+      == if goes_before_those_held(place, table, dish, self) { released(place) } else { place }
   }
 
-  while @count_reserved(table, dish) > keep { @release_newest(table, dish) }
+  while @count_reserved(table, dish) > keep { @release_one(table, dish) }
 }
 
 pub fn Belt.hand_over(edit self, position: Size) -> Plate {
@@ -436,16 +446,22 @@ spec fn holds_no_more(before: Belt, after: Belt) -> Bool {
   }
 }
 
-pub spec fn is_newest_reserved(belt: Belt, place: Plate?, table: Int, dish: Dish) -> Bool {
+// Plates that have gone past are released first, and within each group the highest-numbered is.
+spec fn goes_before(place: Plate?, other: Plate?, now: Int) -> Bool {
+  if has_gone_past(place, now) != has_gone_past(other, now) { return has_gone_past(place, now) }
+  (place?.id else 0) > (other?.id else 0)
+}
+
+pub spec fn is_first_to_go(belt: Belt, place: Plate?, table: Int, dish: Dish) -> Bool {
   is_held(place, table, dish, belt.now) and every other in belt.positions {
-    if is_held(other, table, dish, belt.now) { (other?.id else 0) <= (place?.id else 0) }
+    if is_held(other, table, dish, belt.now) { not goes_before(other, place, belt.now) }
   }
 }
 
-// This plate was reserved for the table, and those that still are have lower numbers.
-pub spec fn is_above_those_held(place: Plate?, table: Int, dish: Dish, after: Belt) -> Bool {
+// This plate was reserved for the table, and goes before all those that still are.
+pub spec fn goes_before_those_held(place: Plate?, table: Int, dish: Dish, after: Belt) -> Bool {
   is_held(place, table, dish, after.now) and every other in after.positions {
-    if is_held(other, table, dish, after.now) { (other?.id else 0) < (place?.id else 0) }
+    if is_held(other, table, dish, after.now) { goes_before(place, other, after.now) }
   }
 }
 

@@ -1,7 +1,7 @@
 // One day's business, from opening to closing. A method that fails may have done part of its work,
 // so the caller has to drop the day, as a change to the store does.
 import server/store
-import ./belt { Belt, held_or_lapsed, is_newest_reserved, Plate, released, Reservation }
+import ./belt { Belt, held_or_lapsed, hold_seconds, is_first_to_go, Plate, released, Reservation }
 import ./effects
 import ./layout { SeatCount, TableSizes, Time }
 import ./menu { Dish }
@@ -11,9 +11,6 @@ import ./room { has_same_requests, has_same_totals, Room }
 
 // Nobody can report every plate while it's still in front of the table.
 const late_report_seconds = 60
-
-// How long a plate stays reserved after it first moves on from its table.
-const hold_seconds = 60
 
 // Service begins when the first party is seated.
 pub type Phase = opening | service | last_orders | closed
@@ -91,6 +88,7 @@ pub fn Day.cancel(edit self, table: Size, dish: Dish, portions: Portions) -> Siz
   }
 
   claim if succeeds { effects.releases_surplus(old self, table, dish, self) }
+  claim if succeeds { effects.spares_those_on_the_way(old @belt, @belt) }
   claim @room.accounted_for() == (old @room).accounted_for()
     and @belt.tallies == (old @belt).tallies
 
@@ -103,6 +101,8 @@ pub fn Day.cancel(edit self, table: Size, dish: Dish, portions: Portions) -> Siz
 pub fn Day.take_plate(edit self, seat: Size, id: Int) -> Plate fails Refusal {
   claim succeeds == effects.can_take(old self, seat, id)
   claim has_same_totals(old @room, @room)
+  claim if succeeds { effects.spares_those_on_the_way(old @belt, @belt) }
+  claim if succeeds { effects.counts_lapses(old self, :take_plate(seat, id), self) }
   claim if succeeds {
     effects.dish_of(old @belt, id) == result.dish
       and @room.tables.size == (old @room).tables.size
@@ -148,11 +148,11 @@ pub fn Day.take_plate(edit self, seat: Size, id: Int) -> Plate fails Refusal {
   prove every i, place in before.belt.positions {
     i == position
       or effects.is_surplus(before, place, seat, id)
-        == (is_over and is_newest_reserved(@belt, place, table.number, plate.dish))
+        == (is_over and is_first_to_go(@belt, place, table.number, plate.dish))
   }
 
   if @belt.count_reserved(table.number, plate.dish) > still_requested {
-    @belt.release_newest(table.number, plate.dish)
+    @belt.release_one(table.number, plate.dish)
   }
 
   plate

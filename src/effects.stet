@@ -1,6 +1,8 @@
 // What each accepted report does to a day that's under way, for the claims on commands.run. None of
 // this is built, and it calls none of the code that it describes.
-import ./belt { Belt, has_gone_past, is_above_those_held, is_held, is_newest_reserved, Plate, released }
+import ./belt {
+  Belt, has_gone_past, goes_before_those_held, is_held, is_first_to_go, Plate, released,
+}
 import ./day { Day, Phase }
 import ./menu { Dish }
 import ./protocol { Command }
@@ -52,14 +54,14 @@ pub spec fn removes_only(id: Int, before: Belt, after: Belt) -> Bool {
 }
 
 // A plate that stays on the belt is never reserved anew. It's released just when its party leaves,
-// or its table takes another plate or cancels, and it's among the highest-numbered of too many.
+// or its table takes another plate or cancels, and it's among the first to go of too many.
 pub spec fn tracks_reservations(before: Day, command: Command, after: Day) -> Bool {
   after.belt.positions.size == before.belt.positions.size
     and every i, place in before.belt.positions {
       is_released = match command {
         :leave(number) => place?.reservation?.table == number
         :take_plate(seat, id) => is_surplus(before, place, seat, id)
-        :cancel(number, dish, _) => is_above_those_held(place, number, dish, after.belt)
+        :cancel(number, dish, _) => goes_before_those_held(place, number, dish, after.belt)
         else => false
       }
 
@@ -75,7 +77,7 @@ pub spec fn is_surplus(day: Day, place: Plate?, seat: Int, id: Int) -> Bool {
   table = day.room.tables.first_where(each => has_seat(each, seat)) else return false
   not is_held(taken, table.number, dish, day.belt.now)
     and day.belt.plates_held(table.number, dish) == waiting_for(table, dish)
-    and is_newest_reserved(day.belt, place, table.number, dish)
+    and is_first_to_go(day.belt, place, table.number, dish)
 }
 
 pub spec fn spares_those_on_the_way(before: Belt, after: Belt) -> Bool {
@@ -118,7 +120,8 @@ pub spec fn reserves(before: Day, dish: Dish, plates: Int, number: Size?, after:
   }
 }
 
-// A new plate's reservation ends 60 seconds after the step that takes it past its table's last seat.
+// A new plate's reservation ends 60 seconds after the step that takes it past its table's last
+// seat.
 pub spec fn is_held_for_a_minute(plate: Plate, position: Int, day: Day) -> Bool {
   reservation = plate.reservation else return true
   table = day.room.tables.get(reservation.table - 1) else return false
