@@ -128,3 +128,26 @@ test "CANCEL ends the newest requests, even after last orders, or none if there 
   chef.run("OPEN 2")
   expect not chef.send("REPORT").contains("CANCELLED")
 }
+
+test "latecomers join a party in its next seats, and its orders stay open" {
+  var chef = Terminal.after(["OPEN 4 2", "SEAT 1 2", "ORDER 1 eel 2", "MAKE tuna 9", "TIME 20"])
+  expect chef.send("JOIN 1 1") == "OK seats 1 to 3"
+  expect chef.send("TABLES")
+    .starts_with("TABLE 1 seats 1 to 4 diners 3 eaten 0 appetite 24.0 requests eel 2\n")
+  expect chef.send("TAKE 3 1") == "OK taken tuna"
+  expect chef.send("JOIN 1 2") == "ERR too_many_diners"
+  expect chef.send("JOIN 2 1") == "ERR empty_table"
+  expect chef.send("JOIN 3 1") == "ERR no_such_table"
+  expect chef.send("JOIN 1 0") == "ERR usage"
+  chef.run("LAST")
+  expect chef.send("JOIN 1 1") == "ERR last_orders"
+}
+
+test "JOIN leaves the waits, the reservations and the count of plates gone by" {
+  var chef = Terminal.after([
+    "OPEN 4 40", "SEAT 1 2", "ORDER 1 eel 2", "MAKE eel 9 8 FOR 1", "TIME 96", "JOIN 1 2", "LAST",
+  ])
+  expect chef.send("BELT").starts_with("PLATE 2 eel at 32 expires 2700 for table 1\n")
+  expect chef.send("NEXT")
+    == "MAKE eel 9 FOR 1 # waited 96\nWARN table 1 let 1 eel go by\nOK last_orders plates 1"
+}
