@@ -292,9 +292,10 @@ test "a cancellation survives a power failure, and is neither filled nor missed"
 // Two days with every kind of report, each of which changes what the terminals can see.
 const every_report: List<Report> = [
   :open([2, 1]),
-  :arrive(1, 2),
+  :arrive(1, 1),
   :arrive(2, 1),
   :order(1, :tuna, 2),
+  :join(1, 1),
   :make(:tuna, [9, 8, 7]),
   :make_for(1, :tuna, [6, 5, 4]),
   :time(8),
@@ -406,12 +407,24 @@ const races: List<List<Report>> = [
   [:order(1, :tuna, 1), :cancel(1, :tuna, 1), :pick_up(1, 1)],
   [:order(1, :eel, 1), :cancel(1, :eel, 1), :make_for(1, :eel, [5])],
   [:order(1, :eel, 2), :cancel(1, :eel, 1), :leave(1)],
+  [:time(20), :make(:eel, [11]), :make(:inari, [14])],
 ]
 
 test "reports from three terminals at once act as if they came one at a time" {
-  reports = each(races)
+  race(each(races), diners: 2)
+}
+
+test "so do those that add a diner, when there's one seat left" {
+  reports = each<List<Report>>(
+    [:join(1, 1), :join(1, 1), :pick_up(2, 1)],
+    [:join(1, 1), :leave(1), :last_orders],
+  )
+  race(reports, diners: 1)
+}
+
+fn race(reports: [Report], diners: Int) {
   with_server(() => {
-    before = set_up([:open([2, 1]), :arrive(1, 2), :make(:tuna, [9, 8]), :time(8)])
+    before = set_up([:open([2, 1]), :arrive(1, diners), :make(:tuna, [9, 8]), :time(8)])
     replies =
       simulate(only: [], () => tasks.map_index(3, i => ask("terminal-{i}", reports[i].line())))
     seen = listings("reader")

@@ -22,6 +22,7 @@ pub type Report =
   | discard(id: Int)
   | pick_up(seat: Int, id: Int)
   | arrive(table: Int, diners: Int)
+  | join(table: Int, diners: Int)
   | leave(table: Int)
   | order(table: Int, item: Item, plates: Int)
   | cancel(table: Int, item: Item, plates: Int)
@@ -37,6 +38,7 @@ pub fn Report.line(self) -> Text {
     :discard(id) => "DISCARD {id}"
     :pick_up(seat, id) => "TAKE {seat} {id}"
     :arrive(table, diners) => "SEAT {table} {diners}"
+    :join(table, diners) => "JOIN {table} {diners}"
     :leave(table) => "LEAVE {table}"
     :order(table, item, plates) => "ORDER {table} {item.name} {plates}"
     :cancel(table, item, plates) => "CANCEL {table} {item.name} {plates}"
@@ -179,6 +181,15 @@ fn Model.carry_out(edit self, report: Report) -> Text {
       @parties.push(Party { table, diners })
       @phase = :service
       "OK seats {@first_seat(table)} to {@first_seat(table) + diners - 1}"
+    }
+    :join(table, diners) => {
+      refuse_if(@phase is :last_orders, "last_orders")
+      edit party = @parties[@find_party(table)]
+      party.diners += diners
+      party.plates_ignored = 0
+      seated = party.diners
+      refuse_if(seated > @sizes[table - 1], "too_many_diners")
+      "OK seats {@first_seat(table)} to {@first_seat(table) + seated - 1}"
     }
     :leave(table) => {
       party = @parties.remove(@find_party(table))

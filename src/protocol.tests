@@ -40,10 +40,10 @@ test "no bytes in an argument make a known command unknown" (argument: List<u8>)
   }
 }
 
-test "HELP lists all seventeen requests, and each is known" {
+test "HELP lists all eighteen requests, and each is known" {
   var chef = Terminal {}
   usages = chef.send("HELP").lines().filter_map(line => Text(try line.strip_prefix("USAGE ")))
-  expect usages.size == 17
+  expect usages.size == 18
   for usage in usages {
     expect parse("{usage.cut(' ').0} tuna tuna tuna tuna tuna") fails :usage
   }
@@ -70,6 +70,16 @@ test "CANCEL is refused as ORDER is, whichever arguments are wrong" {
   ordered = other.send("ORDER {arguments}")
   expect chef.send("CANCEL {arguments}")
     == if ordered.starts_with("OK") { "ERR not_requested" } else { ordered }
+}
+
+test "JOIN is refused as SEAT is, whichever arguments are wrong" {
+  arguments = "{each("", "0", "1", "3", "x")} {each("", "0", "1", "201", "-1", "x", "1 1")}"
+  var chef = each(Terminal {}, Terminal.after(["OPEN 2 2"]), Terminal.after(["OPEN 2 2", "LAST"]))
+  var other = copy chef
+  seated = other.send("SEAT {arguments}")
+  expect chef.send("JOIN {arguments}")
+    == if seated.starts_with("OK") { "ERR empty_table" } else { seated }
+  expect chef.send("HELP").contains("USAGE JOIN table diners\n")
 }
 
 test "a number that's too large to be a plate is refused" {

@@ -24,7 +24,7 @@ pub fn report_at(index: Int, length: Int, sizes: [Int], model: Model, edit rng: 
 }
 
 fn some_report(model: Model, edit rng: Rng) -> Report {
-  match rng.below(105) {
+  match rng.below(110) {
     0..=11 => :make(some_item(edit rng), some_positions(edit rng))
     12..=21 => make_for(model, edit rng)
     22..=43 => pick_up(model, edit rng)
@@ -33,6 +33,7 @@ fn some_report(model: Model, edit rng: Rng) -> Report {
     58..=60 => :leave(rng.below(model.sizes.size + 2))
     61..=72 => :order(rng.below(model.sizes.size + 2), some_item(edit rng), 1 + rng.below(3))
     73..=77 => cancel(model, edit rng)
+    78..=82 => :join(rng.below(model.sizes.size + 2), 1 + rng.below(2))
     else => :time(max(some_time(model, edit rng), 0))
   }
 }
