@@ -26,6 +26,7 @@ None.
     still flagged before it expires.
 14. A plate that has yet to pass its table is never released as surplus while one of that dish that has
     gone past stays reserved for it.
+15. `JOIN` changes no request, wait, reservation or count of plates eaten.
 
 ## Other rules
 - The menu, each dish's life and cost, and the belt's speed are fixed in the program.
@@ -69,10 +70,11 @@ None.
 - Before the first party, the advice stocks a quarter of the belt. In service with nobody seated, it
   makes nothing.
 - A diner is expected to eat eight plates, and then one more while they keep taking them. A party's
-  appetite fades to nothing as 150 plates go by untaken, but is never less than its open requests.
-- After last orders, `SEAT` and `ORDER` are refused, so a `CANCEL` then can't be undone. `MAKE` takes
-  any dish, as it reports a fact. "Already requested" covers the requests that are still open, from
-  parties still seated.
+  appetite fades to nothing as 150 plates go by untaken, but is never less than its open requests. `TAKE`,
+  `ORDER` and `JOIN` reset that count. `JOIN` leaves the one in `NEXT`'s `WARN` lines alone.
+- After last orders, `SEAT`, `JOIN` and `ORDER` are refused, so a `CANCEL` then can't be undone. `MAKE`
+  takes any dish, as it reports a fact. "Already requested" covers the requests that are still open,
+  from parties still seated.
 - A late `TAKE` needs someone in the seat now, whenever they sat down. It counts at the time of the
   report, for `WARN` and the wait too, and variety that has been counted stays counted. Until it's
   reported, the plate is treated as still on the belt.
@@ -89,8 +91,8 @@ None.
 - A line that's blank, or has only a comment, gets no reply. A comment may be in any encoding.
 - The server closes a connection after an unknown command, a line of over 1,024 bytes, 30 silent
   minutes, or `ERR down`.
-- After `ERR down` or a lost reply, the report may have been saved. Reports have no id, so `ORDER` or
-  `CANCEL` would count twice if it were repeated. Check `TABLES` first.
+- After `ERR down` or a lost reply, the report may have been saved. Reports have no id, so `ORDER`,
+  `CANCEL` or `JOIN` would count twice if it were repeated. Check `TABLES` first.
 - A query waits for any report that's being saved, but not for one that's still on the network, or
   queued behind another on a lost connection. While the disk is failing, it shows the day as it was
   last saved.

@@ -92,6 +92,7 @@ can be sent back as it is. A reply's last line begins with `OK`, or is `ERR word
 | `OPEN 2 4 4` | Start a day, with these seats at each table (200 in all at most) |
 | `TIME seconds` | It's this long since opening (86,400 at most). If the reply says `short of`, a plate has just been flagged: deal with it, and send the same line again |
 | `SEAT table diners`, `LEAVE table` | A party sits down or goes. The first party starts the service |
+| `JOIN table diners` | That many more diners sit in the party's next seats, and its orders stand. The reply has the whole party's seats. It's refused as `SEAT` is, but a free table gets `ERR empty_table`, and `ERR too_many_diners` goes by the whole party |
 | `ORDER table dish [plates]` | A table asks for a dish |
 | `CANCEL table dish [plates]` | A table takes back its newest open requests for a dish, even after last orders. If it has too few, the reply is `ERR not_requested`, and none is cancelled |
 | `TAKE seat plate` | A diner took a plate that's in front of their table, or moved on from it less than 60 seconds ago by the server's clock. Report the time first |
@@ -183,8 +184,10 @@ that's called accepted here can still get `ERR down` if the disk fails.
 - Every plate ordered in a day is open, filled, missed or cancelled, and just one of those. Only `CANCEL`
   counts any as cancelled, and only `LEAVE` and `CLOSE` as missed. That's about the day's counts, and
   it's only tested that the report shows them.
-- `LAST` is accepted at any time in the opening or service, and begins last orders. Then `SEAT` and
-  `ORDER` are refused, so the open requests never grow, and the only way on is `CLOSE`.
+- `LAST` is accepted at any time in the opening or service, and begins last orders. Then `SEAT`, `JOIN`
+  and `ORDER` are refused, so the open requests never grow, and the only way on is `CLOSE`.
+- Before last orders, `JOIN` is accepted just when the table has a party and that many seats to spare.
+  It adds that many diners, and changes no request, wait, reservation or count of plates eaten.
 - `OPEN` can't replace a day that hasn't closed.
 
 **Reservations**

@@ -8,6 +8,7 @@ import ./protocol { Command }
 import ./queries
 import ./refusal { Refusal }
 import ./report
+import ./room { Table }
 import ./state { State }
 
 // Returns the lines of the reply.
@@ -56,12 +57,24 @@ pub fn run(edit state: State, command: Command) -> List<Text> fails Refusal {
     succeeds == ((old state).day?.phase is some(:opening | :service))
   }
 
-  claim if command is :seat(_, _) | :order(_, _, _) and (old state).day?.phase == :last_orders {
+  claim if command is :seat(_, _) | :join(_, _) | :order(_, _, _)
+      and (old state).day?.phase == :last_orders {
     fails
   }
 
   claim if succeeds and (old state).day is some(before) {
     state.day?.phase == effects.phase_after(before.phase, command)
+  }
+
+  // Until then, JOIN is accepted just when the party has that many seats to spare. It changes no
+  // request, wait, reservation or count of plates eaten.
+  claim if command is :join(table, diners) and (old state).day is some(before) {
+    succeeds
+      == (before.phase is :opening | :service and diners <= effects.spare_seats(before, table))
+  }
+
+  claim if succeeds and command is :join(table, diners) and (old state).day is some(before) {
+    state.day is some(after) and effects.only_adds_diners(before, table, diners, after)
   }
 
   // Each plate is counted as the report says, and the plate that it names is the one that goes.
@@ -186,8 +199,12 @@ pub fn run(edit state: State, command: Command) -> List<Text> fails Refusal {
     :seat(table, diners) => {
       edit day = state.today_to_edit()
       day.seat(table, diners)
-      first_seat = day.room.tables[table - 1].first_seat
-      ["OK seats {first_seat} to {first_seat + diners - 1}"]
+      [seats_line(day.room.tables[table - 1])]
+    }
+    :join(table, diners) => {
+      edit day = state.today_to_edit()
+      day.join(table, diners)
+      [seats_line(day.room.tables[table - 1])]
     }
     :leave(table) => ["OK eaten {state.today_to_edit().leave(table).eaten.sum()}"]
     :order(table, dish, portions) => [
@@ -218,4 +235,9 @@ pub fn run(edit state: State, command: Command) -> List<Text> fails Refusal {
       report.lines(state.today())
     }
   }
+}
+
+fn seats_line(table: Table) -> Text {
+  party = table.party else panic("someone has just sat down")
+  "OK seats {table.first_seat} to {table.first_seat + party.diners - 1}"
 }

@@ -45,6 +45,11 @@ pub fn Day.seat(edit self, table: Size, diners: SeatCount) fails Refusal {
   @phase = :service
 }
 
+pub fn Day.join(edit self, table: Size, diners: SeatCount) fails Refusal {
+  @check_before_last_orders()
+  @room.join(table, diners)
+}
+
 pub fn Day.leave(edit self, table: Size) -> Party fails Refusal {
   claim if succeeds {
     @room.tables.size == (old @room).tables.size and every index, each in (old @room).tables {

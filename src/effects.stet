@@ -5,6 +5,7 @@ import ./belt {
 }
 import ./day { Day, Phase }
 import ./menu { Dish }
+import ./party { Party }
 import ./protocol { Command }
 import ./room { Room, Table }
 
@@ -15,7 +16,7 @@ pub spec fn phase_after(phase: Phase, command: Command) -> Phase {
     :last_orders => :last_orders
     :close => :closed
     :make(_, _, _) | :discard(_) | :time(_) | :leave(_) | :take_plate(_, _) => phase
-    :order(_, _, _) | :cancel(_, _, _) => phase
+    :join(_, _) | :order(_, _, _) | :cancel(_, _, _) => phase
   }
 }
 
@@ -197,6 +198,32 @@ pub spec fn counts_requests(before: Room, command: Command, after: Room) -> Bool
 
   after.cancelled_requests == before.cancelled_requests + cancelled
     and after.missed_requests == before.missed_requests + missed
+}
+
+// The party grows, and its appetite stops fading. The belt and the tables are otherwise as they
+// were.
+pub spec fn only_adds_diners(before: Day, number: Int, diners: Int, after: Day) -> Bool {
+  after.belt == before.belt
+    and after.room.tables.size == before.room.tables.size
+    and every index, table in before.room.tables {
+      now = after.room.tables[index]
+      if index + 1 == number {
+        table.party is some(was)
+          and now.party is some(party)
+          and party.diners == was.diners + diners
+          and party == Party { ..was, diners: party.diners, passed_up: 0 }
+          and now == Table { ..table, party }
+      } else {
+        now == table
+      }
+    }
+}
+
+// This is 0 if there's no such table, or it has no party to join.
+pub spec fn spare_seats(day: Day, number: Int) -> Int {
+  table = day.room.tables.get(number - 1) else return 0
+  party = table.party else return 0
+  table.seats - party.diners
 }
 
 spec fn waiting_for(table: Table, dish: Dish) -> Int {

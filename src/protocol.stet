@@ -16,6 +16,7 @@ pub type Command =
   | discard(plate: Size)
   | time(Time)
   | seat(table: Size, diners: SeatCount)
+  | join(table: Size, diners: SeatCount)
   | leave(table: Size)
   | order(table: Size, dish: Dish, portions: Portions)
   | cancel(table: Size, dish: Dish, portions: Portions)
@@ -27,6 +28,7 @@ pub const usages: List<Text> = [
   "OPEN seats-at-table-1 seats-at-table-2 ...",
   "TIME seconds-since-opening",
   "SEAT table diners",
+  "JOIN table diners",
   "ORDER table dish [plates]",
   "CANCEL table dish [plates]",
   "TAKE seat plate",
@@ -66,6 +68,7 @@ fn parse_command(words: [Str]) -> Command fails Refusal {
     ["discard", plate] => :discard(parse_number(plate))
     ["time", seconds] => :time(Time.of(parse_number(seconds)) else fail Refusal.usage)
     ["seat", table, diners] => :seat(parse_number(table), parse_seat_count(diners))
+    ["join", table, diners] => :join(parse_number(table), parse_seat_count(diners))
     ["leave", table] => :leave(parse_number(table))
     ["order", table, dish] => :order(parse_number(table), parse_dish(dish), 1)
     ["order", table, dish, count] => {

@@ -134,6 +134,14 @@ pub fn Room.seat(edit self, number: Size, diners: SeatCount) fails Refusal {
   table.party = Party { diners }
 }
 
+pub fn Room.join(edit self, number: Size, diners: SeatCount) fails Refusal {
+  edit table = @table_to_edit(number)
+  edit party = table.party else fail Refusal.empty_table
+  if party.diners + diners > table.seats { fail Refusal.too_many_diners }
+  party.diners += diners
+  party.passed_up = 0
+}
+
 pub fn Room.serve(edit self, number: Size, dish: Dish, now: Time) fails Refusal {
   claim succeeds
     == (1 <= number <= (old @tables).size and (old @tables)[number - 1].party is not none)
