@@ -54,6 +54,19 @@ test "a comment needn't be UTF-8" {
   })
 }
 
+test "a full-width space is a space, but a full-width letter or digit is refused" {
+  with_server(() => {
+    expect send("chef", "OPEN 2").starts_with("OK")
+    reply = write_bytes("chef", "\u{3000}\n", 10s)
+    expect reply.bytes().is_empty() and not reply.is_closed()
+    expect send("chef", "SEAT\u{3000}1\u{3000}2\u{3000}") == "OK seats 1 to 2"
+    expect send("chef", "NEXT\u{3000}") == send("chef", "NEXT")
+    expect ask("chef", "ORDER １ eel") == "ERR usage"
+    expect ask("chef", "ORDER 1 ｅel") == "ERR no_such_dish"
+    expect ask("chef", "ＮEXT") == "ERR unknown"
+  })
+}
+
 type Comment = List<u8> where it.size <= 900
 
 // Each report has the comment after it, and before it on a line of its own.
