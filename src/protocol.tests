@@ -40,6 +40,42 @@ test "no bytes in an argument make a known command unknown" (argument: List<u8>)
   }
 }
 
+table Space  | text: Str {
+  plain      | " "
+  tab        | "\t"
+  full_width | "\u{3000}"
+}
+
+type Spaces = List<Space> where 1 <= it.size <= 3
+
+// Returns none for a line that gets no reply.
+fn reply_to(line: Str) -> Text? {
+  if is_blank(line) { return none }
+  var chef = Terminal.after(["OPEN 4 2", "SEAT 1 2", "ORDER 1 eel 3"])
+  chef.send(line)
+}
+
+test "any kind of space will do, before, between or after the words of any line" (
+  spaces: [Spaces; 8],
+) {
+  line = each(
+    "",
+    "# lunch",
+    "NEXT",
+    "NEXT 1",
+    "HELLO there",
+    "SEAT 2 2",
+    "JOIN 1 1",
+    "TIME 1 2",
+    "CANCEL 1 eel 2",
+    "MAKE eel 9 8 FOR 1 #",
+  )
+  runs = spaces.list().map(run => run.map(space => space.text).join(""))
+  var spaced = copy runs[0]
+  for index, word in line.words().list() { spaced.add("{word}{runs[index + 1]}") }
+  expect reply_to(spaced) == reply_to(line)
+}
+
 test "HELP lists all eighteen requests, and each is known" {
   var chef = Terminal {}
   usages = chef.send("HELP").lines().filter_map(line => Text(try line.strip_prefix("USAGE ")))
