@@ -89,8 +89,8 @@ None.
   those already filled aren't in `SLOWEST`. One that was saved before `CANCEL` has none cancelled.
   One that was saved before `NEXT` had `WARN` lines counts only the reservations that end from then on.
 - A line that's blank, or has only a comment, gets no reply. A comment may be in any encoding.
-- The server closes a connection after an unknown command, a line of over 1,024 bytes, 30 silent
-  minutes, or `ERR down`.
+- The server closes a connection after an unknown command, a line of over 1,024 bytes, a line left
+  unfinished for 60 seconds, 30 silent minutes, or `ERR down`.
 - After `ERR down` or a lost reply, the report may have been saved. Reports have no id, so `ORDER`,
   `CANCEL` or `JOIN` would count twice if it were repeated. Check `TABLES` first.
 - A query waits for any report that's being saved, but not for one that's still on the network, or

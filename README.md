@@ -85,7 +85,9 @@ The belt moves one position every 4 seconds. Positions 0 to 9 are in the kitchen
 faces two. Tables and seats are numbered from 1 in the belt's direction, so table 1 has first pick.
 
 A request is one line, in either case, and anything after `#` is ignored, so a `MAKE` line of advice
-can be sent back as it is. A reply's last line begins with `OK`, or is `ERR word: explanation`.
+can be sent back as it is. A full-width space (U+3000) counts as a space, but full-width letters and
+digits are refused. A line that's left unfinished for 60 seconds closes the connection, and isn't run.
+A reply's last line begins with `OK`, or is `ERR word: explanation`.
 
 | Request | Meaning |
 |-|-|

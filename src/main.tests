@@ -109,6 +109,18 @@ test "a terminal is cut off after 30 silent minutes" {
   })
 }
 
+test "a line that's left unfinished for 60 seconds closes the connection, and isn't run" {
+  with_server(() => {
+    expect send("chef", "OPEN 2 2").starts_with("OK")
+    expect not write_bytes("chef", "SEAT 1 2", 59s).is_closed()
+    expect send("chef", "") == "OK seats 1 to 2"
+
+    reply = write_bytes("chef", "SEAT 2 2", 61s)
+    expect reply.bytes().is_empty() and reply.is_closed()
+    expect send("after", "TABLES").ends_with("TABLE 2 seats 3 to 4 free\nOK")
+  })
+}
+
 test "if the reply with a new flag is lost, NEXT still finds the plate in the kitchen" {
   with_server(() => {
     for request in ["OPEN 5", "MAKE tuna 9", "TIME 1900"] { _ = send("chef", request) }

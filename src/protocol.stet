@@ -43,14 +43,17 @@ fn is_command(verb: Str) -> Bool {
   usages.any(usage => usage.cut(' ').0.equals_no_case_ascii(verb))
 }
 
-// Comments let a line of advice be sent back as it is.
-fn without_comment(line: [u8]) -> [u8] { line.cut('#').0 }
+const full_width_space = "\u{3000}"  // as a Japanese keyboard types it
 
-pub fn is_blank(line: [u8]) -> Bool { without_comment(line).trim().is_empty() }
+// Drops any comment, so that a line of advice can be sent back as it is, and makes all spaces
+// ASCII.
+fn content(line: [u8]) -> List<u8> { line.cut('#').0.replace(full_width_space, " ") }
+
+pub fn is_blank(line: [u8]) -> Bool { content(line).trim().is_empty() }
 
 pub fn parse(line: [u8]) -> Request fails Refusal {
   // A word that isn't UTF-8 matches nothing, and is refused like any other wrong word.
-  request = without_comment(line).utf8_lossy().lower_ascii()
+  request = content(line).utf8_lossy().lower_ascii()
   words = request.words().list()
   verb = words.first() else fail Refusal.unknown
   if Query.from_name(verb) is some(query) {
