@@ -1,7 +1,8 @@
 #!/bin/bash
 # Runs the built server at its largest: 200 tables, a full belt and a whole day in one report. It's
-# killed partway, and has to remember everything. A second day has the longest reply to NEXT, a third
-# has the largest CANCEL, and three more were saved by earlier builds.
+# killed partway, and has to remember everything. A second day has the most WAITING lines, a third
+# has the largest CANCEL, and a fourth has the largest JOIN and MAKE. Three more were saved by earlier
+# builds.
 # The test runner sets PROGRAM and PORT.
 set -e
 trap 'kill "$pid" 2> /dev/null || true' EXIT
@@ -122,6 +123,18 @@ expect_last BELT 'OK time 1600 plates 410'
 reserved=$(printf '%s\n' "${lines[@]}" | grep 'for table 200' | cut -d ' ' -f 2)
 [ "$reserved" = "$(seq 25 -1 1)" ] || die "plates $reserved were reserved"
 expect_line REPORT 'CANCELLED requests 1000'
+
+# One diner is joined by 199, and they let 25 plates go by, of which 15 were reported late.
+# Only the other 10 come to the table after the report, and count against its appetite.
+for request in LAST CLOSE 'OPEN 200' 'SEAT 1 1' 'ORDER 1 eel 1000' 'TIME 63'; do ask "$request"; done
+expect_last 'JOIN 1 199' 'OK seats 1 to 200'
+expect_last "MAKE eel $(seq -s ' ' 0 24) FOR 1" "OK plates $(seq -s ' ' 25)"
+for _ in $(seq 25); do ask 'TIME 1760'; done  # The clock stops for each flag.
+kill -9 "$pid"
+wait "$pid" 2> /dev/null || true
+start_server
+expect_line NEXT 'WARN table 1 let 25 eel go by'
+expect_line TABLES 'TABLE 1 seats 1 to 200 diners 200 eaten 0 appetite 1493.3 requests eel 1000'
 
 kill "$pid"
 wait "$pid"
