@@ -11,7 +11,7 @@ waited longest, and the seats that saw the least variety.
 
 Connect with any line client, such as `nc 127.0.0.1 7311`. There's no sign-in, so listen only where
 the restaurant's own terminals can reach. They all share one restaurant, which is saved in the data
-folder. A build whose `NEXT` has no `WARN` lines can't open what this one has saved.
+folder. A build from before `NEXT` had `WARN` lines can't open what this one has saved.
 
 ## A short day
 The lines after `>` are the terminal's.

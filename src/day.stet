@@ -46,6 +46,8 @@ pub fn Day.seat(edit self, table: Size, diners: SeatCount) fails Refusal {
 }
 
 pub fn Day.join(edit self, table: Size, diners: SeatCount) fails Refusal {
+  claim has_same_requests(old @room, @room)
+
   @check_before_last_orders()
   @room.join(table, diners)
 }
@@ -68,6 +70,12 @@ pub fn Day.leave(edit self, table: Size) -> Party fails Refusal {
 pub fn Day.order(edit self, table: Size, dish: Dish, portions: Portions) -> Size fails Refusal {
   claim if succeeds {
     @room.accounted_for() == (old @room).accounted_for() + portions
+  }
+
+  claim if succeeds {
+    effects.tracks_requests(old self, :order(table, dish, portions), self)
+      and effects.keeps_times(old self, :order(table, dish, portions), self)
+      and effects.counts_lapses(old self, :order(table, dish, portions), self)
   }
 
   @check_before_last_orders()
@@ -93,6 +101,10 @@ pub fn Day.cancel(edit self, table: Size, dish: Dish, portions: Portions) -> Siz
   }
 
   claim if succeeds { effects.releases_surplus(old self, table, dish, self) }
+  claim if succeeds {
+    effects.counts_lapses(old self, :cancel(table, dish, portions), self)
+  }
+
   claim if succeeds { effects.spares_those_on_the_way(old @belt, @belt) }
   claim @room.accounted_for() == (old @room).accounted_for()
     and @belt.tallies == (old @belt).tallies
@@ -106,6 +118,10 @@ pub fn Day.cancel(edit self, table: Size, dish: Dish, portions: Portions) -> Siz
 pub fn Day.take_plate(edit self, seat: Size, id: Int) -> Plate fails Refusal {
   claim succeeds == effects.can_take(old self, seat, id)
   claim has_same_totals(old @room, @room)
+  claim if succeeds {
+    effects.tracks_requests(old self, :take_plate(seat, id), self)
+  }
+
   claim if succeeds { effects.spares_those_on_the_way(old @belt, @belt) }
   claim if succeeds { effects.counts_lapses(old self, :take_plate(seat, id), self) }
   claim if succeeds {

@@ -17,8 +17,8 @@ pub data Party {
   diners: SeatCount,
   eaten: ByDish<Size> = [0; dish_count],
   requests: ByDish<Requests> = [no_requests; dish_count],  // ordered, and not yet taken
-  // plates that have come by since they last took or ordered one, or were joined
-  passed_up: Size = 0,
+  passed_up: Size = 0,  // plates that have come by since their last TAKE, ORDER or JOIN
+
   // Their reserved plates that lapsed, since they last took the dish or had no request for it.
   let_go_by: ByDish<Size> = [0; dish_count],
 }
