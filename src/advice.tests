@@ -276,3 +276,27 @@ test "an order that's remade again and again is warned of from the second plate 
 
   expect made == 15
 }
+
+test "the warnings come after the waiting orders, by table and then in the menu's order" {
+  var chef = Terminal.after([
+    "OPEN 2 2 20", "SEAT 1 2", "SEAT 2 2", "ORDER 2 eel 4", "ORDER 2 tuna", "ORDER 1 inari",
+    "MAKE eel 9 FOR 2", "MAKE tuna 8 FOR 2", "MAKE inari 7 FOR 1", "LAST", "TIME 100",
+  ])
+  expect chef.send("NEXT") == """
+    MAKE inari 9 FOR 1 # waited 100
+    MAKE tuna 8 FOR 2 # waited 100
+    MAKE eel 7 6 5 FOR 2 # waited 100
+    WAITING table 2 eel 1
+    WARN table 1 let 1 inari go by
+    WARN table 2 let 1 tuna go by
+    WARN table 2 let 1 eel go by
+    OK last_orders plates 5
+    """
+}
+
+test "the warning leaves with its party" {
+  var chef = Terminal.after(["OPEN 2 20", "SEAT 1 2", "ORDER 1 eel", "MAKE eel 9 FOR 1", "TIME 80"])
+  expect chef.send("NEXT").contains("\nWARN table 1 let 1 eel go by\n")
+  for request in ["LEAVE 1", "SEAT 1 2", "ORDER 1 eel", "LAST"] { chef.run(request) }
+  expect chef.send("NEXT") == "MAKE eel 9 FOR 1 # waited 0\nOK last_orders plates 1"
+}

@@ -213,3 +213,36 @@ test "a plate that has gone past is released first even when it has come round a
     OK time 52 plates 2
     """
 }
+
+test "on the shortest belt, a gap that's back in the kitchen takes a plate that's made now" {
+  var chef = Terminal.after(["OPEN 1", "SEAT 1 1", "TIME 50", "MAKE eel 0", "MAKE tuna 11"])
+  expect chef.send("BELT") == """
+    PLATE 1 eel at 0 expires 2750
+    PLATE 2 tuna at 11 expires 1844
+    OK time 50 plates 2
+    """
+  expect chef.send("TAKE 1 1") == "ERR out_of_reach"
+  expect chef.send("TAKE 1 2") == "OK taken tuna"
+}
+
+test "a plate that had gone past its table when it was reported is released first" {
+  var chef = Terminal.after(["OPEN 2 2", "SEAT 1 2", "ORDER 1 eel 2", "TIME 20"])
+  expect chef.send("MAKE eel 9 14 15 FOR 1") == "ERR not_in_kitchen"
+  expect chef.send("MAKE eel 14 9 FOR 1") == "OK plates 1 2"
+  chef.run("CANCEL 1 eel")
+  expect chef.send("BELT") == """
+    PLATE 2 eel at 9 expires 2720 for table 1
+    PLATE 1 eel at 14 expires 2704
+    OK time 20 plates 2
+    """
+}
+
+test "a table that takes another table's plate gives up its own, and the other's is made again" {
+  var chef = Terminal.after([
+    "OPEN 2 2", "SEAT 1 2", "SEAT 2 2", "ORDER 1 eel", "ORDER 2 eel", "MAKE eel 9 FOR 2",
+    "MAKE eel 8 FOR 1", "LAST", "TIME 4",
+  ])
+  expect chef.send("TAKE 1 1") == "WARN plate 1 was for table 2\nOK taken eel"
+  expect chef.send("BELT") == "PLATE 2 eel at 9 expires 2700\nOK time 4 plates 1"
+  expect chef.send("NEXT") == "MAKE eel 8 FOR 2 # waited 4\nOK last_orders plates 1"
+}

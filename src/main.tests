@@ -39,6 +39,14 @@ test "a bad argument or a blank line keeps the connection, and an unknown comman
   })
 }
 
+test "a refusal has its explanation" {
+  with_server(() => {
+    expect send("chef", "OPEN 2").starts_with("OK")
+    expect send("chef", "TAKE 1 1") == "ERR empty_seat: nobody is in that seat"
+    expect send("chef", "CLOSE") == "ERR too_early: call last orders before closing"
+  })
+}
+
 test "a line with only a comment is ignored" {
   with_server(() => {
     expect send("chef", "# lunch\nOPEN 1") == "OK tables 1 seats 1 positions 12 lap 48"

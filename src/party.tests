@@ -42,3 +42,11 @@ test "CANCEL doesn't reset the count of plates that were passed up" {
   chef.run("CANCEL 1 salmon 20")
   expect chef.send("TABLES").starts_with("TABLE 1 seats 1 to 1 diners 1 eaten 0 appetite 7.8\n")
 }
+
+test "JOIN resets the count of plates that were passed up, unless it's refused" {
+  var chef = Terminal.after(["OPEN 2", "SEAT 1 1", "MAKE inari 9 8 7 6 5", "TIME 840"])
+  expect chef.send("JOIN 1 2") == "ERR too_many_diners"
+  expect chef.send("TABLES") == "TABLE 1 seats 1 to 2 diners 1 eaten 0 appetite 4.0\nOK"
+  chef.run("JOIN 1 1")
+  expect chef.send("TABLES") == "TABLE 1 seats 1 to 2 diners 2 eaten 0 appetite 16.0\nOK"
+}

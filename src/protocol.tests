@@ -108,6 +108,12 @@ test "CANCEL is refused as ORDER is, whichever arguments are wrong" {
     == if ordered.starts_with("OK") { "ERR not_requested" } else { ordered }
 }
 
+test "ORDER and CANCEL are refused for a bad number before a bad dish, and MAKE after one" {
+  var chef = Terminal.after(["OPEN 2"])
+  expect chef.send(each("ORDER 1 pizza 0", "CANCEL 1 pizza 1001", "ORDER x pizza")) == "ERR usage"
+  expect chef.send(each("ORDER 9 pizza", "MAKE pizza x")) == "ERR no_such_dish"
+}
+
 test "JOIN is refused as SEAT is, whichever arguments are wrong" {
   arguments = "{each("", "0", "1", "3", "x")} {each("", "0", "1", "201", "-1", "x", "1 1")}"
   var chef = each(Terminal {}, Terminal.after(["OPEN 2 2"]), Terminal.after(["OPEN 2 2", "LAST"]))
