@@ -73,15 +73,13 @@ fn parse_command(words: [Str]) -> Command fails Refusal {
     ["seat", table, diners] => :seat(parse_number(table), parse_seat_count(diners))
     ["join", table, diners] => :join(parse_number(table), parse_seat_count(diners))
     ["leave", table] => :leave(parse_number(table))
-    ["order", table, dish] => :order(parse_number(table), parse_dish(dish), 1)
-    ["order", table, dish, count] => {
-      portions = parse_portions(count)
-      :order(parse_number(table), parse_dish(dish), portions)
+    ["order", ..] => {
+      (table, dish, portions) = parse_order(words[1..])
+      :order(table, dish, portions)
     }
-    ["cancel", table, dish] => :cancel(parse_number(table), parse_dish(dish), 1)
-    ["cancel", table, dish, count] => {
-      portions = parse_portions(count)
-      :cancel(parse_number(table), parse_dish(dish), portions)
+    ["cancel", ..] => {
+      (table, dish, portions) = parse_order(words[1..])
+      :cancel(table, dish, portions)
     }
     ["take", seat, plate] => :take_plate(parse_number(seat), parse_number(plate))
     ["last"] => :last_orders
@@ -89,6 +87,15 @@ fn parse_command(words: [Str]) -> Command fails Refusal {
     [verb, ..] if is_command(verb) => fail Refusal.usage
     else => fail Refusal.unknown
   }
+}
+
+// Reads the "table dish [plates]" of ORDER and CANCEL. The dish is read last, so that a line with a
+// bad number is refused with `usage` even if its dish isn't on the menu.
+fn parse_order(words: [Str]) -> (Size, Dish, Portions) fails Refusal {
+  if words.size < 2 or words.size > 3 { fail Refusal.usage }
+  table = parse_number(words[0])
+  portions = if words.size == 3 { parse_portions(words[2]) } else { 1 }
+  (table, parse_dish(words[1]), portions)
 }
 
 fn parse_make(dish: Dish, words: [Str]) -> Command fails Refusal {
