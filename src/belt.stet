@@ -1,16 +1,14 @@
-// The loop and its plates. Other modules can read a Belt, but only these methods change one.
+// The loop and its plates. Other modules can read a Belt, but only its methods change one. Those on
+// reservations are in reservations.stet.
 import server/store
 import ./layout { kitchen_size, SeatCount, step_seconds, Time }
 import ./menu { ByDish, Dish, dish_count }
 import ./refusal { Refusal }
 
+part reservations
+
 // A plate can be reported until this long after its gap has left the kitchen.
 const late_make_seconds = 60
-
-// How long a plate stays reserved after it first moves on from its table.
-pub const hold_seconds = 60
-
-pub data Reservation { table: Size, ends_at: Size }
 
 // A flag tells the chef to take the plate off. It's never removed.
 pub data Plate {
@@ -26,27 +24,6 @@ pub fn Plate.expires_at(self) -> Int { @made_at + @dish.life_seconds() }
 pub fn Plate.has_expired(self, now: Time) -> Bool { now >= @expires_at() }
 
 pub fn Plate.is_flagged(self) -> Bool { @flagged_at is not none }
-
-// Returns none for an ordinary plate.
-pub fn Plate.reserved_for(self, now: Time) -> Size? {
-  reservation = try @reservation
-  if @is_flagged() or now >= reservation.ends_at { none } else { reservation.table }
-}
-
-// Of the plates that are reserved for a table, the one for which this is greatest is released
-// first: any that has moved on from the table, and then the highest-numbered.
-fn Plate.release_rank(self, now: Time) -> (Bool, Size) {
-  has_moved_on = @reservation is some(reservation) and now >= reservation.ends_at - hold_seconds
-  (has_moved_on, @id)
-}
-
-// The table that the plate was reserved for at `then`, if time or a flag has made it ordinary
-// since.
-pub fn Plate.lapsed_since(self, then: Time, now: Time) -> Size? {
-  reservation = try @reservation
-  ended_at = min(reservation.ends_at, @flagged_at else reservation.ends_at)
-  if then < ended_at <= now { reservation.table } else { none }
-}
 
 // What has become of one dish's plates.
 pub data Tally { made: Size = 0, taken: Size = 0, discarded: Size = 0 }
@@ -119,16 +96,6 @@ pub fn Belt.on_offer_to(self, table: Size, position: Size) -> Dish? {
 
 pub fn Belt.count_on_offer(self, dish: Dish) -> Size {
   @positions.count(place => place is some(plate) and plate.dish == dish and not plate.is_flagged())
-}
-
-pub fn Belt.count_reserved(self, table: Size, dish: Dish) -> Size {
-  claim result == @plates_held(table, dish)
-
-  @positions.count(place => is_reserved(place, table, dish, @now))
-}
-
-fn is_reserved(place: Plate?, table: Size, dish: Dish, now: Time) -> Bool {
-  place is some(plate) and plate.dish == dish and plate.reserved_for(now) == table
 }
 
 // When the belt will have moved on by this many positions. They may be negative.
@@ -210,48 +177,6 @@ pub fn Belt.make(edit self, dish: Dish, position: Size, reservation: Reservation
   plate
 }
 
-// Makes all of a table's plates ordinary.
-pub fn Belt.release_all(edit self, table: Size) {
-  claim @positions.size == (old @positions).size and every i, place in old @positions {
-    @positions[i] == if place?.reservation?.table == table { released(place) } else { place }
-  }
-
-  claim holds_no_more(old self, self) and every dish in Dish.all { @plates_held(table, dish) == 0 }
-
-  for edit place in @positions {
-    if edit place is some(plate) and plate.reservation?.table == table { plate.reservation = none }
-  }
-}
-
-// Makes one of a table's reserved plates of a dish ordinary.
-pub fn Belt.release_one(edit self, table: Size, dish: Dish) {
-  require @count_reserved(table, dish) > 0
-  claim holds_no_more(old self, self)
-  claim @plates_held(table, dish) == (old self).plates_held(table, dish) - 1
-  claim @positions.size == (old @positions).size and every i, place in old @positions {
-    @positions[i]
-      == if is_first_to_go(old self, place, table, dish) { released(place) } else { place }
-  }
-
-  position = @positions.find_max_by(
-    place => (is_reserved(place, table, dish, @now), place?.release_rank(@now) else (false, 0))
-  ) else panic("a belt has positions")
-  if edit @positions[position] is some(plate) { plate.reservation = none }
-}
-
-// Does that until the table has at most `keep` of them.
-pub fn Belt.release_beyond(edit self, table: Size, dish: Dish, keep: Size) {
-  claim holds_no_more(old self, self)
-  claim @tallies == old @tallies
-  claim @plates_held(table, dish) == min((old self).plates_held(table, dish), keep)
-  claim @positions.size == (old @positions).size and every i, place in old @positions {
-    @positions[i]
-      == if goes_before_those_held(place, table, dish, self) { released(place) } else { place }
-  }
-
-  while @count_reserved(table, dish) > keep { @release_one(table, dish) }
-}
-
 pub fn Belt.hand_over(edit self, position: Size) -> Plate {
   require position < @positions.size and @positions[position] is not none
   claim (old @positions)[position] == result and @positions[position] is none
@@ -306,12 +231,12 @@ pub fn Belt.tick(edit self) -> Bool {
   }
 
   claim result == (@positions[0]?.flagged_at == @now)
-  claim holds_no_more(old self, self)
+  claim reserves_no_more(old self, self)
   claim every then: Time {
     every table: Size {
       every dish in Dish.all {
         if then < @now {
-          @plates_held_at(table, dish, then) == (old self).plates_held_at(table, dish, then)
+          @plates_reserved_at(table, dish, then) == (old self).plates_reserved_at(table, dish, then)
         }
       }
     }
@@ -380,89 +305,6 @@ spec fn after_inspection(place: Plate?, now: Time, belt_size: Int) -> Plate? {
   age_after_lap = now - plate.made_at + belt_size * step_seconds
   is_due = plate.flagged_at is none and age_after_lap > plate.dish.life_minutes * 60
   if is_due { Plate { ..plate, flagged_at: now } } else { plate }
-}
-
-pub spec fn released(place: Plate?) -> Plate? { Plate { ..try place, reservation: none } }
-
-// The plate is of this dish, and is on this table's stand.
-pub spec fn is_held(place: Plate?, table: Int, dish: Dish, now: Int) -> Bool {
-  place is some(plate)
-    and plate.dish == dish
-    and plate.flagged_at is none
-    and plate.reservation is some(reservation)
-    and reservation.table == table
-    and now < reservation.ends_at
-}
-
-// A reservation ends 60 seconds after its plate first moves on from the table.
-pub spec fn has_gone_past(place: Plate?, now: Int) -> Bool {
-  place?.reservation is some(reservation) and now >= reservation.ends_at - 60
-}
-
-pub spec fn Belt.plates_held(self, table: Int, dish: Dish) -> Int {
-  @positions.count(place => is_held(place, table, dish, @now))
-}
-
-// Of the plates that are on the belt now, those whose reservation hadn't lapsed by `then`.
-pub spec fn Belt.plates_held_at(self, table: Int, dish: Dish, then: Int) -> Int {
-  @positions.count(place => was_held(place, table, dish, then))
-}
-
-spec fn was_held(place: Plate?, table: Int, dish: Dish, then: Int) -> Bool {
-  place is some(plate)
-    and plate.dish == dish
-    and (plate.flagged_at else then + 1) > then
-    and plate.reservation is some(reservation)
-    and reservation.table == table
-    and then < reservation.ends_at
-}
-
-// Each of those is still reserved, or has lapsed, and not both.
-pub proof fn held_or_lapsed(belt: Belt, then: Time) {
-  require then <= belt.now
-  claim every table: Size {
-    every dish in Dish.all {
-      belt.plates_held_at(table, dish, then)
-          == belt.plates_held(table, dish) + belt.plates_lapsed(table, dish, then)
-        and belt.plates_held_at(table, dish, belt.now) == belt.plates_held(table, dish)
-    }
-  }
-}
-
-pub spec fn has_lapsed(place: Plate?, table: Int, dish: Dish, then: Time, now: Time) -> Bool {
-  place is some(plate) and plate.dish == dish and plate.lapsed_since(then, now) == table
-}
-
-pub spec fn Belt.plates_lapsed(self, table: Int, dish: Dish, then: Time) -> Int {
-  @positions.count(place => has_lapsed(place, table, dish, then, @now))
-}
-
-// No table has more plates of any dish reserved than it had.
-spec fn holds_no_more(before: Belt, after: Belt) -> Bool {
-  every table: Size {
-    every dish in Dish.all {
-      after.plates_held(table, dish) <= before.plates_held(table, dish)
-    }
-  }
-}
-
-// Plates that have gone past are released first, and within each group the highest-numbered is.
-spec fn goes_before(place: Plate?, other: Plate?, now: Int) -> Bool {
-  if has_gone_past(place, now) != has_gone_past(other, now) { return has_gone_past(place, now) }
-  (place?.id else 0) > (other?.id else 0)
-}
-
-pub spec fn is_first_to_go(belt: Belt, place: Plate?, table: Int, dish: Dish) -> Bool {
-  is_held(place, table, dish, belt.now) and every other in belt.positions {
-    if is_held(other, table, dish, belt.now) { not goes_before(other, place, belt.now) }
-  }
-}
-
-// This plate was reserved for the table, and goes before all those that still are.
-pub spec fn goes_before_those_held(place: Plate?, table: Int, dish: Dish, after: Belt) -> Bool {
-  is_held(place, table, dish, after.now) and every other in after.positions {
-    if is_held(other, table, dish, after.now) { goes_before(place, other, after.now) }
-  }
 }
 
 spec fn only_differs_at(position: Int, before: [Plate?], after: [Plate?]) -> Bool {

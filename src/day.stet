@@ -1,7 +1,9 @@
 // One day's business, from opening to closing. A method that fails may have done part of its work,
 // so the caller has to drop the day, as a change to the store does.
 import server/store
-import ./belt { Belt, held_or_lapsed, hold_seconds, is_first_to_go, Plate, released, Reservation }
+import ./belt {
+  Belt, reserved_or_lapsed, lapse_seconds, is_first_to_go, Plate, released, Reservation,
+}
 import ./effects
 import ./layout { SeatCount, TableSizes, Time }
 import ./menu { Dish }
@@ -24,7 +26,9 @@ pub type Day {
   // A table never has more plates of a dish reserved than it has open requests for that dish.
   // allow(slow-guard): there are 200 tables at most, and a few hundred positions.
   claim every index, table in @room.tables {
-    every dish in Dish.all { @belt.plates_held(index + 1, dish) <= table.requested(dish) }
+    every dish in Dish.all {
+      @belt.plates_reserved(index + 1, dish) <= table.requested(dish)
+    }
   }
 
   // There's no way back from last orders, and no request is added after them.
@@ -165,7 +169,7 @@ pub fn Day.take_plate(edit self, seat: Size, id: Int) -> Plate fails Refusal {
   plate = @belt.hand_over(position)
   @room.serve(table.number, plate.dish, @belt.now)
   still_requested = @room.table(table.number).requested(plate.dish)
-  spec is_over = @belt.plates_held(table.number, plate.dish) > still_requested
+  spec is_over = @belt.plates_reserved(table.number, plate.dish) > still_requested
   prove every i, place in before.belt.positions {
     i == position
       or effects.is_surplus(before, place, seat, id)
@@ -181,7 +185,7 @@ pub fn Day.take_plate(edit self, seat: Size, id: Int) -> Plate fails Refusal {
 
 pub fn Day.make(edit self, dish: Dish, position: Size, table: Size? = none) -> Plate fails Refusal {
   claim if succeeds { effects.reserves(old self, dish, 1, table, self) }
-  claim if succeeds { effects.is_held_for_a_minute(result, position, self) }
+  claim if succeeds { effects.lapses_after_a_minute(result, position, self) }
 
   reservation = if table is some(number) { @reservation(number, dish, position) } else { none }
   @belt.make(dish, position, reservation)
@@ -193,7 +197,7 @@ fn Day.reservation(self, number: Size, dish: Dish, position: Size) -> Reservatio
   _ = @belt.time_made(position)  // This refuses a position that's too large to work with.
   if @belt.count_reserved(number, dish) >= table.requested(dish) { return none }
   moves_on_at = @belt.time_after(table.end_position() - position)
-  Reservation { table: number, ends_at: moves_on_at + hold_seconds }
+  Reservation { table: number, ends_at: moves_on_at + lapse_seconds }
 }
 
 pub fn Day.discard(edit self, id: Int) -> Plate fails Refusal {
@@ -224,7 +228,7 @@ pub fn Day.advance(edit self, time: Time) fails Refusal {
 
   if time < @belt.now { fail Refusal.past }
   started_at = @belt.now
-  proof held_or_lapsed(@belt, started_at)
+  proof reserved_or_lapsed(@belt, started_at)
   while @belt.now < time {
     invariant every place in @belt.positions {
       if place is some(plate) { (old @belt).positions.has(plate) }
@@ -232,8 +236,8 @@ pub fn Day.advance(edit self, time: Time) fails Refusal {
 
     invariant every index in 0..@room.tables.size {
       every dish in Dish.all {
-        @belt.plates_held_at(index + 1, dish, started_at)
-          == (old @belt).plates_held(index + 1, dish)
+        @belt.plates_reserved_at(index + 1, dish, started_at)
+          == (old @belt).plates_reserved(index + 1, dish)
       }
     }
 
@@ -246,7 +250,7 @@ pub fn Day.advance(edit self, time: Time) fails Refusal {
     if has_flagged { break }
   }
 
-  proof held_or_lapsed(@belt, started_at)
+  proof reserved_or_lapsed(@belt, started_at)
   @room.note_lapses(@belt, started_at)
 }
 

@@ -1,7 +1,7 @@
 // What each accepted report does to a day that's under way, for the claims on commands.run. None of
 // this is built, and it calls none of the code that it describes.
 import ./belt {
-  Belt, has_gone_past, goes_before_those_held, is_held, is_first_to_go, Plate, released,
+  Belt, has_gone_past, goes_before_those_kept, is_reserved_now, is_first_to_go, Plate, released,
 }
 import ./day { Day, Phase }
 import ./menu { Dish }
@@ -62,7 +62,7 @@ pub spec fn tracks_reservations(before: Day, command: Command, after: Day) -> Bo
       is_released = match command {
         :leave(number) => place?.reservation?.table == number
         :take_plate(seat, id) => is_surplus(before, place, seat, id)
-        :cancel(number, dish, _) => goes_before_those_held(place, number, dish, after.belt)
+        :cancel(number, dish, _) => goes_before_those_kept(place, number, dish, after.belt)
         else => false
       }
 
@@ -76,8 +76,8 @@ pub spec fn is_surplus(day: Day, place: Plate?, seat: Int, id: Int) -> Bool {
   taken = day.belt.positions.first_where(each => each?.id == id) else return false
   dish = taken?.dish else return false
   table = day.room.tables.first_where(each => has_seat(each, seat)) else return false
-  not is_held(taken, table.number, dish, day.belt.now)
-    and day.belt.plates_held(table.number, dish) == waiting_for(table, dish)
+  not is_reserved_now(taken, table.number, dish, day.belt.now)
+    and day.belt.plates_reserved(table.number, dish) == waiting_for(table, dish)
     and is_first_to_go(day.belt, place, table.number, dish)
 }
 
@@ -85,11 +85,11 @@ pub spec fn spares_those_on_the_way(before: Belt, after: Belt) -> Bool {
   after.positions.size == before.positions.size and every i, place in before.positions {
     if place is some(plate)
         and plate.reservation is some(reservation)
-        and is_held(place, reservation.table, plate.dish, before.now)
+        and is_reserved_now(place, reservation.table, plate.dish, before.now)
         and not has_gone_past(place, before.now)
         and after.positions[i] == released(place) {
       every other in after.positions {
-        not (is_held(other, reservation.table, plate.dish, after.now)
+        not (is_reserved_now(other, reservation.table, plate.dish, after.now)
           and has_gone_past(other, after.now))
       }
     }
@@ -98,8 +98,8 @@ pub spec fn spares_those_on_the_way(before: Belt, after: Belt) -> Bool {
 
 // CANCEL takes no plate off the belt, and leaves as many reserved as the table still has use for.
 pub spec fn releases_surplus(before: Day, number: Int, dish: Dish, after: Day) -> Bool {
-  after.belt.plates_held(number, dish)
-      == min(before.belt.plates_held(number, dish), requested_at(after, number, dish))
+  after.belt.plates_reserved(number, dish)
+      == min(before.belt.plates_reserved(number, dish), requested_at(after, number, dish))
     and after.belt.positions.size == before.belt.positions.size
     and every i, place in before.belt.positions {
       released(after.belt.positions[i]) == released(place)
@@ -110,8 +110,8 @@ pub spec fn releases_surplus(before: Day, number: Int, dish: Dish, after: Day) -
 pub spec fn reserves(before: Day, dish: Dish, plates: Int, number: Size?, after: Day) -> Bool {
   every index, table in before.room.tables {
     every each in Dish.all {
-      was = before.belt.plates_held(index + 1, each)
-      after.belt.plates_held(index + 1, each)
+      was = before.belt.plates_reserved(index + 1, each)
+      after.belt.plates_reserved(index + 1, each)
         == if number == index + 1 and each == dish {
           min(was + plates, waiting_for(table, dish))
         } else {
@@ -123,7 +123,7 @@ pub spec fn reserves(before: Day, dish: Dish, plates: Int, number: Size?, after:
 
 // A new plate's reservation ends 60 seconds after the step that takes it past its table's last
 // seat.
-pub spec fn is_held_for_a_minute(plate: Plate, position: Int, day: Day) -> Bool {
+pub spec fn lapses_after_a_minute(plate: Plate, position: Int, day: Day) -> Bool {
   reservation = plate.reservation else return true
   table = day.room.tables.get(reservation.table - 1) else return false
   steps = 10 + 2 * (table.first_seat - 1 + table.seats) - position
@@ -137,8 +137,9 @@ pub spec fn counts_lapses(before: Day, command: Command, after: Day) -> Bool {
     every dish in Dish.all {
       was = table.gone_by(dish)
       after.room.tables[index].gone_by(dish) == match command {
-        :time(_) =>
-          was + before.belt.plates_held(index + 1, dish) - after.belt.plates_held(index + 1, dish)
+        :time(_) => was
+          + before.belt.plates_reserved(index + 1, dish)
+          - after.belt.plates_reserved(index + 1, dish)
         :take_plate(seat, id) if has_seat(table, seat) and dish_of(before.belt, id) == dish => 0
         :cancel(number, each, portions)
           if number == index + 1 and each == dish and portions == waiting_for(table, dish) => 0

@@ -88,8 +88,8 @@ fn Evening.come_and_go(edit self, mean_vacancy_seconds: Int) {
   }
 }
 
-// A diner who has waited three minutes orders their favorite. Nobody takes from another table's
-// stand.
+// A diner who has waited three minutes orders their favorite. Nobody takes a plate that's reserved
+// for another table.
 fn Evening.dine(edit self) {
   now = @day.belt.now
   for edit diner in @diners {

@@ -276,7 +276,7 @@ fn Model.make_for(edit self, table: Int, item: Item, positions: [Int]) -> Text {
   "{warnings}OK plates {spaced(ids)}"
 }
 
-// The numbers of the plates that are on the table's stands.
+// The numbers of the plates that are reserved for the table.
 pub fn Model.reserved(self, table: Int, item: Item) -> List<Int> {
   @belt().filter(plate => plate.item == item and plate.reserved_for == table).map(plate => plate.id)
 }
@@ -299,9 +299,9 @@ fn Model.cancel(edit self, table: Int, item: Item, plates: Int) -> Text {
 }
 
 fn Model.release_surplus(edit self, table: Int, item: Item) {
-  stands = @reserved(table, item).sorted()
-  on_the_way = stands.filter(id => not @plates[id - 1].moved_on_at.has(table))
-  gone_past = stands.filter(id => not on_the_way.has(id))
+  ids = @reserved(table, item).sorted()
+  on_the_way = ids.filter(id => not @plates[id - 1].moved_on_at.has(table))
+  gone_past = ids.filter(id => not on_the_way.has(id))
   for rank, id in on_the_way + gone_past {
     if rank >= @requested(table, item) { @plates[id - 1].reserved_for = none }
   }
@@ -356,7 +356,8 @@ fn Model.let_go_by(edit self, id: Int) {
   edit plate = @plates[id - 1]
   table = plate.reserved_for.take() else return
   if plate.fate is not :circling { return }
-  edit party = @parties.first_where(each => each.table == table) else panic("a stand has a party")
+  edit party =
+    @parties.first_where(each => each.table == table) else panic("a reserved plate has a party")
   party.gone_by.push(plate.item)
 }
 
@@ -412,8 +413,8 @@ pub fn Model.flag_lines(self) -> Text {
 
 pub fn Model.belt_reply(self) -> Text {
   lines = @belt().map(plate => {
-    stand = plate.reserved_for.map(table => " for table {table}") else ""
-    "PLATE {@describe(plate)}{if plate.is_flagged { " flagged" } else { "" }}{stand}\n"
+    owner = plate.reserved_for.map(table => " for table {table}") else ""
+    "PLATE {@describe(plate)}{if plate.is_flagged { " flagged" } else { "" }}{owner}\n"
   })
 
   "{lines.join("")}OK time {@now} plates {lines.size}"

@@ -113,8 +113,8 @@ fn belt_lines(day: Day) -> List<Text> {
   for position, place in day.belt.positions {
     plate = place else continue
     flag = if plate.is_flagged() { " flagged" } else { "" }
-    stand = if plate.reserved_for(day.belt.now) is some(table) { " for table {table}" } else { "" }
-    lines.push("PLATE {describe(plate, position)}{flag}{stand}")
+    owner = if plate.reserved_for(day.belt.now) is some(table) { " for table {table}" } else { "" }
+    lines.push("PLATE {describe(plate, position)}{flag}{owner}")
   }
 
   lines + ["OK time {day.belt.now} plates {lines.size}"]

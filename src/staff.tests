@@ -88,7 +88,7 @@ fn pick_up(model: Model, edit rng: Rng) -> Report {
       or (model.position(plate) - end).floor_mod(model.belt_size()) <= steps_late
   })
 
-  // Few of those are on another table's stand, so one that is gets picked more often.
+  // Few of those are reserved for another table, so one that is gets picked more often.
   others = near.filter(plate => (plate.reserved_for else party.table) != party.table)
   if rng.below(2) == 0 and rng.choice(others) is some(plate) { return :pick_up(seat, plate.id) }
   :pick_up(seat, rng.choice(near)?.id else some_plate(model, edit rng))
