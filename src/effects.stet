@@ -1,7 +1,7 @@
 // What each accepted report does to a day that's under way, for the claims on commands.run. None of
 // this is built, and it calls none of the code that it describes.
 import ./belt {
-  Belt, has_gone_past, goes_before_those_kept, is_reserved_now, is_first_to_go, Plate, released,
+  Belt, has_gone_past, goes_before_those_kept, is_reserved_at, is_first_to_go, Plate, released,
 }
 import ./day { Day, Phase }
 import ./menu { Dish }
@@ -76,7 +76,7 @@ pub spec fn is_surplus(day: Day, place: Plate?, seat: Int, id: Int) -> Bool {
   taken = day.belt.positions.first_where(each => each?.id == id) else return false
   dish = taken?.dish else return false
   table = day.room.tables.first_where(each => has_seat(each, seat)) else return false
-  not is_reserved_now(taken, table.number, dish, day.belt.now)
+  not is_reserved_at(taken, table.number, dish, day.belt.now)
     and day.belt.plates_reserved(table.number, dish) == waiting_for(table, dish)
     and is_first_to_go(day.belt, place, table.number, dish)
 }
@@ -85,11 +85,11 @@ pub spec fn spares_those_on_the_way(before: Belt, after: Belt) -> Bool {
   after.positions.size == before.positions.size and every i, place in before.positions {
     if place is some(plate)
         and plate.reservation is some(reservation)
-        and is_reserved_now(place, reservation.table, plate.dish, before.now)
+        and is_reserved_at(place, reservation.table, plate.dish, before.now)
         and not has_gone_past(place, before.now)
         and after.positions[i] == released(place) {
       every other in after.positions {
-        not (is_reserved_now(other, reservation.table, plate.dish, after.now)
+        not (is_reserved_at(other, reservation.table, plate.dish, after.now)
           and has_gone_past(other, after.now))
       }
     }

@@ -86,14 +86,14 @@ pub fn Belt.release_beyond(edit self, table: Size, dish: Dish, keep: Size) {
 
 pub spec fn released(place: Plate?) -> Plate? { Plate { ..try place, reservation: none } }
 
-// The plate is of this dish, and is reserved for this table.
-pub spec fn is_reserved_now(place: Plate?, table: Int, dish: Dish, now: Int) -> Bool {
+// The plate is of this dish, and at `time` its reservation for this table had yet to lapse.
+pub spec fn is_reserved_at(place: Plate?, table: Int, dish: Dish, time: Int) -> Bool {
   place is some(plate)
     and plate.dish == dish
-    and plate.flagged_at is none
+    and not (plate.flagged_at is some(flagged_at) and flagged_at <= time)
     and plate.reservation is some(reservation)
     and reservation.table == table
-    and now < reservation.ends_at
+    and time < reservation.ends_at
 }
 
 // A reservation ends 60 seconds after its plate first moves on from the table.
@@ -102,21 +102,12 @@ pub spec fn has_gone_past(place: Plate?, now: Int) -> Bool {
 }
 
 pub spec fn Belt.plates_reserved(self, table: Int, dish: Dish) -> Int {
-  @positions.count(place => is_reserved_now(place, table, dish, @now))
+  @positions.count(place => is_reserved_at(place, table, dish, @now))
 }
 
 // Of the plates that are on the belt now, those whose reservation hadn't lapsed by `then`.
 pub spec fn Belt.plates_reserved_at(self, table: Int, dish: Dish, then: Int) -> Int {
   @positions.count(place => is_reserved_at(place, table, dish, then))
-}
-
-spec fn is_reserved_at(place: Plate?, table: Int, dish: Dish, then: Int) -> Bool {
-  place is some(plate)
-    and plate.dish == dish
-    and (plate.flagged_at else then + 1) > then
-    and plate.reservation is some(reservation)
-    and reservation.table == table
-    and then < reservation.ends_at
 }
 
 // Each of those is still reserved, or has lapsed, and not both.
@@ -125,8 +116,7 @@ pub proof fn reserved_or_lapsed(belt: Belt, then: Time) {
   claim every table: Size {
     every dish in Dish.all {
       belt.plates_reserved_at(table, dish, then)
-          == belt.plates_reserved(table, dish) + belt.plates_lapsed(table, dish, then)
-        and belt.plates_reserved_at(table, dish, belt.now) == belt.plates_reserved(table, dish)
+        == belt.plates_reserved(table, dish) + belt.plates_lapsed(table, dish, then)
     }
   }
 }
@@ -155,14 +145,14 @@ spec fn goes_before(place: Plate?, other: Plate?, now: Int) -> Bool {
 }
 
 pub spec fn is_first_to_go(belt: Belt, place: Plate?, table: Int, dish: Dish) -> Bool {
-  is_reserved_now(place, table, dish, belt.now) and every other in belt.positions {
-    if is_reserved_now(other, table, dish, belt.now) { not goes_before(other, place, belt.now) }
+  is_reserved_at(place, table, dish, belt.now) and every other in belt.positions {
+    if is_reserved_at(other, table, dish, belt.now) { not goes_before(other, place, belt.now) }
   }
 }
 
 // This plate was reserved for the table, and goes before all those that still are.
 pub spec fn goes_before_those_kept(place: Plate?, table: Int, dish: Dish, after: Belt) -> Bool {
-  is_reserved_now(place, table, dish, after.now) and every other in after.positions {
-    if is_reserved_now(other, table, dish, after.now) { goes_before(place, other, after.now) }
+  is_reserved_at(place, table, dish, after.now) and every other in after.positions {
+    if is_reserved_at(other, table, dish, after.now) { goes_before(place, other, after.now) }
   }
 }
