@@ -145,7 +145,7 @@ pub fn Belt.position_of(self, id: Int) -> Size fails Refusal {
 }
 
 // When a plate that's reported here counts as made. Past the kitchen, that's when its gap left.
-pub fn Belt.time_made(self, position: Size) -> Time fails Refusal {
+fn Belt.time_made(self, position: Size) -> Time fails Refusal {
   if position < kitchen_size { return @now }
   if position >= @positions.size { fail Refusal.not_in_kitchen }
   left_at = @time_after(kitchen_size - position)
@@ -154,8 +154,7 @@ pub fn Belt.time_made(self, position: Size) -> Time fails Refusal {
 }
 
 // Puts a new plate in a gap that's in the kitchen, or has just left it.
-pub fn Belt.make(edit self, dish: Dish, position: Size, reservation: Reservation?) -> Plate
-    fails Refusal {
+pub fn Belt.make(edit self, dish: Dish, position: Size) -> Plate fails Refusal {
   // A position never gets a second plate, and no other plate is disturbed.
   claim succeeds == (old self).can_be_filled(position)
   claim if succeeds { @positions[position] == result and result.dish == dish }
@@ -171,7 +170,7 @@ pub fn Belt.make(edit self, dish: Dish, position: Size, reservation: Reservation
   made_at = @time_made(position)
   if @positions[position] is not none { fail Refusal.occupied }
   @last_id += 1
-  plate = Plate { id: @last_id, dish, made_at, reservation }
+  plate = Plate { id: @last_id, dish, made_at }
   @positions[position] = plate
   @tallies[Int(dish)].made += 1
   plate

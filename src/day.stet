@@ -1,9 +1,7 @@
 // One day's business, from opening to closing. A method that fails may have done part of its work,
 // so the caller has to drop the day, as a change to the store does.
 import server/store
-import ./belt {
-  Belt, reserved_or_lapsed, lapse_seconds, is_first_to_go, Plate, released, Reservation,
-}
+import ./belt { Belt, is_first_to_go, Plate, released, reserved_or_lapsed }
 import ./effects
 import ./layout { SeatCount, TableSizes, Time }
 import ./menu { Dish }
@@ -183,21 +181,16 @@ pub fn Day.take_plate(edit self, seat: Size, id: Int) -> Plate fails Refusal {
   plate
 }
 
-pub fn Day.make(edit self, dish: Dish, position: Size, table: Size? = none) -> Plate fails Refusal {
-  claim if succeeds { effects.reserves(old self, dish, 1, table, self) }
+// The plate is reserved for `owner`, unless that table has one for each of its requests already.
+pub fn Day.make(edit self, dish: Dish, position: Size, owner: Size? = none) -> Plate fails Refusal {
+  claim if succeeds { effects.reserves(old self, dish, 1, owner, self) }
   claim if succeeds { effects.lapses_after_a_minute(result, position, self) }
 
-  reservation = if table is some(number) { @reservation(number, dish, position) } else { none }
-  @belt.make(dish, position, reservation)
-}
-
-// Returns none if the table already has a plate reserved for each of its requests.
-fn Day.reservation(self, number: Size, dish: Dish, position: Size) -> Reservation? fails Refusal {
+  number = owner else return @belt.make(dish, position)
   table = @room.table(number)
-  _ = @belt.time_made(position)  // This refuses a position that's too large to work with.
-  if @belt.count_reserved(number, dish) >= table.requested(dish) { return none }
-  moves_on_at = @belt.time_after(table.end_position() - position)
-  Reservation { table: number, ends_at: moves_on_at + lapse_seconds }
+  plate = @belt.make(dish, position)
+  if @belt.count_reserved(number, dish) >= table.requested(dish) { return plate }
+  @belt.reserve(position, number, table.end_position())
 }
 
 pub fn Day.discard(edit self, id: Int) -> Plate fails Refusal {

@@ -7,9 +7,13 @@
 part of belt
 
 // How long a plate stays reserved after it has gone past.
-pub const lapse_seconds = 60
+const lapse_seconds = 60
 
 pub data Reservation { table: Size, ends_at: Size }
+
+// Where a plate is can't show this, since it may have come round again. A reservation saves only
+// its end, but that's a fixed time after its plate goes past, so this works back from there.
+fn Reservation.goes_past_at(self) -> Int { @ends_at - lapse_seconds }
 
 // Returns none for an ordinary plate.
 pub fn Plate.reserved_for(self, now: Time) -> Size? {
@@ -20,8 +24,7 @@ pub fn Plate.reserved_for(self, now: Time) -> Size? {
 // Of the plates that are reserved for a table, the one for which this is greatest is released
 // first: any that has gone past, and then the highest-numbered.
 fn Plate.release_rank(self, now: Time) -> (Bool, Size) {
-  has_moved_on = @reservation is some(reservation) and now >= reservation.ends_at - lapse_seconds
-  (has_moved_on, @id)
+  (@reservation is some(reservation) and now >= reservation.goes_past_at(), @id)
 }
 
 // The table that the plate was reserved for at `then`, if that has lapsed since.
@@ -39,6 +42,17 @@ pub fn Belt.count_reserved(self, table: Size, dish: Dish) -> Size {
 
 fn is_reserved(place: Plate?, table: Size, dish: Dish, now: Time) -> Bool {
   place is some(plate) and plate.dish == dish and plate.reserved_for(now) == table
+}
+
+// Reserves the plate that has just been made here, and returns it. It will have gone past the table
+// when it gets to `table_end`.
+pub fn Belt.reserve(edit self, position: Size, table: Size, table_end: Int) -> Plate {
+  require position < @positions.size and @positions[position] is not none
+
+  goes_past_at = @time_after(table_end - position)
+  edit plate = @positions[position] else panic("there's a plate here")
+  plate.reservation = Reservation { table, ends_at: goes_past_at + lapse_seconds }
+  plate
 }
 
 // Makes all of a table's plates ordinary.
