@@ -135,8 +135,8 @@ pub fn run(edit state: State, command: Command) -> List<Text> fails Refusal {
     state.day is some(after) and effects.tracks_reservations(before, command, after)
   }
 
-  claim if succeeds and command is :cancel(table, dish, _) and (old state).day is some(before) {
-    state.day is some(after) and effects.releases_surplus(before, table, dish, after)
+  claim if succeeds and (old state).day is some(before) {
+    state.day is some(after) and effects.releases_surplus(before, command, after)
   }
 
   // No report releases a plate that has yet to pass its table, while one of that dish that has gone

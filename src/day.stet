@@ -1,7 +1,7 @@
 // One day's business, from opening to closing. A method that fails may have done part of its work,
 // so the caller has to drop the day, as a change to the store does.
 import server/store
-import ./belt { Belt, is_first_to_go, Plate, released, reserved_or_lapsed }
+import ./belt { Belt, Plate, reserved_or_lapsed }
 import ./effects
 import ./layout { SeatCount, TableSizes, Time }
 import ./menu { Dish }
@@ -102,7 +102,10 @@ pub fn Day.cancel(edit self, table: Size, dish: Dish, portions: Portions) -> Siz
     effects.tracks_reservations(old self, :cancel(table, dish, portions), self)
   }
 
-  claim if succeeds { effects.releases_surplus(old self, table, dish, self) }
+  claim if succeeds {
+    effects.releases_surplus(old self, :cancel(table, dish, portions), self)
+  }
+
   claim if succeeds {
     effects.counts_lapses(old self, :cancel(table, dish, portions), self)
   }
@@ -112,7 +115,7 @@ pub fn Day.cancel(edit self, table: Size, dish: Dish, portions: Portions) -> Siz
     and @belt.tallies == (old @belt).tallies
 
   still_requested = @room.cancel(table, dish, portions)
-  @belt.release_beyond(table, dish, still_requested)
+  @belt.release_surplus(table, dish, still_requested)
   still_requested
 }
 
@@ -126,58 +129,30 @@ pub fn Day.take_plate(edit self, seat: Size, id: Int) -> Plate fails Refusal {
 
   claim if succeeds { effects.spares_those_on_the_way(old @belt, @belt) }
   claim if succeeds { effects.counts_lapses(old self, :take_plate(seat, id), self) }
-  claim if succeeds {
-    effects.dish_of(old @belt, id) == result.dish
-      and @room.tables.size == (old @room).tables.size
-      and every index, table in (old @room).tables {
-        every dish in Dish.all {
-          filled = if effects.has_seat(table, seat) and dish == result.dish { 1 } else { 0 }
-          @room.tables[index].requested(dish) == max(table.requested(dish) - filled, 0)
-            and every place in 0..@room.tables[index].requested(dish) {
-              @room.tables[index].time_at(dish, place) == table.time_at(dish, place + filled)
-            }
-        }
-      }
-  }
-
+  claim if succeeds { effects.dish_of(old @belt, id) == result.dish }
+  claim if succeeds { effects.keeps_times(old self, :take_plate(seat, id), self) }
   claim if succeeds {
     effects.counts_plates(old @belt, :take_plate(seat, id), @belt)
   }
 
+  claim if succeeds { effects.removes_only(id, old @belt, @belt) }
   claim if succeeds {
-    @belt.positions.size == (old @belt).positions.size and every i, place in (old @belt).positions {
-      @belt.positions[i]
-        == if place?.id == id {
-          none
-        } else if effects.is_surplus(old self, place, seat, id) {
-          released(place)
-        } else {
-          place
-        }
-    }
+    effects.tracks_reservations(old self, :take_plate(seat, id), self)
+  }
+
+  claim if succeeds {
+    effects.releases_surplus(old self, :take_plate(seat, id), self)
   }
 
   table = @room.table_with_diner_in(seat)
   position = @belt.position_of(id)
   was_in_reach = @belt.trail(position, late_report_seconds).any(at => table.can_reach(at))
   if not (table.can_reach(position) or was_in_reach) { fail Refusal.out_of_reach }
-  spec before = self
   prove @room.tables.first_where(each => effects.has_seat(each, seat)) == table
   prove @belt.positions.first_where(each => each?.id == id) == some(@belt.positions[position])
   plate = @belt.hand_over(position)
-  @room.serve(table.number, plate.dish, @belt.now)
-  still_requested = @room.table(table.number).requested(plate.dish)
-  spec is_over = @belt.plates_reserved(table.number, plate.dish) > still_requested
-  prove every i, place in before.belt.positions {
-    i == position
-      or effects.is_surplus(before, place, seat, id)
-        == (is_over and is_first_to_go(@belt, place, table.number, plate.dish))
-  }
-
-  if @belt.count_reserved(table.number, plate.dish) > still_requested {
-    @belt.release_one(table.number, plate.dish)
-  }
-
+  still_requested = @room.serve(table.number, plate.dish, @belt.now)
+  @belt.release_surplus(table.number, plate.dish, still_requested)
   plate
 }
 

@@ -1,8 +1,6 @@
 // What each accepted report does to a day that's under way, for the claims on commands.run. None of
 // this is built, and it calls none of the code that it describes.
-import ./belt {
-  Belt, has_gone_past, goes_before_those_kept, is_reserved_at, is_first_to_go, Plate, released,
-}
+import ./belt { Belt, goes_before_those_kept, has_gone_past, is_reserved_at, Plate, released }
 import ./day { Day, Phase }
 import ./menu { Dish }
 import ./party { Party }
@@ -54,31 +52,33 @@ pub spec fn removes_only(id: Int, before: Belt, after: Belt) -> Bool {
     }
 }
 
+// The table and the dish of a TAKE or a CANCEL. Only those can leave a table with surplus plates.
+spec fn surplus_at(day: Day, command: Command) -> (Int, Dish)? {
+  match command {
+    :take_plate(seat, id) => {
+      table = try day.room.tables.first_where(each => has_seat(each, seat))
+      (table.number, try dish_of(day.belt, id))
+    }
+    :cancel(number, dish, _) => (number, dish)
+    else => none
+  }
+}
+
 // A plate that stays on the belt is never reserved anew. It's released just when its party leaves,
-// or its table takes another plate or cancels, and it's among the first to go of too many.
+// or its table takes another plate or cancels, and it goes before all those that stay reserved.
 pub spec fn tracks_reservations(before: Day, command: Command, after: Day) -> Bool {
   after.belt.positions.size == before.belt.positions.size
     and every i, place in before.belt.positions {
-      is_released = match command {
-        :leave(number) => place?.reservation?.table == number
-        :take_plate(seat, id) => is_surplus(before, place, seat, id)
-        :cancel(number, dish, _) => goes_before_those_kept(place, number, dish, after.belt)
-        else => false
+      is_released = if surplus_at(before, command) is some((number, dish)) {
+        goes_before_those_kept(place, number, dish, after.belt)
+      } else {
+        command is :leave(number) and place?.reservation?.table == number
       }
 
       place is none
         or after.belt.positions[i] is none
         or after.belt.positions[i] == if is_released { released(place) } else { place }
     }
-}
-
-pub spec fn is_surplus(day: Day, place: Plate?, seat: Int, id: Int) -> Bool {
-  taken = day.belt.positions.first_where(each => each?.id == id) else return false
-  dish = taken?.dish else return false
-  table = day.room.tables.first_where(each => has_seat(each, seat)) else return false
-  not is_reserved_at(taken, table.number, dish, day.belt.now)
-    and day.belt.plates_reserved(table.number, dish) == waiting_for(table, dish)
-    and is_first_to_go(day.belt, place, table.number, dish)
 }
 
 pub spec fn spares_those_on_the_way(before: Belt, after: Belt) -> Bool {
@@ -96,13 +96,18 @@ pub spec fn spares_those_on_the_way(before: Belt, after: Belt) -> Bool {
   }
 }
 
-// CANCEL takes no plate off the belt, and leaves as many reserved as the table still has use for.
-pub spec fn releases_surplus(before: Day, number: Int, dish: Dish, after: Day) -> Bool {
-  after.belt.plates_reserved(number, dish)
-      == min(before.belt.plates_reserved(number, dish), requested_at(after, number, dish))
+// TAKE and CANCEL leave as many plates reserved as the table still has requests for. CANCEL takes
+// none off the belt.
+pub spec fn releases_surplus(before: Day, command: Command, after: Day) -> Bool {
+  some((number, dish)) = surplus_at(before, command) else return true
+  takes_its_own = command is :take_plate(_, id)
+    and before.belt.positions.first_where(place => place?.id == id) is some(taken)
+    and is_reserved_at(taken, number, dish, before.belt.now)
+  left = before.belt.plates_reserved(number, dish) - if takes_its_own { 1 } else { 0 }
+  after.belt.plates_reserved(number, dish) == min(left, requested_at(after, number, dish))
     and after.belt.positions.size == before.belt.positions.size
     and every i, place in before.belt.positions {
-      released(after.belt.positions[i]) == released(place)
+      command is :take_plate(_, _) or released(after.belt.positions[i]) == released(place)
     }
 }
 

@@ -69,9 +69,26 @@ pub fn Belt.release_all(edit self, table: Size) {
   }
 }
 
-// Makes one of a table's reserved plates of a dish ordinary.
-pub fn Belt.release_one(edit self, table: Size, dish: Dish) {
-  require @count_reserved(table, dish) > 0
+// Releases a table's plates of a dish until it has no more of them than it has `requested`.
+pub fn Belt.release_surplus(edit self, table: Size, dish: Dish, requested: Size) {
+  claim reserves_no_more(old self, self)
+  claim @tallies == old @tallies
+  claim @plates_reserved(table, dish) == min((old self).plates_reserved(table, dish), requested)
+  claim @positions.size == (old @positions).size and every i, place in old @positions {
+    @positions[i]
+      == if goes_before_those_kept(place, table, dish, self) { released(place) } else { place }
+  }
+
+  reserved = @count_reserved(table, dish)
+  for done in 0..max(reserved - requested, 0) {
+    invariant @plates_reserved(table, dish) == reserved - done
+
+    @release_one(table, dish)
+  }
+}
+
+fn Belt.release_one(edit self, table: Size, dish: Dish) {
+  proved require @plates_reserved(table, dish) > 0
   claim reserves_no_more(old self, self)
   claim @plates_reserved(table, dish) == (old self).plates_reserved(table, dish) - 1
   claim @positions.size == (old @positions).size and every i, place in old @positions {
@@ -83,19 +100,6 @@ pub fn Belt.release_one(edit self, table: Size, dish: Dish) {
     place => (is_reserved(place, table, dish, @now), place?.release_rank(@now) else (false, 0))
   ) else panic("a belt has positions")
   if edit @positions[position] is some(plate) { plate.reservation = none }
-}
-
-// Does that until the table has at most `keep` of them.
-pub fn Belt.release_beyond(edit self, table: Size, dish: Dish, keep: Size) {
-  claim reserves_no_more(old self, self)
-  claim @tallies == old @tallies
-  claim @plates_reserved(table, dish) == min((old self).plates_reserved(table, dish), keep)
-  claim @positions.size == (old @positions).size and every i, place in old @positions {
-    @positions[i]
-      == if goes_before_those_kept(place, table, dish, self) { released(place) } else { place }
-  }
-
-  while @count_reserved(table, dish) > keep { @release_one(table, dish) }
 }
 
 pub spec fn released(place: Plate?) -> Plate? { Plate { ..try place, reservation: none } }
@@ -158,7 +162,7 @@ spec fn goes_before(place: Plate?, other: Plate?, now: Int) -> Bool {
   (place?.id else 0) > (other?.id else 0)
 }
 
-pub spec fn is_first_to_go(belt: Belt, place: Plate?, table: Int, dish: Dish) -> Bool {
+spec fn is_first_to_go(belt: Belt, place: Plate?, table: Int, dish: Dish) -> Bool {
   is_reserved_at(place, table, dish, belt.now) and every other in belt.positions {
     if is_reserved_at(other, table, dish, belt.now) { not goes_before(other, place, belt.now) }
   }

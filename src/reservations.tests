@@ -20,7 +20,7 @@ test "MAKE FOR reserves plates in the order named, one for each open request" {
   expect chef.send("MAKE eel 9 FOR 2") == "OK plates 4"
 }
 
-test "a table that takes another plate gives up its highest-numbered one, and all when it leaves" {
+test "with none gone past, TAKE releases the highest-numbered plate, and LEAVE releases all" {
   var chef = Terminal.after(["OPEN 2 2", "SEAT 2 2", "MAKE eel 9", "ORDER 2 eel 2", "TIME 20"])
   expect chef.send("MAKE eel 9 8 FOR 2") == "OK plates 2 3"
   chef.run("TAKE 3 1")
@@ -59,7 +59,7 @@ test "a plate is ordinary once it's flagged, even if it has only just left its t
   expect chef.send("TAKE 1 1") == "OK taken tuna"
 }
 
-test "a table that cancels gives up its highest-numbered plates, and they stay on the belt" {
+test "with none gone past, CANCEL releases the highest-numbered plates, which stay on the belt" {
   var chef = Terminal.after([
     "OPEN 2 2",
     "SEAT 1 2",

@@ -142,7 +142,8 @@ pub fn Room.join(edit self, number: Size, diners: SeatCount) fails Refusal {
   party.passed_up = 0
 }
 
-pub fn Room.serve(edit self, number: Size, dish: Dish, now: Time) fails Refusal {
+// Returns how many open requests the table still has for the dish.
+pub fn Room.serve(edit self, number: Size, dish: Dish, now: Time) -> Size fails Refusal {
   claim succeeds
     == (1 <= number <= (old @tables).size and (old @tables)[number - 1].party is not none)
   claim @tables.size == (old @tables).size and every index, table in old @tables {
@@ -157,8 +158,10 @@ pub fn Room.serve(edit self, number: Size, dish: Dish, now: Time) fails Refusal 
 
   claim has_same_totals(old self, self)
 
-  ordered_at = @party_to_edit(number).eat(dish) else return
-  @tables[number - 1].waits.add(now - ordered_at)
+  ordered_at = @party_to_edit(number).eat(dish) else return 0
+  edit table = @tables[number - 1]
+  table.waits.add(now - ordered_at)
+  table.requested(dish)
 }
 
 // Returns how many plates of the dish the table is still waiting for.
