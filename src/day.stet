@@ -68,7 +68,7 @@ pub fn Day.leave(edit self, table: Size) -> Party fails Refusal {
   party
 }
 
-// Returns how many plates of the dish the table is now waiting for.
+// Returns how many open requests the table now has for the dish.
 pub fn Day.order(edit self, table: Size, dish: Dish, portions: Portions) -> Size fails Refusal {
   claim if succeeds {
     @room.accounted_for() == (old @room).accounted_for() + portions
@@ -81,13 +81,10 @@ pub fn Day.order(edit self, table: Size, dish: Dish, portions: Portions) -> Size
   }
 
   @check_before_last_orders()
-  edit party = @room.party_to_edit(table)
-  party.order(dish, portions, @belt.now)
-  party.requested(dish)
+  @room.order(table, dish, portions, @belt.now)
 }
 
-// Returns how many plates of the dish the table is still waiting for. Any that are reserved beyond
-// that become ordinary.
+// Returns how many open requests the table still has for the dish.
 pub fn Day.cancel(edit self, table: Size, dish: Dish, portions: Portions) -> Size fails Refusal {
   claim succeeds == (portions <= effects.requested_at(old self, table, dish))
   claim if succeeds {
@@ -210,7 +207,7 @@ pub fn Day.advance(edit self, time: Time) fails Refusal {
     }
 
     invariant every index, table in (old @room).tables {
-      @room.tables[index].party?.let_go_by == table.party?.let_go_by
+      @room.tables[index].party?.lapses == table.party?.lapses
     }
 
     has_flagged = @belt.tick()

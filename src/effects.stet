@@ -3,7 +3,7 @@
 import ./belt { Belt, goes_before_those_kept, has_gone_past, is_reserved_at, Plate, released }
 import ./day { Day, Phase }
 import ./menu { Dish }
-import ./party { Party }
+import ./party { has_only_grown }
 import ./protocol { Command }
 import ./room { Room, Table }
 
@@ -135,13 +135,13 @@ pub spec fn lapses_after_a_minute(plate: Plate, position: Int, day: Day) -> Bool
   reservation.ends_at == (day.belt.now / 4 + steps) * 4 + 60
 }
 
-// A party's count of plates gone by grows by the reservations that it loses as time passes. It's
+// A party's count of lapses grows by the reservations that it loses as time passes. It's
 // cleared when the party takes that dish or cancels its last request for it, and goes when they do.
 pub spec fn counts_lapses(before: Day, command: Command, after: Day) -> Bool {
   after.room.tables.size == before.room.tables.size and every index, table in before.room.tables {
     every dish in Dish.all {
-      was = table.gone_by(dish)
-      after.room.tables[index].gone_by(dish) == match command {
+      was = table.lapses(dish)
+      after.room.tables[index].lapses(dish) == match command {
         :time(_) => was
           + before.belt.plates_reserved(index + 1, dish)
           - after.belt.plates_reserved(index + 1, dish)
@@ -206,8 +206,7 @@ pub spec fn counts_requests(before: Room, command: Command, after: Room) -> Bool
     and after.missed_requests == before.missed_requests + missed
 }
 
-// The party grows, and its appetite stops fading. The belt and the tables are otherwise as they
-// were.
+// The party grows, and the belt and the tables are otherwise as they were.
 pub spec fn only_adds_diners(before: Day, number: Int, diners: Int, after: Day) -> Bool {
   after.belt == before.belt
     and after.room.tables.size == before.room.tables.size
@@ -216,8 +215,7 @@ pub spec fn only_adds_diners(before: Day, number: Int, diners: Int, after: Day) 
       if index + 1 == number {
         table.party is some(was)
           and now.party is some(party)
-          and party.diners == was.diners + diners
-          and party == Party { ..was, diners: party.diners, passed_up: 0 }
+          and has_only_grown(was, diners, party)
           and now == Table { ..table, party }
       } else {
         now == table

@@ -12,7 +12,7 @@ test "a nearer table gets first pick" {
 
 test "a circling plate only feeds the tables that it will reach" {
   forecast = forecast_after(["OPEN 1 198 1", "MAKE eel 9", "TIME 40", "SEAT 1 1", "SEAT 3 1"])
-  untouched = Demand.of(Party { diners: 1 }, [false; menu.dish_count]).wants
+  untouched = Demand.of(Party(1), [false; menu.dish_count]).wants
   expect forecast.demands[0].wants == untouched
   expect forecast.demands[2].wants[Int(Dish.eel)] < untouched[Int(Dish.eel)]
 }
@@ -27,7 +27,7 @@ test "a plate is supply if it's back in just ten minutes, or lasts just one more
     ("1 9", "tuna 0", 1_780, false),
   )
   forecast = forecast_after(["OPEN {sizes}", "MAKE {dish}", "TIME {time}", "SEAT 1 1"])
-  untouched = Demand.of(Party { diners: 1 }, [false; menu.dish_count]).wants
+  untouched = Demand.of(Party(1), [false; menu.dish_count]).wants
   expect (forecast.demands[0].wants != untouched) == is_supply
 }
 
@@ -49,7 +49,7 @@ test "a request needs more than one plate if hungry tables come first" {
 }
 
 test "a table is expected to want more of what it has taken" {
-  var party = Party { diners: 1 }
+  var party = Party(1)
   for _ in 0..3 { _ = party.eat(:cucumber) }
   demand = Demand.of(party, [false; menu.dish_count])
   expect demand.wants[Int(Dish.cucumber)] > demand.wants[Int(Dish.salmon)]

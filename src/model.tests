@@ -75,7 +75,7 @@ pub data Party {
   eaten: Int = 0,
   requests: List<Request> = [],  // in the order that they were made
   plates_ignored: Int = 0,
-  gone_by: List<Item> = [],  // one for each reserved plate that NEXT should warn of
+  lapses: List<Item> = [],  // one for each reserved plate that NEXT should warn of
 }
 
 pub fn Party.requested(self, item: Item) -> Int { @requests.count(each => each.item == item) }
@@ -150,7 +150,7 @@ pub fn Model.apply(edit self, report: Report) -> Text {
   var draft = copy self
   reply = draft.carry_out(report) catch refused { return "ERR {refused.word}" }
   for edit party in draft.parties {
-    party.gone_by = party.gone_by.filter(item => party.requested(item) > 0)
+    party.lapses = party.lapses.filter(item => party.requested(item) > 0)
   }
 
   self = draft
@@ -317,7 +317,7 @@ fn Model.pick_up(edit self, seat: Int, id: Int) -> Text {
   @plates[id - 1].fate = :taken
   edit party = @parties[index]
   party.eaten += 1
-  party.gone_by.retain(item => item != plate.item)
+  party.lapses.retain(item => item != plate.item)
   party.plates_ignored = 0
   if party.requests.find_where(request => request.item == plate.item) is some(oldest) {
     @waits.get_or_insert(table, []).push(@now - party.requests.remove(oldest).at)
@@ -348,17 +348,17 @@ fn Model.age_reservations(edit self) {
   for index in 0..@plates.size {
     seconds = @plates[index].seconds_past_its_table else continue
     @plates[index].seconds_past_its_table = seconds + 1
-    if seconds + 1 == 60 { @let_go_by(index + 1) }
+    if seconds + 1 == 60 { @lapse(index + 1) }
   }
 }
 
-fn Model.let_go_by(edit self, id: Int) {
+fn Model.lapse(edit self, id: Int) {
   edit plate = @plates[id - 1]
   table = plate.reserved_for.take() else return
   if plate.fate is not :circling { return }
   edit party =
     @parties.first_where(each => each.table == table) else panic("a reserved plate has a party")
-  party.gone_by.push(plate.item)
+  party.lapses.push(plate.item)
 }
 
 fn Model.note_departures(edit self) {
@@ -399,7 +399,7 @@ fn Model.flag_arriving_plate(edit self) -> Bool {
   plate = @plates.get(@id_at(0) - 1) else return false
   if plate.is_flagged or @now + 4 * @belt_size() <= plate.expires_at() { return false }
   @plates[plate.id - 1].is_flagged = true
-  @let_go_by(plate.id)
+  @lapse(plate.id)
   true
 }
 
@@ -555,7 +555,7 @@ pub fn Model.warning_lines(self) -> Text {
   var lines = ""
   for party in @parties.sorted_by(party => party.table) {
     for item in Item.all {
-      plates = party.gone_by.count(each => each == item)
+      plates = party.lapses.count(each => each == item)
       if plates > 0 {
         lines.add("WARN table {party.table} let {plates} {item.name} go by\n")
       }

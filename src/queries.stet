@@ -22,7 +22,7 @@ pub fn run(state: State, query: Query) -> List<Text> fails Refusal {
     lists_all_waiting(result, advice.left_waiting(day, advice.suggest(day)))
   }
 
-  // And it warns of each dish that a table has let go by, with the count.
+  // And it warns of each table and dish whose reservations have lapsed, with the count.
   claim if succeeds and query is :next and state.day is some(day) {
     lists_every_warning(result, day.room.tables)
   }
@@ -54,7 +54,7 @@ fn warning_lines(tables: [Table]) -> List<Text> {
   for table in tables {
     party = table.party else continue
     for dish in Dish.all {
-      plates = party.let_go_by[Int(dish)]
+      plates = party.lapses[Int(dish)]
       if plates > 0 {
         lines.push("WARN table {table.number} let {plates} {dish.name} go by")
       }
@@ -174,7 +174,7 @@ spec fn lists_all_waiting(lines: [Text], waiting: [ByDish<Size>]) -> Bool {
 spec fn lists_every_warning(lines: [Text], tables: [Table]) -> Bool {
   every table in tables {
     every dish in Dish.all {
-      plates = table.party?.let_go_by[Int(dish)] else 0
+      plates = table.party?.lapses[Int(dish)] else 0
       plates == 0 or lines.has("WARN table {table.number} let {plates} {dish.name} go by")
     }
   }

@@ -3,7 +3,7 @@ import server/store
 import ./belt { Belt, has_lapsed }
 import ./layout { SeatCount, TableSizes, Time }
 import ./menu { Dish }
-import ./party { Party }
+import ./party { Party, Portions }
 import ./refusal { Refusal }
 import ./requests
 import ./variety { View }
@@ -64,7 +64,7 @@ pub spec fn Table.all_open(self) -> Int {
   if @party is some(party) { party.requests.sum(each => each.count) } else { 0 }
 }
 
-pub spec fn Table.gone_by(self, dish: Dish) -> Int { @party?.let_go_by[Int(dish)] else 0 }
+pub spec fn Table.lapses(self, dish: Dish) -> Int { @party?.lapses[Int(dish)] else 0 }
 
 pub proof fn oldest_is_first(table: Table, dish: Dish) {
   claim every later in 0..table.requested(dish) {
@@ -131,15 +131,22 @@ pub fn Room.seat(edit self, number: Size, diners: SeatCount) fails Refusal {
   edit table = @table_to_edit(number)
   if table.party is not none { fail Refusal.table_in_use }
   if diners > table.seats { fail Refusal.too_many_diners }
-  table.party = Party { diners }
+  table.party = Party(diners)
 }
 
 pub fn Room.join(edit self, number: Size, diners: SeatCount) fails Refusal {
   edit table = @table_to_edit(number)
   edit party = table.party else fail Refusal.empty_table
   if party.diners + diners > table.seats { fail Refusal.too_many_diners }
-  party.diners += diners
-  party.passed_up = 0
+  party.join(diners)
+}
+
+// Returns how many open requests the table now has for the dish.
+pub fn Room.order(edit self, number: Size, dish: Dish, portions: Portions, now: Time) -> Size
+    fails Refusal {
+  edit party = @party_to_edit(number)
+  party.order(dish, portions, now)
+  party.requested(dish)
 }
 
 // Returns how many open requests the table still has for the dish.
@@ -164,16 +171,13 @@ pub fn Room.serve(edit self, number: Size, dish: Dish, now: Time) -> Size fails 
   table.requested(dish)
 }
 
-// Returns how many plates of the dish the table is still waiting for.
+// Returns how many open requests the table still has for the dish.
 pub fn Room.cancel(edit self, number: Size, dish: Dish, plates: Size) -> Size fails Refusal {
   claim @accounted_for() == (old self).accounted_for()
 
   edit party = @party_to_edit(number)
-  edit queue = party.requests[Int(dish)]
-  if plates > queue.count { fail Refusal.not_requested }
-  queue.cancel_newest(plates)
-  still_requested = queue.count
-  if still_requested == 0 { party.let_go_by[Int(dish)] = 0 }
+  party.cancel(dish, plates)
+  still_requested = party.requested(dish)
   @cancelled_requests += plates
   still_requested
 }
@@ -202,11 +206,11 @@ pub fn Room.watch(edit self, belt: Belt) {
   claim every dish in Dish.all { @open_requests(dish) == (old self).open_requests(dish) }
   claim has_same_requests(old self, self)
   claim has_same_totals(old self, self)
-  claim every i, table in old @tables { @tables[i].party?.let_go_by == table.party?.let_go_by }
+  claim every i, table in old @tables { @tables[i].party?.lapses == table.party?.lapses }
 
   for edit table in @tables {
     has_new_plate = belt.on_offer_to(table.number, table.first_position()) is not none
-    if has_new_plate and edit table.party is some(party) { party.passed_up += 1 }
+    if has_new_plate and edit table.party is some(party) { party.pass_up() }
     for seat in table.first_seat..=table.last_seat() {
       edit view = @views[seat - 1]
       if belt.on_offer_to(table.number, layout.position_of_seat(seat)) is some(dish) {
@@ -225,8 +229,7 @@ pub fn Room.note_lapses(edit self, belt: Belt, then: Time) {
   claim has_same_totals(old self, self)
   claim every index, table in old @tables {
     every dish in Dish.all {
-      @tables[index].gone_by(dish)
-        == table.gone_by(dish) + belt.plates_lapsed(index + 1, dish, then)
+      @tables[index].lapses(dish) == table.lapses(dish) + belt.plates_lapsed(index + 1, dish, then)
     }
   }
 
@@ -235,18 +238,18 @@ pub fn Room.note_lapses(edit self, belt: Belt, then: Time) {
       every dish in Dish.all {
         lapsed =
           belt.positions[..done].count(each => has_lapsed(each, index + 1, dish, then, belt.now))
-        @tables[index].gone_by(dish) == table.gone_by(dish) + lapsed
+        @tables[index].lapses(dish) == table.lapses(dish) + lapsed
       }
     }
 
     plate = place else continue
     number = plate.lapsed_since(then, belt.now) else continue
     edit party = @tables[number - 1].party else panic("a reserved plate has a party")
-    party.let_go_by[Int(plate.dish)] += 1
+    party.note_lapse(plate.dish)
   }
 }
 
-pub fn Room.party_to_edit(edit self, number: Size) -> edit Party fails Refusal {
+fn Room.party_to_edit(edit self, number: Size) -> edit Party fails Refusal {
   edit party = @table_to_edit(number).party else fail Refusal.empty_table
   party
 }

@@ -203,6 +203,16 @@ warnings_start_at_zero() {
   expect_line NEXT 'WARN table 1 let 1 eel go by'
 }
 
+# This was saved while Party.lapses was called let_go_by, after OPEN 2 40, SEAT 1 2, ORDER 1 eel 3,
+# MAKE eel 9 8 7 FOR 1, LAST and TIME 84. Two of the three reservations had lapsed.
+warnings_are_kept() {
+  expect_line NEXT 'WARN table 1 let 2 eel go by'
+  expect_line TABLES 'TABLE 1 seats 1 to 2 diners 2 eaten 0 appetite 15.7 requests eel 3'
+  expect_line BELT 'PLATE 3 eel at 28 expires 2700 for table 1'
+  ask 'TIME 88'
+  expect_line NEXT 'WARN table 1 let 3 eel go by'
+}
+
 on_new_day full_belt
 on_new_day most_waiting_lines
 on_new_day largest_cancel
@@ -210,3 +220,4 @@ on_new_day largest_join_and_make
 on_saved_day before-waits requests_wait_from_opening
 on_saved_day before-cancel cancellations_start_at_zero
 on_saved_day before-warnings warnings_start_at_zero
+on_saved_day before-lapses-were-renamed warnings_are_kept
