@@ -160,34 +160,10 @@ pub fn run(edit state: State, command: Command) -> List<Text> fails Refusal {
     }
     :make(dish, positions, table) => {
       edit day = state.today_to_edit()
-      var warnings = List<Text>(), reply = "OK plates"
-      spec before = day
-      for done, position in positions {
-        invariant every each in Dish.all {
-          was = before.belt.tallies[Int(each)]
-          now = day.belt.tallies[Int(each)]
-          now.made == was.made + (if each == dish { done } else { 0 })
-            and now.taken == was.taken
-            and now.discarded == was.discarded
-        }
-
-        invariant effects.reserves(before, dish, done, table, day)
-        invariant stands_still(before.belt, day.belt)
-        invariant every i, place in before.belt.positions {
-          place is none or day.belt.positions[i] == place
-        }
-
-        spec so_far = day
-        plate = day.make(dish, position, table)
-        prove day.room == before.room and effects.reserves(so_far, dish, 1, table, day)
-        if plate.reserved_for(day.belt.now) != table {
-          warnings.push("WARN plate {plate.id} is not reserved")
-        }
-
-        reply.add(" {plate.id}")
-      }
-
-      warnings + [reply]
+      plates = day.make_batch(dish, positions, table)
+      unreserved = plates.filter(plate => plate.reserved_for(day.belt.now) != table)
+      unreserved.map(plate => "WARN plate {plate.id} is not reserved")
+        + ["OK plates {plates.map(plate => "{plate.id}").join(" ")}"]
     }
     :discard(id) => ["OK discarded {state.today_to_edit().discard(id).dish.name}"]
     :time(time) => {

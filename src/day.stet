@@ -1,7 +1,7 @@
 // One day's business, from opening to closing. A method that fails may have done part of its work,
 // so the caller has to drop the day, as a change to the store does.
 import server/store
-import ./belt { Belt, Plate, reserved_or_lapsed }
+import ./belt { Belt, Plate, reserved_or_lapsed, stands_still }
 import ./effects
 import ./layout { SeatCount, TableSizes, Time }
 import ./menu { Dish }
@@ -163,6 +163,47 @@ pub fn Day.make(edit self, dish: Dish, position: Size, owner: Size? = none) -> P
   plate = @belt.make(dish, position)
   if @belt.count_reserved(number, dish) >= table.requested(dish) { return plate }
   @belt.reserve(position, number, table.end_position())
+}
+
+// Makes a plate at each position, in that order.
+pub fn Day.make_batch(edit self, dish: Dish, positions: List<Size>, owner: Size?) -> List<Plate>
+    fails Refusal {
+  claim if succeeds {
+    effects.reserves(old self, dish, positions.size, owner, self)
+  }
+
+  claim if succeeds {
+    effects.counts_plates(old @belt, :make(dish, positions, owner), @belt)
+  }
+
+  claim if succeeds {
+    effects.tracks_reservations(old self, :make(dish, positions, owner), self)
+  }
+
+  claim if succeeds { stands_still(old @belt, @belt) }
+
+  var plates = List<Plate>()
+  for done, position in positions {
+    invariant every each in Dish.all {
+      was = (old @belt).tallies[Int(each)]
+      now = @belt.tallies[Int(each)]
+      now.made == was.made + (if each == dish { done } else { 0 })
+        and now.taken == was.taken
+        and now.discarded == was.discarded
+    }
+
+    invariant effects.reserves(old self, dish, done, owner, self)
+    invariant stands_still(old @belt, @belt)
+    invariant every i, place in (old @belt).positions {
+      place is none or @belt.positions[i] == place
+    }
+
+    spec so_far = self
+    plates.push(@make(dish, position, owner))
+    prove @room == old @room and effects.reserves(so_far, dish, 1, owner, self)
+  }
+
+  plates
 }
 
 pub fn Day.discard(edit self, id: Int) -> Plate fails Refusal {
