@@ -40,7 +40,7 @@ pub fn suggest(day: Day) -> List<Suggestion> {
 
   claim every dish in Dish.all { result.count(each => each.pick.dish == dish) <= 3 }
 
-  // After last orders, no more plates of a dish are suggested than diners are waiting for.
+  // After last orders, no more plates of a dish are suggested than there are open requests for.
   claim if day.phase is :last_orders {
     every dish in Dish.all {
       result.count(each => each.pick.dish == dish) <= day.room.open_requests(dish)

@@ -1,7 +1,6 @@
 // Carries out the terminal's reports. Each edits a draft of the state, which is dropped if the
 // report is refused.
 import ./belt { stands_still }
-import ./day { only_flags_at_entrance }
 import ./effects
 import ./menu { Dish }
 import ./protocol { Command }
@@ -25,7 +24,7 @@ pub fn run(edit state: State, command: Command) -> List<Text> fails Refusal {
         state.day is some(after)
           and before.belt.now <= after.belt.now <= time
           and (after.belt.now == time or after.belt.positions[0]?.flagged_at == after.belt.now)
-          and only_flags_at_entrance(before.belt, after.belt)
+          and effects.only_flags_at_entrance(before.belt, after.belt)
       }
   }
 

@@ -227,7 +227,7 @@ pub fn Day.advance(edit self, time: Time) fails Refusal {
     if place?.flagged_at is some(flagged_at) and flagged_at > old @belt.now { i == 0 }
   }
 
-  claim only_flags_at_entrance(old @belt, @belt)
+  claim effects.only_flags_at_entrance(old @belt, @belt)
   claim @belt.tallies == (old @belt).tallies and @phase == old @phase
   claim has_same_requests(old @room, @room) and has_same_totals(old @room, @room)
   claim if succeeds { effects.counts_lapses(old self, :time(time), self) }
@@ -283,13 +283,4 @@ pub fn Day.close(edit self) fails Refusal {
 
 fn Day.check_before_last_orders(self) fails Refusal {
   if @phase is :last_orders | :closed { fail Refusal.last_orders }
-}
-
-// Any flagged plate that's past the kitchen's entrance had its flag already.
-pub spec fn only_flags_at_entrance(before: Belt, after: Belt) -> Bool {
-  every position, place in after.positions {
-    if position > 0 and place is some(plate) and plate.flagged_at is not none {
-      before.positions.has(plate)
-    }
-  }
 }

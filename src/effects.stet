@@ -1,11 +1,44 @@
-// What each accepted report does to a day that's under way, for the claims on commands.run. None of
-// this is built, and it calls none of the code that it describes.
+// Which reports are accepted, and what each does to the day. The claims of Day's methods and of
+// commands.run rest on this. None of it is built, and it calls none of the code that it describes.
 import ./belt { Belt, goes_before_those_kept, has_gone_past, is_reserved_at, Plate, released }
 import ./day { Day, Phase }
 import ./menu { Dish }
 import ./party { has_only_grown }
 import ./protocol { Command }
 import ./room { Room, Table }
+
+// --- Which reports are accepted ---
+
+// Someone is in the seat, and the plate is in front of their table or has been in the last minute.
+pub spec fn can_take(day: Day, seat: Int, id: Int) -> Bool {
+  position = day.belt.positions.find_where(place => place?.id == id) else return false
+  any table in day.room.tables {
+    table.party is some(party)
+      and 0 <= seat - table.first_seat < party.diners
+      and (faces(table, position) or faced_lately(table, day.belt, position))
+  }
+}
+
+spec fn faces(table: Table, position: Int) -> Bool {
+  position >= 10 and has_seat(table, (position - 10) / 2 + 1)
+}
+
+// At some second of the last minute, this plate had been made and was in front of the table.
+spec fn faced_lately(table: Table, belt: Belt, position: Int) -> Bool {
+  some(some(plate)) = belt.positions.get(position) else return false
+  any then in belt.now - 60..belt.now {
+    then >= plate.made_at and faces(table, belt.traced_back(position, then))
+  }
+}
+
+// This is 0 if there's no such table, or it has no party to join.
+pub spec fn spare_seats(day: Day, number: Int) -> Int {
+  table = day.room.tables.get(number - 1) else return 0
+  party = table.party else return 0
+  table.seats - party.diners
+}
+
+// --- The phase, the clock and the plates ---
 
 pub spec fn phase_after(phase: Phase, command: Command) -> Phase {
   match command {
@@ -18,9 +51,13 @@ pub spec fn phase_after(phase: Phase, command: Command) -> Phase {
   }
 }
 
-// The dish of the plate with this number, if it's on the belt.
-pub spec fn dish_of(belt: Belt, id: Int) -> Dish? {
-  belt.positions[try belt.positions.find_where(place => place?.id == id)]?.dish
+// Any flagged plate that's past the kitchen's entrance had its flag already.
+pub spec fn only_flags_at_entrance(before: Belt, after: Belt) -> Bool {
+  every position, place in after.positions {
+    if position > 0 and place is some(plate) and plate.flagged_at is not none {
+      before.positions.has(plate)
+    }
+  }
 }
 
 // MAKE counts its plates as made, TAKE its plate as taken, and DISCARD and CLOSE theirs as waste.
@@ -52,108 +89,23 @@ pub spec fn removes_only(id: Int, before: Belt, after: Belt) -> Bool {
     }
 }
 
-// The table and the dish of a TAKE or a CANCEL. Only those can leave a table with surplus plates.
-spec fn surplus_at(day: Day, command: Command) -> (Int, Dish)? {
-  match command {
-    :take_plate(seat, id) => {
-      table = try day.room.tables.first_where(each => has_seat(each, seat))
-      (table.number, try dish_of(day.belt, id))
-    }
-    :cancel(number, dish, _) => (number, dish)
-    else => none
-  }
-}
+// --- Parties and their requests ---
 
-// A plate that stays on the belt is never reserved anew. It's released just when its party leaves,
-// or its table takes another plate or cancels, and it goes before all those that stay reserved.
-pub spec fn tracks_reservations(before: Day, command: Command, after: Day) -> Bool {
-  after.belt.positions.size == before.belt.positions.size
-    and every i, place in before.belt.positions {
-      is_released = if surplus_at(before, command) is some((number, dish)) {
-        goes_before_those_kept(place, number, dish, after.belt)
+// The party grows, and the belt and the tables are otherwise as they were.
+pub spec fn only_adds_diners(before: Day, number: Int, diners: Int, after: Day) -> Bool {
+  after.belt == before.belt
+    and after.room.tables.size == before.room.tables.size
+    and every index, table in before.room.tables {
+      now = after.room.tables[index]
+      if index + 1 == number {
+        table.party is some(was)
+          and now.party is some(party)
+          and has_only_grown(was, diners, party)
+          and now == Table { ..table, party }
       } else {
-        command is :leave(number) and place?.reservation?.table == number
-      }
-
-      place is none
-        or after.belt.positions[i] is none
-        or after.belt.positions[i] == if is_released { released(place) } else { place }
-    }
-}
-
-pub spec fn spares_those_on_the_way(before: Belt, after: Belt) -> Bool {
-  after.positions.size == before.positions.size and every i, place in before.positions {
-    if place is some(plate)
-        and plate.reservation is some(reservation)
-        and is_reserved_at(place, reservation.table, plate.dish, before.now)
-        and not has_gone_past(place, before.now)
-        and after.positions[i] == released(place) {
-      every other in after.positions {
-        not (is_reserved_at(other, reservation.table, plate.dish, after.now)
-          and has_gone_past(other, after.now))
+        now == table
       }
     }
-  }
-}
-
-// TAKE and CANCEL leave as many plates reserved as the table still has requests for. CANCEL takes
-// none off the belt.
-pub spec fn releases_surplus(before: Day, command: Command, after: Day) -> Bool {
-  some((number, dish)) = surplus_at(before, command) else return true
-  takes_its_own = command is :take_plate(_, id)
-    and before.belt.positions.first_where(place => place?.id == id) is some(taken)
-    and is_reserved_at(taken, number, dish, before.belt.now)
-  left = before.belt.plates_reserved(number, dish) - if takes_its_own { 1 } else { 0 }
-  after.belt.plates_reserved(number, dish) == min(left, requested_at(after, number, dish))
-    and after.belt.positions.size == before.belt.positions.size
-    and every i, place in before.belt.positions {
-      command is :take_plate(_, _) or released(after.belt.positions[i]) == released(place)
-    }
-}
-
-// MAKE ... FOR reserves its plates until the table has one for each request. It reserves no others.
-pub spec fn reserves(before: Day, dish: Dish, plates: Int, number: Size?, after: Day) -> Bool {
-  every index, table in before.room.tables {
-    every each in Dish.all {
-      was = before.belt.plates_reserved(index + 1, each)
-      after.belt.plates_reserved(index + 1, each)
-        == if number == index + 1 and each == dish {
-          min(was + plates, waiting_for(table, dish))
-        } else {
-          was
-        }
-    }
-  }
-}
-
-// A new plate's reservation ends 60 seconds after the step that takes it past its table's last
-// seat.
-pub spec fn lapses_after_a_minute(plate: Plate, position: Int, day: Day) -> Bool {
-  reservation = plate.reservation else return true
-  table = day.room.tables.get(reservation.table - 1) else return false
-  steps = 10 + 2 * (table.first_seat - 1 + table.seats) - position
-  reservation.ends_at == (day.belt.now / 4 + steps) * 4 + 60
-}
-
-// A party's count of lapses grows by the reservations that it loses as time passes. It's
-// cleared when the party takes that dish or cancels its last request for it, and goes when they do.
-pub spec fn counts_lapses(before: Day, command: Command, after: Day) -> Bool {
-  after.room.tables.size == before.room.tables.size and every index, table in before.room.tables {
-    every dish in Dish.all {
-      was = table.lapses(dish)
-      after.room.tables[index].lapses(dish) == match command {
-        :time(_) => was
-          + before.belt.plates_reserved(index + 1, dish)
-          - after.belt.plates_reserved(index + 1, dish)
-        :take_plate(seat, id) if has_seat(table, seat) and dish_of(before.belt, id) == dish => 0
-        :cancel(number, each, portions)
-          if number == index + 1 and each == dish and portions == waiting_for(table, dish) => 0
-        :leave(number) if number == index + 1 => 0
-        :close => 0
-        else => was
-      }
-    }
-  }
 }
 
 // ORDER adds to its table's requests. TAKE fills one of its table's, if there's one for that dish.
@@ -161,8 +113,8 @@ pub spec fn counts_lapses(before: Day, command: Command, after: Day) -> Bool {
 pub spec fn tracks_requests(before: Day, command: Command, after: Day) -> Bool {
   after.room.tables.size == before.room.tables.size and every index, table in before.room.tables {
     every dish in Dish.all {
-      was = waiting_for(table, dish)
-      waiting_for(after.room.tables[index], dish) == match command {
+      was = open_requests(table, dish)
+      open_requests(after.room.tables[index], dish) == match command {
         :order(number, each, portions) if number == index + 1 and each == dish => was + portions
         :cancel(number, each, portions) if number == index + 1 and each == dish => was - portions
         :take_plate(seat, id) if has_seat(table, seat) and dish_of(before.belt, id) == dish =>
@@ -181,9 +133,9 @@ pub spec fn tracks_requests(before: Day, command: Command, after: Day) -> Bool {
 pub spec fn keeps_times(before: Day, command: Command, after: Day) -> Bool {
   after.room.tables.size == before.room.tables.size and every index, table in before.room.tables {
     every dish in Dish.all {
-      every place in 0..waiting_for(after.room.tables[index], dish) {
+      every place in 0..open_requests(after.room.tables[index], dish) {
         after.room.tables[index].time_at(dish, place) == match command {
-          :order(_, _, _) if place >= waiting_for(table, dish) => before.belt.now
+          :order(_, _, _) if place >= open_requests(table, dish) => before.belt.now
           :take_plate(seat, id) if has_seat(table, seat) and dish_of(before.belt, id) == dish =>
             table.time_at(dish, place + 1)
           else => table.time_at(dish, place)
@@ -206,60 +158,129 @@ pub spec fn counts_requests(before: Room, command: Command, after: Room) -> Bool
     and after.missed_requests == before.missed_requests + missed
 }
 
-// The party grows, and the belt and the tables are otherwise as they were.
-pub spec fn only_adds_diners(before: Day, number: Int, diners: Int, after: Day) -> Bool {
-  after.belt == before.belt
-    and after.room.tables.size == before.room.tables.size
-    and every index, table in before.room.tables {
-      now = after.room.tables[index]
-      if index + 1 == number {
-        table.party is some(was)
-          and now.party is some(party)
-          and has_only_grown(was, diners, party)
-          and now == Table { ..table, party }
+// --- Reservations ---
+
+// MAKE ... FOR reserves its plates until the table has one for each request. It reserves no others.
+pub spec fn reserves(before: Day, dish: Dish, plates: Int, number: Size?, after: Day) -> Bool {
+  every index, table in before.room.tables {
+    every each in Dish.all {
+      was = before.belt.plates_reserved(index + 1, each)
+      after.belt.plates_reserved(index + 1, each)
+        == if number == index + 1 and each == dish {
+          min(was + plates, open_requests(table, dish))
+        } else {
+          was
+        }
+    }
+  }
+}
+
+// A new plate's reservation ends 60 seconds after the step that takes it past its table's last
+// seat.
+pub spec fn lapses_after_a_minute(plate: Plate, position: Int, day: Day) -> Bool {
+  reservation = plate.reservation else return true
+  table = day.room.tables.get(reservation.table - 1) else return false
+  steps = 10 + 2 * (table.first_seat - 1 + table.seats) - position
+  reservation.ends_at == (day.belt.now / 4 + steps) * 4 + 60
+}
+
+// A plate that stays on the belt is never reserved anew. It's released just when its party leaves,
+// or its table takes another plate or cancels, and it goes before all those that stay reserved.
+pub spec fn tracks_reservations(before: Day, command: Command, after: Day) -> Bool {
+  after.belt.positions.size == before.belt.positions.size
+    and every i, place in before.belt.positions {
+      is_released = if surplus_at(before, command) is some((number, dish)) {
+        goes_before_those_kept(place, number, dish, after.belt)
       } else {
-        now == table
+        command is :leave(number) and place?.reservation?.table == number
       }
+
+      place is none
+        or after.belt.positions[i] is none
+        or after.belt.positions[i] == if is_released { released(place) } else { place }
     }
 }
 
-// This is 0 if there's no such table, or it has no party to join.
-pub spec fn spare_seats(day: Day, number: Int) -> Int {
-  table = day.room.tables.get(number - 1) else return 0
-  party = table.party else return 0
-  table.seats - party.diners
+// TAKE and CANCEL leave as many plates reserved as the table still has requests for. CANCEL takes
+// none off the belt.
+pub spec fn releases_surplus(before: Day, command: Command, after: Day) -> Bool {
+  some((number, dish)) = surplus_at(before, command) else return true
+  takes_its_own = command is :take_plate(_, id)
+    and before.belt.positions.first_where(place => place?.id == id) is some(taken)
+    and is_reserved_at(taken, number, dish, before.belt.now)
+  left = before.belt.plates_reserved(number, dish) - if takes_its_own { 1 } else { 0 }
+  after.belt.plates_reserved(number, dish) == min(left, requested_at(after, number, dish))
+    and after.belt.positions.size == before.belt.positions.size
+    and every i, place in before.belt.positions {
+      command is :take_plate(_, _) or released(after.belt.positions[i]) == released(place)
+    }
 }
 
-spec fn waiting_for(table: Table, dish: Dish) -> Int {
+// The table and the dish of a TAKE or a CANCEL. Only those can leave a table with surplus plates.
+spec fn surplus_at(day: Day, command: Command) -> (Int, Dish)? {
+  match command {
+    :take_plate(seat, id) => {
+      table = try day.room.tables.first_where(each => has_seat(each, seat))
+      (table.number, try dish_of(day.belt, id))
+    }
+    :cancel(number, dish, _) => (number, dish)
+    else => none
+  }
+}
+
+// No plate that has yet to pass its table is released, while one of that dish that has gone past
+// stays reserved for it.
+pub spec fn spares_those_on_the_way(before: Belt, after: Belt) -> Bool {
+  after.positions.size == before.positions.size and every i, place in before.positions {
+    if place is some(plate)
+        and plate.reservation is some(reservation)
+        and is_reserved_at(place, reservation.table, plate.dish, before.now)
+        and not has_gone_past(place, before.now)
+        and after.positions[i] == released(place) {
+      every other in after.positions {
+        not (is_reserved_at(other, reservation.table, plate.dish, after.now)
+          and has_gone_past(other, after.now))
+      }
+    }
+  }
+}
+
+// A party's count of lapses grows by the reservations that it loses as time passes. It's
+// cleared when the party takes that dish or cancels its last request for it, and goes when they do.
+pub spec fn counts_lapses(before: Day, command: Command, after: Day) -> Bool {
+  after.room.tables.size == before.room.tables.size and every index, table in before.room.tables {
+    every dish in Dish.all {
+      was = table.lapses(dish)
+      after.room.tables[index].lapses(dish) == match command {
+        :time(_) => was
+          + before.belt.plates_reserved(index + 1, dish)
+          - after.belt.plates_reserved(index + 1, dish)
+        :take_plate(seat, id) if has_seat(table, seat) and dish_of(before.belt, id) == dish => 0
+        :cancel(number, each, portions)
+          if number == index + 1 and each == dish and portions == open_requests(table, dish) => 0
+        :leave(number) if number == index + 1 => 0
+        :close => 0
+        else => was
+      }
+    }
+  }
+}
+
+// --- Looking things up ---
+
+// The dish of the plate with this number, if it's on the belt.
+pub spec fn dish_of(belt: Belt, id: Int) -> Dish? {
+  belt.positions[try belt.positions.find_where(place => place?.id == id)]?.dish
+}
+
+pub spec fn has_seat(table: Table, seat: Int) -> Bool { 0 <= seat - table.first_seat < table.seats }
+
+spec fn open_requests(table: Table, dish: Dish) -> Int {
   table.party?.requests[Int(dish)].count else 0
 }
 
 // This is 0 if there's no such table.
 pub spec fn requested_at(day: Day, number: Int, dish: Dish) -> Int {
   table = day.room.tables.get(number - 1) else return 0
-  waiting_for(table, dish)
-}
-
-pub spec fn has_seat(table: Table, seat: Int) -> Bool { 0 <= seat - table.first_seat < table.seats }
-
-spec fn faces(table: Table, position: Int) -> Bool {
-  position >= 10 and has_seat(table, (position - 10) / 2 + 1)
-}
-
-// Someone is in the seat, and the plate is in front of their table or has been in the last minute.
-pub spec fn can_take(day: Day, seat: Int, id: Int) -> Bool {
-  position = day.belt.positions.find_where(place => place?.id == id) else return false
-  any table in day.room.tables {
-    table.party is some(party)
-      and 0 <= seat - table.first_seat < party.diners
-      and (faces(table, position) or faced_lately(table, day.belt, position))
-  }
-}
-
-// At some second of the last minute, this plate had been made and was in front of the table.
-spec fn faced_lately(table: Table, belt: Belt, position: Int) -> Bool {
-  some(some(plate)) = belt.positions.get(position) else return false
-  any then in belt.now - 60..belt.now {
-    then >= plate.made_at and faces(table, belt.traced_back(position, then))
-  }
+  open_requests(table, dish)
 }

@@ -129,9 +129,9 @@ fn table_line(table: Table) -> Text {
     if count > 0 { requests.add(" {dish.name} {count}") }
   }
 
-  waiting = if requests.is_empty() { "" } else { " requests{requests}" }
+  ending = if requests.is_empty() { "" } else { " requests{requests}" }
   appetite = party.appetite().to_fixed(1)
-  "{start} diners {party.diners} eaten {party.eaten.sum()} appetite {appetite}{waiting}"
+  "{start} diners {party.diners} eaten {party.eaten.sum()} appetite {appetite}{ending}"
 }
 
 // Lists every flagged plate, and not just the new ones, in case a reply was lost or overlooked.

@@ -57,7 +57,7 @@ fn make_for(model: Model, edit rng: Rng) -> Report {
   :make_for(rng.below(model.sizes.size + 2), some_item(edit rng), some_positions(edit rng))
 }
 
-// Most of these are too, though some are for more plates than it's waiting for.
+// Most of these are too, though some are for more plates than it has requests for.
 fn cancel(model: Model, edit rng: Rng) -> Report {
   requests = model.parties.flat_map(party => party.requests)
   if rng.below(4) > 0 and rng.choice(requests) is some(request) {
