@@ -2,7 +2,7 @@
 // so the caller has to drop the day, as a change to the store does.
 import server/store
 import ./belt { Belt, Plate, reserved_or_lapsed, stands_still }
-import ./effects
+import ./effects { is_carried_out }
 import ./layout { SeatCount, TableSizes, Time }
 import ./menu { Dish }
 import ./party { Party, Portions }
@@ -42,26 +42,28 @@ pub Day is store.Row
 pub fn Day.new(sizes: TableSizes) -> Day { Day { belt: Belt(sizes.sum()), room: Room(sizes) } }
 
 pub fn Day.seat(edit self, table: Size, diners: SeatCount) fails Refusal {
+  claim if succeeds { is_carried_out(old self, :seat(table, diners), self) }
+
   @check_before_last_orders()
   @room.seat(table, diners)
   @phase = :service
 }
 
 pub fn Day.join(edit self, table: Size, diners: SeatCount) fails Refusal {
-  claim has_same_requests(old @room, @room)
+  claim if succeeds { is_carried_out(old self, :join(table, diners), self) }
+  claim if fails { identical(self, old self) }
 
   @check_before_last_orders()
   @room.join(table, diners)
 }
 
 pub fn Day.leave(edit self, table: Size) -> Party fails Refusal {
+  claim if succeeds { is_carried_out(old self, :leave(table), self) }
   claim if succeeds {
     @room.tables.size == (old @room).tables.size and every index, each in (old @room).tables {
       @room.tables[index].party == if index + 1 == table { none } else { each.party }
     }
   }
-
-  claim if succeeds { effects.counts_requests(old @room, :leave(table), @room) }
 
   party = @room.leave(table)
   @belt.release_all(table)
@@ -71,13 +73,7 @@ pub fn Day.leave(edit self, table: Size) -> Party fails Refusal {
 // Returns how many open requests the table now has for the dish.
 pub fn Day.order(edit self, table: Size, dish: Dish, portions: Portions) -> Size fails Refusal {
   claim if succeeds {
-    @room.accounted_for() == (old @room).accounted_for() + portions
-  }
-
-  claim if succeeds {
-    effects.tracks_requests(old self, :order(table, dish, portions), self)
-      and effects.keeps_times(old self, :order(table, dish, portions), self)
-      and effects.counts_lapses(old self, :order(table, dish, portions), self)
+    is_carried_out(old self, :order(table, dish, portions), self)
   }
 
   @check_before_last_orders()
@@ -88,28 +84,10 @@ pub fn Day.order(edit self, table: Size, dish: Dish, portions: Portions) -> Size
 pub fn Day.cancel(edit self, table: Size, dish: Dish, portions: Portions) -> Size fails Refusal {
   claim succeeds == (portions <= effects.requested_at(old self, table, dish))
   claim if succeeds {
-    effects.tracks_requests(old self, :cancel(table, dish, portions), self)
+    is_carried_out(old self, :cancel(table, dish, portions), self)
   }
 
-  claim if succeeds {
-    effects.keeps_times(old self, :cancel(table, dish, portions), self)
-  }
-
-  claim if succeeds {
-    effects.tracks_reservations(old self, :cancel(table, dish, portions), self)
-  }
-
-  claim if succeeds {
-    effects.releases_surplus(old self, :cancel(table, dish, portions), self)
-  }
-
-  claim if succeeds {
-    effects.counts_lapses(old self, :cancel(table, dish, portions), self)
-  }
-
-  claim if succeeds { effects.spares_those_on_the_way(old @belt, @belt) }
-  claim @room.accounted_for() == (old @room).accounted_for()
-    and @belt.tallies == (old @belt).tallies
+  claim if fails { identical(self, old self) }
 
   still_requested = @room.cancel(table, dish, portions)
   @belt.release_surplus(table, dish, still_requested)
@@ -119,27 +97,9 @@ pub fn Day.cancel(edit self, table: Size, dish: Dish, portions: Portions) -> Siz
 // A flagged plate isn't refused, since the diner already has it.
 pub fn Day.take_plate(edit self, seat: Size, id: Int) -> Plate fails Refusal {
   claim succeeds == effects.can_take(old self, seat, id)
-  claim has_same_totals(old @room, @room)
-  claim if succeeds {
-    effects.tracks_requests(old self, :take_plate(seat, id), self)
-  }
-
-  claim if succeeds { effects.spares_those_on_the_way(old @belt, @belt) }
-  claim if succeeds { effects.counts_lapses(old self, :take_plate(seat, id), self) }
+  claim if succeeds { is_carried_out(old self, :take_plate(seat, id), self) }
   claim if succeeds { effects.dish_of(old @belt, id) == result.dish }
-  claim if succeeds { effects.keeps_times(old self, :take_plate(seat, id), self) }
-  claim if succeeds {
-    effects.counts_plates(old @belt, :take_plate(seat, id), @belt)
-  }
-
-  claim if succeeds { effects.removes_only(id, old @belt, @belt) }
-  claim if succeeds {
-    effects.tracks_reservations(old self, :take_plate(seat, id), self)
-  }
-
-  claim if succeeds {
-    effects.releases_surplus(old self, :take_plate(seat, id), self)
-  }
+  claim if fails { identical(self, old self) }
 
   table = @room.table_with_diner_in(seat)
   position = @belt.position_of(id)
@@ -169,18 +129,8 @@ pub fn Day.make(edit self, dish: Dish, position: Size, owner: Size? = none) -> P
 pub fn Day.make_batch(edit self, dish: Dish, positions: List<Size>, owner: Size?) -> List<Plate>
     fails Refusal {
   claim if succeeds {
-    effects.reserves(old self, dish, positions.size, owner, self)
+    is_carried_out(old self, :make(dish, positions, owner), self)
   }
-
-  claim if succeeds {
-    effects.counts_plates(old @belt, :make(dish, positions, owner), @belt)
-  }
-
-  claim if succeeds {
-    effects.tracks_reservations(old self, :make(dish, positions, owner), self)
-  }
-
-  claim if succeeds { stands_still(old @belt, @belt) }
 
   var plates = List<Plate>()
   for done, position in positions {
@@ -207,7 +157,7 @@ pub fn Day.make_batch(edit self, dish: Dish, positions: List<Size>, owner: Size?
 }
 
 pub fn Day.discard(edit self, id: Int) -> Plate fails Refusal {
-  claim if succeeds { effects.counts_plates(old @belt, :discard(id), @belt) }
+  claim if succeeds { is_carried_out(old self, :discard(id), self) }
 
   @belt.discard(@belt.position_of(id))
 }
@@ -216,26 +166,14 @@ pub fn Day.discard(edit self, id: Int) -> Plate fails Refusal {
 // it while it's still in the kitchen.
 pub fn Day.advance(edit self, time: Time) fails Refusal {
   claim fails == (time < old @belt.now)
-  claim if succeeds {
-    @belt.now == time or @belt.positions[0]?.flagged_at == @belt.now
-  }
-
-  claim if succeeds { min(old @belt.now + 1, time) <= @belt.now <= time }
-
-  // A plate that this call flagged is at the kitchen's entrance.
-  claim every i, place in @belt.positions {
-    if place?.flagged_at is some(flagged_at) and flagged_at > old @belt.now { i == 0 }
-  }
-
-  claim effects.only_flags_at_entrance(old @belt, @belt)
-  claim @belt.tallies == (old @belt).tallies and @phase == old @phase
-  claim has_same_requests(old @room, @room) and has_same_totals(old @room, @room)
-  claim if succeeds { effects.counts_lapses(old self, :time(time), self) }
+  claim if succeeds { is_carried_out(old self, :time(time), self) }
+  claim if fails { identical(self, old self) }
 
   if time < @belt.now { fail Refusal.past }
   started_at = @belt.now
   proof reserved_or_lapsed(@belt, started_at)
   while @belt.now < time {
+    invariant has_same_requests(old @room, @room) and has_same_totals(old @room, @room)
     invariant every place in @belt.positions {
       if place is some(plate) { (old @belt).positions.has(plate) }
     }
@@ -257,22 +195,30 @@ pub fn Day.advance(edit self, time: Time) fails Refusal {
   }
 
   proof reserved_or_lapsed(@belt, started_at)
+  prove every index, table in (old @room).tables {
+    every dish in Dish.all {
+      @room.tables[index].lapses(dish) == table.lapses(dish)
+        and @belt.plates_lapsed(index + 1, dish, started_at)
+          == (old @belt).plates_reserved(index + 1, dish) - @belt.plates_reserved(index + 1, dish)
+    }
+  }
+
   @room.note_lapses(@belt, started_at)
 }
 
 pub fn Day.call_last_orders(edit self) fails Refusal {
+  claim if succeeds { is_carried_out(old self, :last_orders, self) }
+
   @check_before_last_orders()
   @phase = :last_orders
 }
 
 // Everyone leaves, and whatever is still on the belt is waste.
 pub fn Day.close(edit self) fails Refusal {
+  claim if succeeds { is_carried_out(old self, :close, self) }
   claim if succeeds {
     every place in @belt.positions { place is none }
   }
-
-  claim if succeeds { effects.counts_plates(old @belt, :close, @belt) }
-  claim if succeeds { effects.counts_requests(old @room, :close, @room) }
 
   if @phase is not :last_orders { fail Refusal.too_early }
   @room.clear()
