@@ -18,29 +18,6 @@ fn check_listings(model: Model, edit chef: Terminal) {
   expect chef.send("TIME {model.now}") == "{model.flag_lines()}OK time {model.now}"
 }
 
-fn check_advice(model: Model, edit chef: Terminal) {
-  reply = chef.send("NEXT")
-  expect (reply == "ERR not_open") == (model.phase is :closed)
-  requests = model.parties.flat_map(party => party.requests.map(request => request.item))
-  var obedient = copy chef
-  make_lines = reply.lines().filter(line => line.starts_with("MAKE"))
-  for line in make_lines { expect obedient.send(line).starts_with("OK plates ") }
-
-  var dishes = Set<Item>()
-  for same_dish in make_lines.map(line => Batch.of(line)).chunks_by(batch => batch.item) {
-    item = same_dish[0].item
-    plates = same_dish.sum(batch => batch.positions.size)
-    expect dishes.add(item) and 1 <= plates <= 3
-    if model.phase is :last_orders { expect plates <= requests.count(each => each == item) }
-  }
-
-  // A request isn't ignored while there's a gap for it and none of its dish on the belt.
-  has_gap = any position in 0..10 { model.id_at(position) == 0 }
-  is_missing =
-    requests.any(item => not model.belt().any(plate => plate.item == item and not plate.is_flagged))
-  if has_gap and is_missing { expect reply.contains(" FOR ") }
-}
-
 // A line of advice.
 data Batch { item: Item, positions: List<Int>, table: Int?, comment: Text }
 
@@ -76,10 +53,15 @@ fn check_dish(batches: [Batch], requests: [Request], now: Int) {
 // The model says exactly what's made for requests, which are left waiting or warned of, and how
 // much is made for the opening display. It has no forecast, so it leaves open what else is made in
 // service.
-fn check_batches(model: Model, edit chef: Terminal) {
-  if model.phase is :closed { return }
+fn check_advice(model: Model, edit chef: Terminal) {
   reply = chef.send("NEXT")
+  expect (reply == "ERR not_open") == (model.phase is :closed)
+  if model.phase is :closed { return }
+
   make_lines = reply.lines().filter(line => line.starts_with("MAKE"))
+  var obedient = copy chef
+  for line in make_lines { expect obedient.send(line).starts_with("OK plates ") }
+
   batches = make_lines.map(line => Batch.of(line))
   positions = batches.flat_map(batch => batch.positions)
   expect reply
@@ -95,7 +77,9 @@ fn check_batches(model: Model, edit chef: Terminal) {
   for request in requests { items.push_unique(request.item) }
   by_dish = batches.chunks_by(batch => batch.item)
   expect by_dish.first_items(items.size).map(same => same[0].item) == items
+  var dishes = Set<Item>()
   for same in by_dish {
+    expect dishes.add(same[0].item) and 1 <= same.sum(batch => batch.positions.size) <= 3
     check_dish(same, requests.filter(request => request.item == same[0].item), model.now)
   }
 
@@ -113,7 +97,6 @@ fn compare(edit model: Model, edit chef: Terminal, report: Report) -> Text {
   expect reply == model.apply(report)
   check_listings(model, edit chef)
   check_advice(model, edit chef)
-  check_batches(model, edit chef)
   reply
 }
 
@@ -339,7 +322,7 @@ test "at every second of a reserved plate's first laps, BELT and NEXT say whethe
   for time in made_at..made_at + 4 * model.belt_size() + 70 {
     play(edit model, edit chef, :time(time))
     expect chef.send("BELT") == model.belt_reply()
-    check_batches(model, edit chef)
+    check_advice(model, edit chef)
   }
 }
 
