@@ -91,34 +91,52 @@ fn check_advice(model: Model, edit chef: Terminal) {
   }
 }
 
-// Returns the reply.
-fn compare(edit model: Model, edit chef: Terminal, report: Report) -> Text {
-  reply = chef.send(report.line())
-  expect reply == model.apply(report)
-  check_listings(model, edit chef)
-  check_advice(model, edit chef)
+// The server and the model, which are given the same reports.
+data Pair { chef: Terminal = Terminal {}, model: Model = Model {} }
+
+fn Pair.after(reports: [Report]) -> Pair {
+  var pair = Pair {}
+  for report in reports { pair.play(report) }
+  pair
+}
+
+// Compares only the reply, which is quicker than `compare`.
+fn Pair.play(edit self, report: Report) { expect @chef.send(report.line()) == @model.apply(report) }
+
+// Compares the reply, which it returns, and then all that the queries show.
+fn Pair.compare(edit self, report: Report) -> Text {
+  reply = @chef.send(report.line())
+  expect reply == @model.apply(report)
+  check_listings(@model, edit @chef)
+  check_advice(@model, edit @chef)
   reply
 }
 
-// Steps in a restaurant so small that generated ones often meet. It has three tables of one seat,
-// so a lap takes 64 seconds.
-const few_items: List<Item> = [:tuna, :eel, :inari]
+// --- Generated steps ---
 
-type Choice = Int where 0 <= it < 3
-type Seat = Int where 1 <= it <= 3
+// These are in a restaurant so small that they often meet. It has three tables of one seat, so a
+// lap takes 64 seconds, and its diners know three dishes.
+table Choice | item: Item {
+  tuna       | :tuna
+  eel        | :eel
+  inari      | :inari
+}
+
+type TableNumber = Int where 1 <= it <= 3
 type Position = Int where 0 <= it < 16
+type Gap = Int where 0 <= it < 10  // a position in the kitchen
 type Portions = Int where 1 <= it <= 5
 type Pause = Int where 0 <= it <= 70
 
 type Step =
   | make(Choice, Position)
-  | make_for(Seat, Choice, Position)
+  | make_for(TableNumber, Choice, Position)
   | discard(Position)
-  | pick_up(Seat, Position)
-  | arrive(Seat)
-  | leave(Seat)
-  | order(Seat, Choice)
-  | cancel(Seat, Choice, Portions)
+  | pick_up(TableNumber, Position)
+  | arrive(TableNumber)
+  | leave(TableNumber)
+  | order(TableNumber, Choice)
+  | cancel(TableNumber, Choice, Portions)
   | pause(Pause)
   | long_pause(Pause)
   | last_orders
@@ -127,14 +145,14 @@ type Steps = List<Step> where it.size <= 40
 
 fn Step.report(self, model: Model) -> Report {
   match self {
-    :make(choice, position) => :make(few_items[choice], [position])
-    :make_for(seat, choice, position) => :make_for(seat, few_items[choice], [position])
+    :make(choice, position) => :make(choice.item, [position])
+    :make_for(table, choice, position) => :make_for(table, choice.item, [position])
     :discard(position) => :discard(model.id_at(position))
-    :pick_up(seat, position) => :pick_up(seat, model.id_at(position))
-    :arrive(seat) => :arrive(seat, 1)
-    :leave(seat) => :leave(seat)
-    :order(seat, choice) => :order(seat, few_items[choice], 1)
-    :cancel(seat, choice, plates) => :cancel(seat, few_items[choice], plates)
+    :pick_up(table, position) => :pick_up(model.first_seat(table), model.id_at(position))
+    :arrive(table) => :arrive(table, 1)
+    :leave(table) => :leave(table)
+    :order(table, choice) => :order(table, choice.item, 1)
+    :cancel(table, choice, plates) => :cancel(table, choice.item, plates)
     :pause(seconds) => :time(model.now + seconds)
     :long_pause(seconds) => :time(model.now + 1_700 + seconds)
     :last_orders => :last_orders
@@ -142,26 +160,90 @@ fn Step.report(self, model: Model) -> Report {
 }
 
 fn compare_steps(steps: [Step]) {
-  var chef = Terminal.after(["OPEN 1 1 1"]), model = Model { sizes: [1, 1, 1], phase: :opening }
-  for step in steps { _ = compare(edit model, edit chef, step.report(model)) }
+  var pair = Pair.after([:open([1, 1, 1])])
+  for step in steps { _ = pair.compare(step.report(pair.model)) }
+}
+
+// A table orders a plate, it's made for them, and some time passes.
+fn reserving(table: TableNumber, choice: Choice, position: Position, pause: Pause) -> List<Step> {
+  [:order(table, choice), :make_for(table, choice, position), :pause(pause)]
 }
 
 test "the server agrees with a plain model from the opening" (steps: Steps) { compare_steps(steps) }
 
 // Random steps alone seldom get a plate in front of a diner.
 test "the server agrees with a plain model from the middle of service" (steps: Steps) {
-  var start: List<Step> = [:arrive(1), :arrive(2), :arrive(3), :order(2, 1), :order(3, 0)]
-  for position in 0..10 { start.push(:make(position % 3, position)) }
+  var start: List<Step> = [:arrive(1), :arrive(2), :arrive(3), :order(2, :eel), :order(3, :tuna)]
+  for position in 0..10 { start.push(:make(Choice.all[position % 3], position)) }
   compare_steps(start + [Step.pause(24)] + steps)
 }
 
+type Reservations = List<(TableNumber, Gap)> where it.size <= 8
+
+// Random steps alone seldom leave a table with several reserved plates.
+test "the server agrees with a plain model once plates have been reserved" (
+  reservations: Reservations,
+  pause: Pause,
+  steps: Steps,
+) {
+  var start: List<Step> = [:arrive(1), :arrive(2), :arrive(3), :make(:eel, 9), :make(:eel, 5)]
+  for (table, gap) in reservations { start += reserving(table, :eel, gap, 2) }
+  compare_steps(start + [Step.pause(pause)] + steps)
+}
+
+// Random steps alone seldom cancel a request that a plate has been reserved for.
+test "the server agrees with a plain model once reserved plates have been cancelled" (
+  gaps: [Gap; 5],
+  pause: Pause,
+  cancelled: Portions,
+  steps: Steps,
+) {
+  var start: List<Step> = [:arrive(1), :arrive(2), :order(1, :eel), :make_for(1, :eel, 9)]
+  for gap in gaps { start += reserving(2, :eel, gap, 2) }
+  compare_steps(start + [Step.pause(pause), :cancel(2, :eel, cancelled)] + steps)
+}
+
+type ShortPause = Int where 0 <= it <= 20
+
+// The table is left with too many reserved plates when some have gone past, some are on their way,
+// and some are back.
+test "the server agrees with a plain model on which plates are surplus, wherever they are" (
+  plates: [(Position, ShortPause); 5],
+  cancelled: Portions,
+) {
+  table = each(1, 3)
+  var start: List<Step> = [:arrive(table), :pause(24)]
+  for (position, pause) in plates { start += reserving(table, :eel, position, pause) }
+
+  at_table = 8 + 2 * table
+  ending = each<List<Step>>(
+    [:cancel(table, :eel, cancelled)],
+    [:make(:eel, at_table), :pick_up(table, at_table)],
+  )
+  compare_steps(start + ending + ending)
+}
+
+type Rounds = List<(TableNumber, Choice, Gap, Pause)> where it.size <= 10
+
+// Random steps alone seldom let the reservations of several tables lapse.
+test "the server agrees with a plain model once reservations have lapsed" (
+  rounds: Rounds,
+  steps: Steps,
+) {
+  var start: List<Step> = [:arrive(3), :arrive(2), :arrive(1)]
+  for (table, choice, gap, pause) in rounds { start += reserving(table, choice, gap, pause) }
+  compare_steps(start + steps)
+}
+
+// --- Made-up days ---
+
 // Plays a day of `length` reports in each room, one after another. Returns the replies.
 fn compare_days(rooms: [List<Int>], length: Int, seed: u64) -> List<Text> {
-  var chef = Terminal {}, model = Model {}, rng = random.new(seed), replies = List<Text>()
+  var pair = Pair {}, rng = random.new(seed), replies = List<Text>()
   for sizes in rooms {
     for index in 0..length {
-      report = staff.report_at(index, length, sizes, model, edit rng)
-      replies.push(compare(edit model, edit chef, report))
+      report = staff.report_at(index, length, sizes, pair.model, edit rng)
+      replies.push(pair.compare(report))
     }
   }
 
@@ -208,102 +290,46 @@ test "the server agrees with a plain model for two days in any rooms" (
   _ = compare_days([first, second].map(sizes => sizes.map(size => Int(size))), 40, seed)
 }
 
-// Compares only the reply, which is quicker than `compare`.
-fn play(edit model: Model, edit chef: Terminal, report: Report) {
-  expect chef.send(report.line()) == model.apply(report)
-}
+// --- Exact moments, which steps and made-up days seldom hit ---
 
 type SmallTable = Int where 1 <= it <= 6
 type SmallRoom = List<SmallTable> where 1 <= it.size <= 4
-type Gap = Int where 0 <= it < 10
 
-// The made-up days seldom report a plate in the very second that it comes or goes.
+fn all_tables(room: SmallRoom) -> List<Int> { List.filled_by(room.size, index => index + 1) }
+
+// Opens the room, seats one diner at each of these tables, and then plays the reports.
+fn Pair.in_room(room: SmallRoom, tables: [Int], reports: List<Report>) -> Pair {
+  seatings = tables.map(table => Report.arrive(table, 1))
+  Pair.after([Report.open(room.map(size => Int(size)))] + seatings + reports)
+}
+
+// Calls `check` now, and after each second that passes, until it has been called `seconds` times.
+fn Pair.at_each_second(edit self, seconds: Int, check: fn(edit Pair)) {
+  start = @model.now
+  for time in start..start + seconds {
+    @play(:time(time))
+    check(edit self)
+  }
+}
+
+// Long enough for a new plate to go round, and for the last table's minute to run out.
+fn Pair.lap_and_a_minute(self) -> Int { 4 * @model.belt_size() + 70 }
+
+// Each table reports that it took plate 1, in a copy of the day.
+fn Pair.try_every_take(self) {
+  for table in 1..=@model.sizes.size {
+    var trial = copy self
+    trial.play(:pick_up(@model.first_seat(table), 1))
+  }
+}
+
 test "at every second of a plate's first laps, just the right tables can report it" (
   room: SmallRoom,
   gap: Gap,
   made_at: Pause,
 ) {
-  sizes = room.map(size => Int(size))
-  tables = List.filled_by(sizes.size, index => index + 1)
-  var chef = Terminal {}, model = Model {}
-  seatings = tables.map(table => Report.arrive(table, 1))
-  for report in [Report.open(sizes)] + seatings + [Report.time(made_at), :make(:eel, [gap])] {
-    play(edit model, edit chef, report)
-  }
-
-  for time in made_at..made_at + 4 * model.belt_size() + 70 {
-    play(edit model, edit chef, :time(time))
-    for table in tables {
-      var trial = copy chef, expected = copy model
-      play(edit expected, edit trial, :pick_up(model.first_seat(table), 1))
-    }
-  }
-}
-
-type Stand = (Seat, Gap)
-type Stands = List<Stand> where it.size <= 8
-
-// Random steps seldom leave a table with several plates on stands, either.
-test "the server agrees with a plain model once plates have been reserved" (
-  stands: Stands,
-  pause: Pause,
-  steps: Steps,
-) {
-  var start: List<Step> = [:arrive(1), :arrive(2), :arrive(3), :make(1, 9), :make(1, 5)]
-  for (table, gap) in stands {
-    start += [Step.order(table, 1), :make_for(table, 1, gap), :pause(2)]
-  }
-
-  compare_steps(start + [Step.pause(pause)] + steps)
-}
-
-// Nor do they often cancel the requests that those plates were made for.
-test "the server agrees with a plain model once reserved plates have been cancelled" (
-  gaps: [Gap; 5],
-  pause: Pause,
-  cancelled: Portions,
-  steps: Steps,
-) {
-  var start: List<Step> = [:arrive(1), :arrive(2), :order(1, 1), :make_for(1, 1, 9)]
-  for gap in gaps { start += [Step.order(2, 1), :make_for(2, 1, gap), :pause(2)] }
-  compare_steps(start + [Step.pause(pause), :cancel(2, 1, cancelled)] + steps)
-}
-
-type ShortPause = Int where 0 <= it <= 20
-
-// Or leave a table with too many when some have gone past, some are on their way, and some are
-// back.
-test "the server agrees with a plain model on which plates are surplus, wherever they are" (
-  stands: [(Position, ShortPause); 5],
-  cancelled: Portions,
-) {
-  table = each(1, 3)
-  var start: List<Step> = [:arrive(table), :pause(24)]
-  for (position, pause) in stands {
-    start += [Step.order(table, 1), :make_for(table, 1, position), :pause(pause)]
-  }
-
-  at_table = 8 + 2 * table
-  ending = each<List<Step>>(
-    [:cancel(table, 1, cancelled)],
-    [:make(1, at_table), :pick_up(table, at_table)],
-  )
-  compare_steps(start + ending + ending)
-}
-
-type Rounds = List<(Seat, Choice, Gap, Pause)> where it.size <= 10
-
-// Or let several tables' plates go by.
-test "the server agrees with a plain model once reserved plates have gone by" (
-  rounds: Rounds,
-  steps: Steps,
-) {
-  var start: List<Step> = [:arrive(3), :arrive(2), :arrive(1)]
-  for (table, choice, gap, pause) in rounds {
-    start += [Step.order(table, choice), :make_for(table, choice, gap), :pause(pause)]
-  }
-
-  compare_steps(start + steps)
+  var pair = Pair.in_room(room, all_tables(room), [:time(made_at), :make(:eel, [gap])])
+  pair.at_each_second(pair.lap_and_a_minute(), (edit now) => now.try_every_take())
 }
 
 test "at every second of a reserved plate's first laps, BELT and NEXT say whether it still is" (
@@ -311,19 +337,36 @@ test "at every second of a reserved plate's first laps, BELT and NEXT say whethe
   gap: Gap,
   made_at: Pause,
 ) {
-  sizes = room.map(size => Int(size))
-  table = each(1, sizes.size)
-  var chef = Terminal {}, model = Model {}
-  start: List<Report> = [:open(sizes), :arrive(table, 1), :order(table, :eel, 1), :time(made_at)]
-  for report in start + [Report.make_for(table, :eel, [gap])] {
-    play(edit model, edit chef, report)
-  }
+  table = each(1, room.size)
+  var pair = Pair.in_room(
+    room,
+    [table],
+    [:order(table, :eel, 1), :time(made_at), :make_for(table, :eel, [gap])],
+  )
+  pair.at_each_second(pair.lap_and_a_minute(), (edit now) => {
+    expect now.chef.send("BELT") == now.model.belt_reply()
+    check_advice(now.model, edit now.chef)
+  })
+}
 
-  for time in made_at..made_at + 4 * model.belt_size() + 70 {
-    play(edit model, edit chef, :time(time))
-    expect chef.send("BELT") == model.belt_reply()
-    check_advice(model, edit chef)
-  }
+type NearKitchen = Int where 0 <= it < 28
+
+// These rooms have belts of 12 to 58 positions, so on some a gap is back within the minute.
+test "wherever and whenever a plate is reported, it goes on as if it had been reported in time" (
+  room: SmallRoom,
+  position: NearKitchen,
+  reported_at: Pause,
+) {
+  owner = each(1, room.size)
+  var pair = Pair.in_room(room, all_tables(room), [
+    :order(owner, :eel, 1),
+    :time(reported_at),
+    :make_for(owner, :eel, [position]),
+  ])
+  pair.at_each_second(130, (edit now) => {
+    check_listings(now.model, edit now.chef)
+    now.try_every_take()
+  })
 }
 
 type LastSeats = Int where 1 <= it <= 10
@@ -335,64 +378,32 @@ test "a reserved plate is counted once, whether its flag or the end of its minut
   pauses: [Pause; 4],
 ) {
   table = each(2, 3)
-  var chef = Terminal {}, model = Model {}
-  start: List<Report> = [
+  var pair = Pair.after([
     :open([150, 1, seats]),
     :arrive(table, 1),
     :order(table, :tuna, 3),
     :make_for(table, :tuna, [9, 8]),
     :time(1_200),
-  ]
-  for report in start { play(edit model, edit chef, report) }
-  for pause in pauses.list() + [70, 70, 70] {
-    _ = compare(edit model, edit chef, :time(model.now + pause))
-  }
-
-  expect chef.send("NEXT").contains("WARN table {table} let 2 tuna go by\n")
+  ])
+  for pause in pauses.list() + [70, 70, 70] { _ = pair.compare(:time(pair.model.now + pause)) }
+  expect pair.chef.send("NEXT").contains("WARN table {table} let 2 tuna go by\n")
 }
 
-type NearKitchen = Int where 0 <= it < 28
+// --- Following the advice ---
 
-// These rooms have belts of 12 to 58 positions, so on some a gap is back within the minute.
-test "wherever and whenever a plate is reported, it goes on as if it had been reported in time" (
-  room: SmallRoom,
-  position: NearKitchen,
-  reported_at: Pause,
-) {
-  sizes = room.map(size => Int(size))
-  tables = List.filled_by(sizes.size, index => index + 1)
-  owner = each(1, sizes.size)
-  var chef = Terminal {}, model = Model {}
-  seatings = tables.map(table => Report.arrive(table, 1))
-  ending: List<Report> = [
-    :order(owner, :eel, 1),
-    :time(reported_at),
-    :make_for(owner, :eel, [position]),
-  ]
-  for report in [Report.open(sizes)] + seatings + ending { play(edit model, edit chef, report) }
-  for time in reported_at..reported_at + 130 {
-    play(edit model, edit chef, :time(time))
-    check_listings(model, edit chef)
-    for table in tables {
-      var trial = copy chef, expected = copy model
-      play(edit expected, edit trial, :pick_up(model.first_seat(table), 1))
-    }
-  }
-}
+type Orders = List<(TableNumber, Choice, Portions)> where it.size <= 8
 
-type Orders = List<(Seat, Choice, Portions)> where it.size <= 8
-
-// Each table takes every plate that isn't on another table's stand.
-fn take_all_that_comes(edit model: Model, edit chef: Terminal) {
-  while not model.belt().is_empty() {
-    for plate in model.belt() {
-      table = model.table_facing(model.position(plate))
+// Each table takes every plate that isn't reserved for another.
+fn Pair.take_all_that_comes(edit self) {
+  while not @model.belt().is_empty() {
+    for plate in @model.belt() {
+      table = @model.table_facing(@model.position(plate))
       if table != 0 and (plate.reserved_for else table) == table {
-        play(edit model, edit chef, :pick_up(model.first_seat(table), plate.id))
+        @play(:pick_up(@model.first_seat(table), plate.id))
       }
     }
 
-    play(edit model, edit chef, :time(model.now + 4))
+    @play(:time(@model.now + 4))
   }
 }
 
@@ -402,28 +413,28 @@ test "if the chef follows one NEXT and cleans down, just the plates listed as wa
   pause: Pause,
   orders: Orders,
 ) {
-  var chef = Terminal {}, model = Model {}
-  var reports: List<Report> = [:open([1, 1, 1]), :arrive(1, 1), :arrive(2, 1), :arrive(3, 1)]
+  var pair = Pair.after([:open([1, 1, 1]), :arrive(1, 1), :arrive(2, 1), :arrive(3, 1)])
   for position, place in kitchen {
-    if place is some(choice) { reports.push(:make(few_items[choice], [position])) }
+    if place is some(choice) { pair.play(:make(choice.item, [position])) }
   }
 
-  reports.push(:time(pause))
-  for (table, choice, plates) in orders { reports.push(:order(table, few_items[choice], plates)) }
-  for report in reports + [Report.last_orders] { play(edit model, edit chef, report) }
+  pair.play(:time(pause))
+  for (table, choice, plates) in orders { pair.play(:order(table, choice.item, plates)) }
+  pair.play(:last_orders)
 
   var listed = 0
-  for line in chef.send("NEXT").lines() {
+  advice = pair.chef.send("NEXT")
+  for line in advice.lines() {
     if line.starts_with("MAKE") {
       batch = Batch.of(line)
       table = batch.table else panic("{line} wasn't ordered")
-      play(edit model, edit chef, :make_for(table, batch.item, batch.positions))
+      pair.play(:make_for(table, batch.item, batch.positions))
     } else if line.words().list() is ["WAITING", _, _, _, plates] {
       listed += plates.to_int() else panic("{line} has no count")
     }
   }
 
-  take_all_that_comes(edit model, edit chef)
-  expect chef.send("CLOSE").lines().first_where(line => line.starts_with("MISSED"))
+  pair.take_all_that_comes()
+  expect pair.chef.send("CLOSE").lines().first_where(line => line.starts_with("MISSED"))
     == "MISSED requests {listed}"
 }
