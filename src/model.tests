@@ -564,3 +564,9 @@ pub fn Model.warning_lines(self) -> Text {
 
   lines
 }
+
+// The replies to BELT, TABLES and REPORT.
+pub fn Model.listings(self) -> List<Text> {
+  if @sizes.is_empty() { return List.filled(3, Text("ERR not_open")) }
+  [@belt_reply(), @tables_reply(), @report_reply()]
+}
