@@ -216,7 +216,7 @@ test "a dish that's cancelled and ordered again starts a new wait" {
 }
 
 // Table 1's two eels move on from it at 20 and 24, and the lap takes 376 seconds.
-fn after_eels_go_by(time: Int) -> Terminal {
+fn after_eels_go_past(time: Int) -> Terminal {
   Terminal.after([
     "OPEN 2 40",
     "SEAT 1 2",
@@ -227,8 +227,8 @@ fn after_eels_go_by(time: Int) -> Terminal {
   ])
 }
 
-test "NEXT warns of each reserved plate that a table has let go by, once its minute is up" {
-  var chef = after_eels_go_by(79)
+test "NEXT warns of each reservation that has lapsed, once its minute is up" {
+  var chef = after_eels_go_past(79)
   expect chef.send("NEXT") == "OK last_orders plates 0"
   chef.run("TIME 80")
   expect chef.send("NEXT")
@@ -239,7 +239,7 @@ test "NEXT warns of each reserved plate that a table has let go by, once its min
 }
 
 test "the warning ends when the table has no open request for the dish" {
-  var chef = after_eels_go_by(84)
+  var chef = after_eels_go_past(84)
   for request in ["CANCEL 1 eel", "MAKE eel 9 FOR 1"] { chef.run(request) }
   expect chef.send("NEXT") == "WARN table 1 let 2 eel go by\nOK last_orders plates 0"
   chef.run("CANCEL 1 eel")
@@ -247,12 +247,12 @@ test "the warning ends when the table has no open request for the dish" {
 }
 
 test "the warning ends when the table takes the dish" {
-  var chef = after_eels_go_by(84)
+  var chef = after_eels_go_past(84)
   for request in ["MAKE eel 9 FOR 1", "TIME 88", "TAKE 1 3"] { chef.run(request) }
   expect chef.send("NEXT") == "MAKE eel 9 FOR 1 # waited 88\nOK last_orders plates 1"
 }
 
-test "a reserved plate that's flagged within its minute is counted as gone by, once" {
+test "a reserved plate that's flagged within its minute is counted as a lapse, once" {
   var chef = Terminal.after([
     "OPEN 199 1", "SEAT 2 1", "ORDER 2 tuna", "LAST", "MAKE tuna 9 FOR 2", "TIME 1604",
   ])

@@ -48,7 +48,7 @@ test "reservations and waits survive a power failure" {
   })
 }
 
-test "the count of plates that a table has let go by survives a power failure" {
+test "a party's count of lapses survives a power failure" {
   with_server(() => {
     _ = set_up([
       :open([2, 40]),

@@ -11,20 +11,16 @@ const lapse_seconds = 60
 
 pub data Reservation { table: Size, ends_at: Size }
 
-// Where a plate is can't show this, since it may have come round again. A reservation saves only
-// its end, but that's a fixed time after its plate goes past, so this works back from there.
+// A plate's position doesn't show whether it has gone past, since it may have come round again. The
+// only time that's saved is the end, which is a minute later, so this works back from that.
 fn Reservation.goes_past_at(self) -> Int { @ends_at - lapse_seconds }
+
+// --- Which plates are reserved ---
 
 // Returns none for an ordinary plate.
 pub fn Plate.reserved_for(self, now: Time) -> Size? {
   reservation = try @reservation
   if @is_flagged() or now >= reservation.ends_at { none } else { reservation.table }
-}
-
-// Of the plates that are reserved for a table, the one for which this is greatest is released
-// first: any that has gone past, and then the highest-numbered.
-fn Plate.release_rank(self, now: Time) -> (Bool, Size) {
-  (@reservation is some(reservation) and now >= reservation.goes_past_at(), @id)
 }
 
 // The table that the plate was reserved for at `then`, if that has lapsed since.
@@ -43,6 +39,8 @@ pub fn Belt.count_reserved(self, table: Size, dish: Dish) -> Size {
 fn is_reserved(place: Plate?, table: Size, dish: Dish, now: Time) -> Bool {
   place is some(plate) and plate.dish == dish and plate.reserved_for(now) == table
 }
+
+// --- Reserving and releasing ---
 
 // Reserves the plate that has just been made here, and returns it. It will have gone past the table
 // when it gets to `table_end`.
@@ -102,6 +100,14 @@ fn Belt.release_one(edit self, table: Size, dish: Dish) {
   if edit @positions[position] is some(plate) { plate.reservation = none }
 }
 
+// Of the plates that are reserved for a table, the one for which this is greatest is released
+// first: any that has gone past, and then the highest-numbered.
+fn Plate.release_rank(self, now: Time) -> (Bool, Size) {
+  (@reservation is some(reservation) and now >= reservation.goes_past_at(), @id)
+}
+
+// --- Terms for claims ---
+
 pub spec fn released(place: Plate?) -> Plate? { Plate { ..try place, reservation: none } }
 
 // The plate is of this dish, and at `time` its reservation for this table had yet to lapse.
@@ -114,7 +120,7 @@ pub spec fn is_reserved_at(place: Plate?, table: Int, dish: Dish, time: Int) -> 
     and time < reservation.ends_at
 }
 
-// A reservation ends 60 seconds after its plate first moves on from the table.
+// A plate goes past its table 60 seconds before its reservation ends.
 pub spec fn has_gone_past(place: Plate?, now: Int) -> Bool {
   place?.reservation is some(reservation) and now >= reservation.ends_at - 60
 }

@@ -143,7 +143,7 @@ test "latecomers join a party in its next seats, and its orders stay open" {
   expect chef.send("JOIN 1 1") == "ERR last_orders"
 }
 
-test "JOIN leaves the waits, the reservations and the count of plates gone by" {
+test "JOIN leaves the waits, the reservations and the count of lapses" {
   var chef = Terminal.after([
     "OPEN 4 40", "SEAT 1 2", "ORDER 1 eel 2", "MAKE eel 9 8 FOR 1", "TIME 96", "JOIN 1 2", "LAST",
   ])
