@@ -1,20 +1,35 @@
 # Sushi Belt Chef's Console
 
-A TCP console that tells a sushi chef what to put on the belt next. The chef's terminal reports
-seatings, plates and time. The server tracks the loop, estimates each table's appetite, and
-recommends small batches for the gaps coming through the kitchen, allowing for the plates already
-circling and the tables that get first pick. At closing it reports the waste, the tables that
-waited longest, and the seats that saw the least variety.
+This is a TCP console that tells a sushi chef what to put on a conveyor belt next. The chef's terminal
+reports seatings, plates and time. The server tracks the belt, estimates each table's appetite, and
+recommends small batches, allowing for the plates already circling and the tables that get first pick.
+At closing it reports the waste, the tables that waited longest, and the seats that saw the least
+variety.
+
+## The restaurant
+The belt is a loop of numbered positions, and it moves on by one every 4 seconds. Positions 0 to 9 are
+in the kitchen, and after those each seat faces two. A position with no plate is a **gap**. Tables and
+seats are numbered from 1 in the belt's direction, so table 1 has first pick.
+
+Each dish stays fresh for a fixed time. A plate is **flagged** as it enters the kitchen if it wouldn't
+last another lap, which tells the chef to throw it away.
+
+The diners at one table are a **party**. Each plate that they order is a **request**, which stays open
+until they take that dish, cancel it or leave. The chef can make a plate that's **reserved** for their
+table. Any other plate is **ordinary**.
+
+## Running a day
+Build the server and start it:
 
     stet build
     tmp/main --listen 127.0.0.1:7311 --data data
 
-Connect with any line client, such as `nc 127.0.0.1 7311`. There's no sign-in, so listen only where
-the restaurant's own terminals can reach. They all share one restaurant, which is saved in the data
-folder. A build from before `NEXT` had `WARN` lines can't open what this one has saved.
+Then connect with any line client, such as `nc 127.0.0.1 7311`. There's no sign-in, so listen only where
+the restaurant's own terminals can reach. They all share one day, which is saved in the data folder.
 
-## A short day
-The lines after `>` are the terminal's.
+A day goes from its opening, through service and last orders, to closing. In this one, the lines after
+`>` are the terminal's. `MAKE salmon 9` puts a salmon at position 9, and `TAKE 1 1` says that the diner
+in seat 1 took plate 1.
 
     > OPEN 2 2
     OK tables 2 seats 4 positions 18 lap 72
@@ -78,176 +93,196 @@ The lines after `>` are the terminal's.
     LEAST_VARIETY seat 1 table 1 dishes 1.2
     OK closed
 
-Table 2 ordered one eel. In service a second was advised, since the first won't be on offer to table 1.
+Table 2 ordered one eel. In service a second was advised, since the first is reserved, and so won't be
+on offer to table 1.
 
-## The protocol
-The belt moves one position every 4 seconds. Positions 0 to 9 are in the kitchen, and then each seat
-faces two. Tables and seats are numbered from 1 in the belt's direction, so table 1 has first pick.
+## The commands
+A command is one line, in upper or lower case, and anything after `#` is ignored. A full-width space
+(U+3000) counts as a space, but full-width letters and digits are refused. A reply's last line begins
+with `OK`, or is `ERR word: explanation`.
 
-A request is one line, in either case, and anything after `#` is ignored, so a `MAKE` line of advice
-can be sent back as it is. A full-width space (U+3000) counts as a space, but full-width letters and
-digits are refused. A line that's left unfinished for 60 seconds closes the connection, and isn't run.
-A reply's last line begins with `OK`, or is `ERR word: explanation`.
-
-| Request | Meaning |
+| Command | Meaning |
 |-|-|
-| `OPEN 2 4 4` | Start a day, with these seats at each table (200 in all at most) |
-| `TIME seconds` | It's this long since opening (86,400 at most). If the reply says `short of`, a plate has just been flagged: deal with it, and send the same line again |
-| `SEAT table diners`, `LEAVE table` | A party sits down or goes. The first party starts the service |
-| `JOIN table diners` | That many more diners sit in the party's next seats, and its orders stand. The reply has the whole party's seats. It's refused as `SEAT` is, but a free table gets `ERR empty_table`, and `ERR too_many_diners` goes by the whole party |
-| `ORDER table dish [plates]` | A table asks for a dish |
-| `CANCEL table dish [plates]` | A table takes back its newest open requests for a dish, even after last orders. If it has too few, the reply is `ERR not_requested`, and none is cancelled |
-| `TAKE seat plate` | A diner took a plate that's in front of their table, or moved on from it less than 60 seconds ago by the server's clock. Report the time first |
-| `NEXT` | What to make, for which gaps, and what's still owed. It changes nothing |
-| `MAKE dish position ... [FOR table]` | The chef filled these gaps, which are in the kitchen or left it less than 60 seconds ago by the server's clock. The reply has the plates' numbers. `FOR` reserves them for that table |
-| `DISCARD plate` | A plate was thrown away. `TIME` and `NEXT` list the ones to throw away as `FLAG` |
-| `LAST`, `CLOSE` | Call last orders, and then close and get the report |
-| `BELT`, `TABLES`, `REPORT`, `MENU`, `HELP` | Look at the plates, the appetites and requests, the day so far, the dishes or this list |
+| `OPEN 2 4 4` | Start a day, with this many seats at each table and 200 at most in all. |
+| `TIME seconds` | It's this long since opening, which can be 86,400 seconds at most. |
+| `SEAT table diners` | A party sits down. The first one starts the service. |
+| `JOIN table diners` | More diners join a party. |
+| `LEAVE table` | A party goes. |
+| `ORDER table dish [plates]` | A table asks for 1 to 1,000 more plates of a dish. |
+| `CANCEL table dish [plates]` | A table takes back some of its requests. |
+| `NEXT` | Ask what to make. |
+| `MAKE dish position ... [FOR table]` | The chef filled these gaps. |
+| `TAKE seat plate` | A diner took a plate. |
+| `DISCARD plate` | A plate was thrown away. |
+| `LAST` | Call last orders. |
+| `CLOSE` | Close after last orders, and get the report. |
+| `BELT`, `TABLES`, `REPORT` | See the plates, the appetites and requests, or the day so far. |
+| `MENU`, `HELP` | See the dishes, or this list. |
 
-`NEXT` gives its `FLAG` lines, its `MAKE` lines, and then a line such as `WAITING table 2 eel 4` for
-ordered plates that aren't coming on the belt and got no gap in this advice. Those are by table, and
-then in the menu's order. `plates` in the last line counts only what's to be made, so `plates 0`
-doesn't mean that everyone has been served. To make a gap, discard a plate in the kitchen.
+### Keeping time
+The server's clock moves only by `TIME`. A plate is in the kitchen for 40 seconds, and the real belt
+doesn't stop when that clock does, so send `TIME` every few seconds, and from the chef's terminal alone.
 
-Just before its `OK`, `NEXT` has a line such as `WARN table 1 let 2 eel go by`, by table and then in the
-menu's order, so that someone can ask the table. It counts the party's reserved plates of that dish
-that became ordinary because their 60 seconds ran out, or by a flag. The count returns to zero when the
-party takes that dish, or has no open request for it. It doesn't change the advice.
+The clock stops when a plate is flagged, and the reply then says `short of`. Deal with the plate, and
+send the same line again. The replies to `TIME` and `NEXT` have a `FLAG` line for every flagged plate.
 
-Ordered plates get gaps first, by longest wait, then lowest table number, then the menu's order, with
-three plates of a dish at most. A dish's lines come together: one for each table, such as
-`MAKE eel 9 8 FOR 2 # waited 40` with the seconds that its oldest request has waited, and then one for
-plates that nobody ordered. A request needs no gap if a plate is coming for it. A reserved plate is
-coming for its own table, and an ordinary, unflagged one only for the first party that it's in front
-of, or has yet to pass on this lap.
+Wait for each reply before you send the next command. If a reply is lost, the command may still have
+counted, so ask `NEXT` and `TABLES` before you repeat anything.
 
-In `MAKE`, name the position that the plate has now, even if `NEXT` advised another before the belt moved.
-Past the kitchen, that can be 10 to 24, if the belt has it and the gap has come from the kitchen since
-`OPEN`. Any other gets `ERR not_in_kitchen`. Such a plate counts as made when its gap reached position 10,
-for its expiry, a late `TAKE` and the end of its reservation. `NEXT` advises only gaps in the kitchen.
+### Parties and their requests
+`JOIN` puts the newcomers in the party's next seats, and its reply has the whole party's seats. It's
+refused as `SEAT` is, except that a free table gets `ERR empty_table`, and `ERR too_many_diners` goes by
+the whole party. After last orders, `SEAT`, `JOIN` and `ORDER` are refused.
 
-`FOR` reserves plates in the order named, until the table has one for each open request of the dish.
-Any others are ordinary, and get `WARN plate N is not reserved`. `BELT` ends a reserved plate's line
-with `for table T`. Another table can still take it, which gets `WARN plate N was for table T` and
-leaves T's request open. A plate becomes ordinary for good when its party leaves, when it's flagged, or
-60 seconds after it first moved on from its table. If a table takes some other plate or cancels, and so
-has more reserved than requested, the extra ones are released, and stay on the belt. Plates that have
-already moved on from the table go first, even if they've come round again, and within each group the
-highest-numbered goes first.
+`TAKE` is for a plate that's in front of the diner's table, or moved on from it less than 60 seconds ago
+by the server's clock, so report the time first. Any plate of a dish fills the table's oldest request
+for that dish.
 
-A plate is in the kitchen for 40 seconds, and the real belt doesn't stop when the server's clock does.
-So send `TIME` every few seconds, and from the chef's terminal alone. Wait for each reply before you
-send the next request. If a reply is lost, ask `NEXT` and `TABLES` before you repeat anything.
+`CANCEL` ends a table's newest requests for a dish, even after last orders, and takes no plate off the
+belt. If the table has too few, the reply is `ERR not_requested`, and none is cancelled. Requests that
+are still open when a party leaves, or at closing, are missed.
 
-If any request has been cancelled that day, the report has `CANCELLED requests N` just after `MISSED`,
-where N counts plates at all tables. Those are neither missed nor in `SLOWEST`.
+### Making plates
+In `MAKE`, name the position that each plate has now, even if `NEXT` advised another before the belt
+moved. The reply has the plates' numbers.
+
+A gap has to be in the kitchen, or to have left it since `OPEN` and less than 60 seconds ago by the
+server's clock, which means positions 10 to 24 at most. Any other gets `ERR not_in_kitchen`. A plate
+that's reported past the kitchen counts as made when its gap reached position 10, for its expiry, a late
+`TAKE` and the end of its reservation.
+
+`FOR` reserves the plates in the order named, until the table has one for each open request of the dish.
+Any others are ordinary, and get `WARN plate N is not reserved`. `BELT` ends a reserved plate's line with
+`for table T`. Another table can still take that plate, which gets `WARN plate N was for table T` and
+leaves T's request open.
+
+A plate has **gone past** once it has moved on from the table that it's reserved for, even if it comes
+round again. A reserved plate becomes ordinary for good, and stays on the belt, in two ways:
+- Its reservation **lapses** 60 seconds after it has gone past, or sooner if it's flagged.
+- It's **released** when its party leaves, or when the table takes another plate or cancels, and so has
+  more reserved than requested. Plates that have gone past are released first, and within each group
+  the highest-numbered is.
+
+### The advice
+`NEXT` changes nothing. Its reply has these lines, in this order.
+
+1. `FLAG` lines name the plates to throw away.
+2. `MAKE` lines say what to make for the gaps in the kitchen, and each can be sent back as it is. A
+   dish's lines come together. There's one for each table, such as `MAKE eel 9 8 FOR 2 # waited 40` with
+   the seconds that its oldest request has waited, and then one for plates that nobody ordered.
+3. A line such as `WAITING table 2 eel 4` counts requests that need a gap and didn't get one. To make a
+   gap, discard a plate in the kitchen.
+4. A line such as `WARN table 1 let 2 eel go by` counts a party's reservations of a dish that have
+   lapsed, so that someone can ask the table. The count returns to zero when the party takes that dish,
+   or has no open request for it. It doesn't change the advice.
+5. The `OK` line counts only the plates to make, so `plates 0` doesn't mean that everyone is served.
+
+The `WAITING` and `WARN` lines are each sorted by table, and then in the menu's order.
+
+A request needs no gap if a plate is **coming** for it. A reserved plate is coming for its own table,
+even once it has gone past. An ordinary, unflagged plate is coming only for the first party that it's in
+front of, or has yet to pass on this lap, whether or not they ordered it.
+
+The other requests get gaps first, by longest wait, then lowest table number, then the menu's order. A
+dish gets three plates at most. The gaps that are left go to an opening display before anyone comes, to
+the diners' likely appetites in service, and to nothing after last orders.
+
+A circling plate counts against a table's appetite however far it has yet to go on this lap, so in a
+long, quiet room a far table can face an empty belt most of the time.
+
+### The report
+If any request was cancelled that day, `CANCELLED requests N` comes just after `MISSED`, and counts the
+plates at all tables. Those are neither missed nor in `SLOWEST`.
 
 `SLOWEST` lists up to five tables, by their longest wait and then farthest first. It has the number of
 requests filled there all day, and the mean (rounded down) and longest seconds from `ORDER` to `TAKE`.
 
-A seat's variety is the number of different dishes that passed it in five minutes, averaged over the
-time that someone sat there. Plates that were flagged, or reserved for another table, don't count.
+`LEAST_VARIETY` lists up to five seats that were used, farthest first in a tie. A seat's variety is the
+number of different dishes that passed it in the last five minutes, averaged over the time that someone
+sat there. Plates that were flagged, or reserved for another table, don't count. Those five minutes can
+begin before the diner sat down, so a seat can be credited with dishes that its diner never saw.
+
+### Saved days
+The day survives a restart, and a later build opens what an earlier one saved. An earlier build may
+refuse a later one's day, so keep a copy of the folder if you might go back.
+
+NOTES.md has the rules that must always hold, and the smaller ones that this page leaves out.
 
 ## What's proved
-These rules are about the server's picture of the restaurant, by its own clock. The steps around them
-are only tested: reading a line, laying out the tables at `OPEN`, keeping track of who sits where,
-saving the day and getting the reply back from the store, and dropping a refused report. A report
+These rules are about the server's picture of a day that hasn't closed, by its own clock. A command
 that's called accepted here can still get `ERR down` if the disk fails.
 
-**Plates**
-- For each dish, the plates made are exactly those on the belt, taken or discarded. No plate is in two
-  places, and moving the belt loses none.
-- A new plate only ever goes in a gap that's in the kitchen or left it within the last minute, and never
-  where there's one already. Past the kitchen, it counts as made when its gap reached position 10.
-- `MAKE` counts its plates as made. `TAKE` and `DISCARD` remove just the plate that they name, and count
-  it as taken or discarded. `CLOSE` counts what's left as discarded, and no other report in a day
-  changes a count.
-- While the restaurant is open, `TAKE` is accepted just when someone is in that seat and the plate is
-  in front of their table, or that very plate has been within the last minute.
+**Plates and flags**
+- Every plate made is on the belt, taken or discarded, and none is in two places. Only `MAKE`, `TAKE`,
+  `DISCARD` and `CLOSE` change those counts, each by its own plates, and `TAKE` and `DISCARD` remove just
+  the plate that they name.
+- A new plate only goes in a gap that "Making plates" allows, and counts as made when that says.
+- No plate is past its life without a flag. One is flagged only if it wouldn't last another lap, and the
+  clock stops with it at the kitchen's entrance. It can still circle after that.
+- Only `TIME` moves the clock or the belt, or flags a plate. It's accepted unless it's for an earlier
+  time, and stops short only for a flag. Repeating it then always moves the clock on.
 
-**Flags**
-- No plate is past its life without a flag. A flagged plate still circles until someone takes it off.
-- A plate is flagged only if it wouldn't last another lap, and the clock stops with that plate at the
-  kitchen's entrance.
-- In a day, only `TIME` moves the clock or the belt, or flags a plate.
-- While the restaurant is open, `TIME` is accepted unless it's for an earlier time. It stops short only
-  if a plate has just come in and been flagged, and repeating it then always moves the clock on.
-- The replies to `TIME` and `NEXT` list every flagged plate, with its number, dish, position and expiry.
-  `NEXT` is never refused while the restaurant is open.
-- Each reply that ends in `OK` is sent whole, though it may still be lost on the way to the terminal.
-
-**Requests and last orders**
-- `ORDER` adds to its table's requests. `TAKE` fills one request of that table for that dish, if it has
-  one, and nobody else's. Otherwise a request ends only by `CANCEL`, when its party leaves, or at
-  closing.
-- While the restaurant is open, `CANCEL` is accepted just when the table has that many open requests for
-  the dish. It ends just that many, the newest, and nobody else's. It takes no plate off the belt.
-- A request has the clock's time at its `ORDER`, and keeps it while it's open. `TAKE` fills the oldest.
-- Every plate ordered in a day is open, filled, missed or cancelled, and just one of those. Only `CANCEL`
-  counts any as cancelled, and only `LEAVE` and `CLOSE` as missed. That's about the day's counts, and
-  it's only tested that the report shows them.
-- `LAST` is accepted at any time in the opening or service, and begins last orders. Then `SEAT`, `JOIN`
-  and `ORDER` are refused, so the open requests never grow, and the only way on is `CLOSE`.
-- Before last orders, `JOIN` is accepted just when the table has a party and that many seats to spare.
-  It adds that many diners, and changes no request, wait, reservation or count of plates eaten.
-- `OPEN` can't replace a day that hasn't closed.
+**Parties and requests**
+- `TAKE` is accepted just when someone is in the seat, and that plate is in front of their table or has
+  been within the last minute. `CANCEL` is accepted just when the table has that many open requests.
+- Only `ORDER` opens a request, which keeps that time. `TAKE` fills its table's oldest for the dish,
+  `CANCEL` ends just the newest that it asks for, and `LEAVE` and `CLOSE` count the rest as missed. Every
+  plate ordered is counted in just one of those ways, or is still open.
+- Before last orders, `JOIN` is accepted just when the party has that many seats to spare. It changes no
+  request, wait, reservation or count of plates eaten.
+- `LAST` is accepted once, at any time. Then `SEAT`, `JOIN` and `ORDER` are refused, and the only way on
+  is `CLOSE`. `OPEN` can't replace a day that hasn't closed.
 
 **Reservations**
-- A table never has more plates of a dish reserved than it has open requests for that dish.
-- `MAKE ... FOR` reserves its new plates until that table has one for each request.
-- When a party leaves, its plates are released. If a table takes some other plate or cancels, and so has
-  too many reserved, just the extra ones are released: first those that have gone past it, and within
-  each group the highest-numbered. So no plate that has yet to pass its table is released while one of
-  that dish that has gone past stays reserved for it.
-- Apart from time passing, nothing else reserves or releases a plate.
-- A party's count of a dish's plates that have gone by grows by just the reservations that it loses as
-  time passes. It's cleared when they take that dish, cancel their last request for it or go, and nothing
-  else changes it. `NEXT` has a `WARN` line for each count above zero.
-
-It's only tested which of a batch's plates are the reserved ones, and what time does to a reservation,
-such as ending it 60 seconds after the plate has gone past its table.
+- A table never has more plates of a dish reserved than it has open requests for it. `MAKE ... FOR`
+  reserves its plates up to that number, and `LEAVE`, `TAKE` and `CANCEL` release just those that "Making
+  plates" says. Apart from time passing, nothing else reserves or releases a plate.
+- The count in a `WARN` line grows by just the reservations that the party loses as time passes. Only
+  taking the dish, cancelling the last request for it or leaving clears it.
 
 **Advice**
 
-Each rule is about a single `NEXT`. None promises that an order is filled, or limits the plates that are
-made for it over time: if a table lets its plate go by, another is advised.
+Each rule is about a single `NEXT`. None promises that a request is filled, or limits the plates that
+are made for it over time.
+- Each advised plate has a gap of its own in the kitchen, and a dish gets three at most. After last
+  orders, it gets no more than its open requests.
+- Each open request has a plate coming, is advised or is left waiting, and just one of those. A plate is
+  coming for one request at most, and only as "The advice" says.
+- Unless requests fill every gap, a dish gets three plates, or else enough to cover what any one table
+  lacks and to put a plate on the belt for every request.
+- A waiting request never loses a gap to a later one for the same dish. It loses one to a later request
+  for another dish only if three requests for its own dish have gaps.
 
-- Each advised plate has a gap of its own in the kitchen, and a dish gets three plates at most.
-- Each open request is advised, left waiting, or has a plate coming, and just one of those.
-- A plate is coming for one request at most, and never if it's flagged. A reserved plate is coming for
-  its own table, even once it has gone past. An ordinary one is coming for the first party that it's in
-  front of, or has yet to pass on this lap.
-- If a request has no plate coming, its dish is advised, unless the kitchen has no gap or other
-  requests fill them all.
-- Unless requests fill every gap, a dish gets a full batch of three, or else enough to cover what any one
-  table lacks and to put a plate on the belt for every request. That it covers what several tables lack
-  together is only tested.
-- After last orders, `NEXT` advises no more plates of a dish than there are open requests for it.
-- A waiting request never loses a gap to a later request for the same dish. It loses one to a later
-  request for another dish only if three requests for its own dish have gaps.
-- The reply has a `WAITING` line, with the count, for each table and dish that's left waiting.
-
-It's only tested that the reply's `MAKE` lines say what was worked out, that it has no extra `WAITING`
-or `WARN` lines, that its lines are in order, and how a tie in waits is broken.
+**Replies**
+- `NEXT` is never refused. It has every `FLAG`, `WAITING` and `WARN` line that's due, and the reply to
+  `TIME` has every `FLAG` line.
+- Each reply that ends in `OK` is sent whole, though it may still be lost on the way.
 
 ## What's only tested
-- Parsing, which other reports are accepted, that `MAKE` takes any gaps that are allowed and fills those
-  that it names, and the rest of each reply. They're compared with a plain model (src/model.tests) over
-  several days, with wide and part-filled tables and laps of up to 27 minutes. That covers the
-  appetites, the waste, the variety, the warnings, `CANCELLED`, `SLOWEST`, the size of the opening
-  display, exactly which requests get a gap and in what order, and which are left waiting.
-- That the forecast is useful. The model doesn't have one. On simulated evenings with 40 seats, the
-  advice wastes under two thirds as much as keeping the belt full when trade is slow, with a mean wait
-  of under 45 seconds, and keeps up when it's busy. Over 30 busy evenings, the waste is under 2% of what's
-  eaten, and the worst seat's variety averages over 7. On each of them, those are under 4% and over 5.
-  On five busy evenings with 120 seats, where diners leave other tables' stands alone, every order is
-  filled within 20 minutes.
-- That a refused report changes nothing, and that a confirmed one survives a crash. Every kind of report
-  is tried with a crash, a power loss or a failing disk at each write.
-- That a day saved before requests had times still opens, with its open requests at time 0, and
-  that one saved before `CANCEL` opens with none cancelled. One saved before `NEXT` had `WARN` lines
-  opens with no plate counted as gone by.
-- That after `ERR down` or a lost reply, a query shows whether that report counted, even on a slow disk.
-- That reports from several terminals at once act as if they came one at a time.
-- That no request panics. Indexes and sums that the compiler couldn't prove are checked at run time,
-  and so is a saved day, against the rules on plates, tables and reservations, when it's read back.
+The server is compared with a plain model (src/model.tests) over many days, with wide and part-filled
+tables and laps of up to 27 minutes. That and the other tests cover these things:
+- Lines are read correctly, the tables are laid out at `OPEN`, and the server keeps track of who sits
+  where. The other commands are accepted when they should be.
+- `MAKE` takes any gaps that are allowed, fills those that it names, and reserves the first of them.
+  Time ends a reservation when it should, and does nothing else to it.
+- The advice covers what several tables lack together, breaks ties as described, and has an opening
+  display of the right size. Its `MAKE` lines say what was worked out, and its lines are in order with
+  none extra.
+- The rest of each reply is right, including the appetites and all of the report.
+
+The model has no forecast, so the advice for appetites is tried on simulated evenings with 40 seats. When
+trade is slow, it wastes under two thirds as much as keeping the belt full, with a mean wait of under 45
+seconds, and it keeps up when trade is busy. Over 30 busy evenings, the waste is under 2% of what's
+eaten, and the worst seat's variety averages over 7. On each of them, those are under 4% and over 5. On
+five busy evenings with 120 seats, where diners leave other tables' reserved plates alone, every request
+is filled within 20 minutes.
+
+Saving the day, and getting a reply back from the store, are only tested too:
+- A refused command changes nothing, and a confirmed one survives a crash. Every kind is tried with a
+  crash, a power loss or a failing disk at each write.
+- After `ERR down` or a lost reply, a query shows whether the command counted, even on a slow disk.
+- Commands from several terminals at once act as if they came one at a time.
+- Days that four earlier builds saved still open.
+
+It's only tested that no command panics. Indexes and sums that the compiler couldn't prove are checked
+at run time. So is a saved day when it's read back, against the rules on plates, tables and reservations.
