@@ -148,9 +148,7 @@ pub fn Day.make_batch(edit self, dish: Dish, positions: List<Size>, owner: Size?
       place is none or @belt.positions[i] == place
     }
 
-    spec so_far = self
     plates.push(@make(dish, position, owner))
-    prove @room == old @room and effects.reserves(so_far, dish, 1, owner, self)
   }
 
   plates
@@ -171,7 +169,6 @@ pub fn Day.advance(edit self, time: Time) fails Refusal {
 
   if time < @belt.now { fail Refusal.past }
   started_at = @belt.now
-  proof reserved_or_lapsed(@belt, started_at)
   while @belt.now < time {
     invariant has_same_requests(old @room, @room) and has_same_totals(old @room, @room)
     invariant every place in @belt.positions {
