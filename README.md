@@ -108,7 +108,7 @@ with `OK`, or is `ERR word: explanation`.
 | `SEAT table diners` | A party sits down. The first one starts the service. |
 | `JOIN table diners` | More diners join a party. |
 | `LEAVE table` | A party goes. |
-| `ORDER table dish [plates]` | A table asks for 1 to 1,000 more plates of a dish. |
+| `ORDER table dish [plates]` | A table asks for one more plate of a dish, or up to 1,000. |
 | `CANCEL table dish [plates]` | A table takes back some of its requests. |
 | `NEXT` | Ask what to make. |
 | `MAKE dish position ... [FOR table]` | The chef filled these gaps. |
@@ -123,8 +123,8 @@ with `OK`, or is `ERR word: explanation`.
 The server's clock moves only by `TIME`. A plate is in the kitchen for 40 seconds, and the real belt
 doesn't stop when that clock does, so send `TIME` every few seconds, and from the chef's terminal alone.
 
-The clock stops when a plate is flagged, and the reply then says `short of`. Deal with the plate, and
-send the same line again. The replies to `TIME` and `NEXT` have a `FLAG` line for every flagged plate.
+The clock stops when a plate is flagged. If the reply says `short of`, deal with that plate, and send
+the same line again. The replies to `TIME` and `NEXT` have a `FLAG` line for every flagged plate.
 
 Wait for each reply before you send the next command. If a reply is lost, the command may still have
 counted, so ask `NEXT` and `TABLES` before you repeat anything.
